@@ -68,6 +68,8 @@ fn baktun_numeral(elapsed: Int) -> Value {
 // Returns how many days have passed since 0 Pop.
 fn haab_position(day: Day) -> Int { (day + kumku * 20 + 8).floor_mod(haab_days) }
 
+pub fn Sign.has_names(self) -> Bool { self is :day_name | :month }
+
 // Returns a value as it's written in this sign's place.
 pub fn Sign.spell(self, value: Value) -> Text {
   match self {
