@@ -68,6 +68,11 @@ fn baktun_numeral(elapsed: Int) -> Value {
 // Returns how many days have passed since 0 Pop.
 fn haab_position(day: Day) -> Int { (day + kumku * 20 + 8).floor_mod(haab_days) }
 
+// Returns every value that this sign can have, in order.
+pub fn Sign.values(self) -> List<Value> {
+  List.filled_by(@highest - @lowest + 1, at => Value(@lowest + at))
+}
+
 pub fn Sign.has_names(self) -> Bool { self is :day_name | :month }
 
 // Returns a value as it's written in this sign's place.

@@ -1,0 +1,49 @@
+// What survives of a date, and what it means for a day to fit that.
+import ./calendar { Day, Sign, Value }
+
+// The values that a sign might have. A sign that's lost has none listed, and could be anything.
+pub type Readings = List<Value>
+
+pub type Inscription { by_sign: [Readings; 9] }
+
+// Returns an inscription in which every sign is lost.
+pub fn Inscription.new() -> Inscription {
+  claim every sign: Sign { result.is_lost(sign) }
+
+  Inscription { by_sign: [[], [], [], [], [], [], [], [], []] }
+}
+
+pub fn Inscription.readings(self, sign: Sign) -> [Value] { @by_sign[Int(sign)] }
+
+pub fn Inscription.is_lost(self, sign: Sign) -> Bool { @readings(sign).is_empty() }
+
+pub fn Inscription.read_as(edit self, sign: Sign, take readings: Readings) {
+  claim @readings(sign) == readings
+  claim every other: Sign {
+    other == sign or @readings(other) == (old self).readings(other)
+  }
+
+  @by_sign[Int(sign)] = readings
+}
+
+// The rule that the claims about searching are stated in: a day fits if each sign is either lost,
+// or has that day's value among its readings.
+pub spec fn could_be(inscription: Inscription, day: Day) -> Bool {
+  every sign: Sign { agrees(inscription, sign, day) }
+}
+
+pub spec fn agrees(inscription: Inscription, sign: Sign, day: Day) -> Bool {
+  inscription.readings(sign).size == 0 or inscription.readings(sign).has(sign.on(day))
+}
+
+pub fn Inscription.sign_fits(self, sign: Sign, day: Day) -> Bool {
+  claim result == agrees(self, sign, day)
+
+  @is_lost(sign) or @readings(sign).has(sign.on(day))
+}
+
+pub fn Inscription.fits(self, day: Day) -> Bool {
+  claim result == could_be(self, day)
+
+  Sign.all.all(sign => @sign_fits(sign, day))
+}

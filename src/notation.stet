@@ -1,0 +1,95 @@
+// How a sign's readings are typed and shown: "12", "11/13", "10-14", "Ajaw/Imix", or "?" if lost.
+import ./calendar { Sign, Value }
+import ./inscription { Inscription, Readings }
+
+pub type Mistake =
+  | missing
+  | not_a_numeral(Sign)
+  | unknown_name(Sign, Text)
+  | ambiguous_name(Text, List<Text>)
+  | backward_range
+
+pub fn Mistake.message(self) -> Text {
+  match self {
+    :missing => "A reading is missing beside the / or the -."
+    :not_a_numeral(sign) => "The {sign.title} is a number from {sign.lowest} to {sign.highest}."
+    :unknown_name(sign, typed) => "No {sign.title} begins with \"{typed}\"."
+    :ambiguous_name(typed, names) => "\"{typed}\" could be {names.join(" or ")}."
+    :backward_range => "Put the earlier end of a range first."
+  }
+}
+
+// Returns the readings in ascending order, each once.
+pub fn parse(sign: Sign, text: Str) -> Readings {
+  var readings = Readings()
+  if text == "" or text == "?" { return readings }
+
+  for part in text.split('/') {
+    (from, to) = part.cut('-')
+    first = parse_value(sign, from)
+    last = parse_value(sign, to else from)
+    if last < first { fail Mistake.backward_range }
+    for value in first..=last { readings.push_unique(value) }
+  }
+
+  readings.sorted()
+}
+
+fn parse_value(sign: Sign, typed: Str) -> Value {
+  if name_key(typed).is_empty() { fail Mistake.missing }
+  if sign.has_names() { return parse_name(sign, typed) }
+
+  number = typed.parse_digits(10) else fail Mistake.not_a_numeral(sign)
+  if not sign.lowest <= number <= sign.highest { fail Mistake.not_a_numeral(sign) }
+  Value(number)
+}
+
+// The start of a name is enough. A whole name comes first, or Yax would be lost to Yaxk'in.
+fn parse_name(sign: Sign, typed: Str) -> Value {
+  key = name_key(typed)
+  found = sign.values().filter(value => name_key(sign.spell(value)).starts_with(key))
+  if found.first_where(value => name_key(sign.spell(value)) == key) is some(whole) { return whole }
+
+  match found {
+    [] => fail Mistake.unknown_name(sign, typed)
+    [only] => only
+    else => fail Mistake.ambiguous_name(typed, found.map(value => sign.spell(value)))
+  }
+}
+
+// Books print the glottal stop in several ways, and it never tells two names apart.
+fn name_key(name: Str) -> Text {
+  name.lower_ascii().replace("'", "").replace("’", "").replace("ʼ", "")
+}
+
+// Returns what goes between the slashes. Three or more numerals in a row become a range.
+pub fn parts(sign: Sign, readings: [Value]) -> List<Text> {
+  if readings.is_empty() { return ["?"] }
+
+  var written = List<Text>(), start = 0
+  while start < readings.size {
+    var end = start + 1
+    while end < readings.size and readings[end] == readings[end - 1] + 1 { end += 1 }
+    if sign.has_names() or end - start < 3 {
+      written.append(readings[start..end].map(value => sign.spell(value)))
+    } else {
+      written.push("{readings[start]}-{readings[end - 1]}")
+    }
+
+    start = end
+  }
+
+  written
+}
+
+pub fn write(sign: Sign, readings: [Value]) -> Text { parts(sign, readings).join("/") }
+
+// Reads all nine signs, as in "9.12.?.5.18 6/7 Etz'nab ? Yax".
+pub fn parse_date(line: Str) -> Inscription {
+  fields = line.replace(".", " ").words().map(word => word.text())
+  if fields.size != Sign.all.size { fail Mistake.missing }
+
+  var date = Inscription.new()
+  for at, sign in Sign.all { date.read_as(sign, parse(sign, fields[at])) }
+  date
+}

@@ -1,0 +1,49 @@
+fn complaint(sign: Sign, text: Str) -> Text {
+  _ = parse(sign, text) catch mistake { return mistake.message() }
+  "accepted"
+}
+
+test "a numeral can be certain, lost, or one of several" {
+  expect parse(:tun, "12") == [12] and parse(:tun, "0") == [0]
+  expect parse(:tun, "?") == [] and parse(:tun, "") == []
+  expect parse(:tun, "13/11/13") == [11, 13]
+  expect parse(:tun, "17/10-12/11") == [10, 11, 12, 17]
+}
+
+test "a name needs no capital, no apostrophe and no more letters than tell it apart" {
+  expect parse(:day_name, each("Etz'nab", "ETZNAB", "et", "Etz’nab", "Etzʼnab")) == [17]
+  expect parse(:month, "yax") == [9] and parse(:month, "yaxk") == [6]
+  expect parse(:day_name, "aj/im") == [0, 19] and parse(:month, "pop-sip") == [0, 1, 2]
+}
+
+test "what can't be read is refused, with the reason" {
+  expect complaint(:winal, "18") == "The winal is a number from 0 to 17."
+  expect complaint(:day_number, each("0", "14", "x", "+3", "3/?", "99999999999999999999999"))
+    == "The day number is a number from 1 to 13."
+  expect complaint(:month, "ajaw") == "No month begins with \"ajaw\"."
+  expect complaint(:day_name, "ka") == "\"ka\" could be K'an or Kaban or Kawak."
+  expect complaint(:tun, each("3/", "-3", "/")) == "A reading is missing beside the / or the -."
+  expect complaint(:month, "'") == "A reading is missing beside the / or the -."
+  expect complaint(:tun, "9-3") == "Put the earlier end of a range first."
+}
+
+expect write(:tun, [1, 2, 5, 6, 7, 19]) == "1/2/5-7/19" and write(:tun, []) == "?"
+expect write(:month, [0, 1, 2]) == "Pop/Wo/Sip"
+
+test "any readings are read back as they were written" (sign: Sign, chosen: List<Value>) {
+  readings = sign.values().filter(value => chosen.has(value))
+  expect parse(sign, write(sign, readings)) == readings
+}
+
+test "no text gives a sign a value that it can't have" (sign: Sign, text: Text) {
+  readings = parse(sign, text) catch _ { return }
+  expect readings.all(value => sign.lowest <= value <= sign.highest)
+}
+
+test "a day fits if it has one of the readings of each sign that survives" {
+  pakal = 1_386_478
+  expect parse_date("9.12.11.5.18 6 Etz'nab 11 Yax").fits(pakal)
+  expect parse_date("9.?.10-14.5.? 6/7 Etz'nab ? Yax/Sak").fits(pakal)
+  expect not parse_date("9.?.10-14.5.? 6/7 Etz'nab ? Ch'en/Sak").fits(pakal)
+  expect parse_date("9.12.11.5.18 6 Etz'nab 11") fails :missing
+}
