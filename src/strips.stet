@@ -9,10 +9,10 @@ const mesh_column = 57
 // The rows that aren't part of a strip: two of headings, and one of bars and dots.
 pub const fixed_rows = 3
 
-table Cycle  | title: Str           | color: Color | left: Int | right: Int {
-  long_count | "Long Count"         | :green       | 0         | 39
-  tzolkin    | "Tzolk'in, 260 days" | :cyan        | 40        | 59
-  haab       | "Haab, 365 days"     | :yellow      | 60        | 78
+table Cycle  | title: Str       | color: Color | left: Int | right: Int {
+  long_count | "Long Count"     | :green       | 0         | 39
+  tzolkin    | "Tzolk'in (260)" | :cyan        | 40        | 59
+  haab       | "Haab (365)"     | :yellow      | 60        | 78
 }
 
 // `row_days` is the time between one row of a strip and the next. The Tzolk'in and the Haab have a
