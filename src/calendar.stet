@@ -1,7 +1,8 @@
 // The three Maya counts, and what each of their nine signs reads on a given day.
 
-// A count of days since the creation date. Earlier days are negative.
-pub type Day = Int
+// A count of days since the creation date. Earlier days are negative. The range is every Int's, but
+// spec functions need it spelled out, since their own Ints have no limit.
+pub type Day = Int where Int.min_value() <= it <= Int.max_value()
 
 // What a sign reads: a numeral, or the position of a name in its list.
 pub type Value = Int where 0 <= it <= 19
@@ -53,8 +54,8 @@ pub fn Sign.on(self, day: Day) -> Value {
     :tun => day.floor_div(tun_days).floor_mod(20)
     :winal => day.floor_div(winal_days).floor_mod(18)
     :kin => day.floor_mod(20)
-    :day_number => (day + 3).floor_mod(13) + 1
-    :day_name => (day + ajaw).floor_mod(20)
+    :day_number => (day.floor_mod(13) + 3) % 13 + 1
+    :day_name => (day.floor_mod(20) + ajaw) % 20
     :month_day => haab_position(day) % 20
     :month => haab_position(day) / 20
   }
@@ -66,7 +67,22 @@ fn baktun_numeral(elapsed: Int) -> Value {
 }
 
 // Returns how many days have passed since 0 Pop.
-fn haab_position(day: Day) -> Int { (day + kumku * 20 + 8).floor_mod(haab_days) }
+fn haab_position(day: Day) -> Int { (day.floor_mod(haab_days) + kumku * 20 + 8) % haab_days }
+
+// Returns the first day after this one on which the sign's wheel moves.
+pub fn Sign.next_move(self, day: Day) -> Day {
+  claim result > day
+  claim every between in day..result { @on(between) == @on(day) }
+
+  match self {
+    :baktun => (day.floor_div(baktun_days) + 1) * baktun_days
+    :katun => (day.floor_div(katun_days) + 1) * katun_days
+    :tun => (day.floor_div(tun_days) + 1) * tun_days
+    :winal => (day.floor_div(winal_days) + 1) * winal_days
+    :month => day + min(20 - Sign.month_day.on(day), haab_days - haab_position(day))
+    :kin | :day_number | :day_name | :month_day => day + 1
+  }
+}
 
 // Returns every value that this sign can have, in order.
 pub fn Sign.values(self) -> List<Value> {
