@@ -26,6 +26,18 @@ pub fn Inscription.read_as(edit self, sign: Sign, take readings: Readings) {
   @by_sign[Int(sign)] = readings
 }
 
+pub fn Inscription.surviving(self) -> List<Sign> { Sign.all.filter(sign => not @is_lost(sign)) }
+
+// Returns the same inscription with one more sign lost.
+pub fn Inscription.without(self, sign: Sign) -> Inscription {
+  claim result.is_lost(sign)
+  claim every other: Sign { other == sign or result.readings(other) == @readings(other) }
+
+  var rest = self
+  rest.read_as(sign, [])
+  rest
+}
+
 // The rule that the claims about searching are stated in: a day fits if each sign is either lost,
 // or has that day's value among its readings.
 pub spec fn could_be(inscription: Inscription, day: Day) -> Bool {

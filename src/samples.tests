@@ -2,6 +2,9 @@
 import ./calendar { Day, Sign }
 import ./inscription { Inscription }
 
+pub type NearbyDay = Int where -3_000_000 <= it <= 3_000_000
+pub type Margin = Int where 0 <= it <= 1000
+
 // What has happened to one sign. A number says how far off a false reading is.
 pub type Wear = lost | clear | unsure(u8) | misread(u8)
 

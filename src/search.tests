@@ -1,8 +1,5 @@
 import ./notation
-import ./samples { Wear }
-
-type NearbyDay = Int where -3_000_000 <= it <= 3_000_000
-type Margin = Int where 0 <= it <= 1000
+import ./samples { Margin, NearbyDay, Wear }
 
 const era = Span { first: 0, last: 1_872_000 }
 

@@ -1,0 +1,122 @@
+// Finds which signs conflict when no day fits.
+import ./calendar { Day, Sign, round_days }
+import ./inscription { Inscription, agrees, could_be }
+import ./search { Span }
+
+pub spec fn nothing_fits(date: Inscription, span: Span) -> Bool {
+  every day in span.first..=span.last { not could_be(date, day) }
+}
+
+pub spec fn fits_apart_from(date: Inscription, spared: Sign, day: Day) -> Bool {
+  every sign: Sign { sign == spared or agrees(date, sign, day) }
+}
+
+// Whether `part` is `whole` with some of its signs left out.
+pub spec fn is_part_of(part: Inscription, whole: Inscription) -> Bool {
+  every sign: Sign {
+    part.is_lost(sign) or part.readings(sign) == whole.readings(sign)
+  }
+}
+
+spec fn is_needed(signs: Inscription, sign: Sign, span: Span) -> Bool {
+  any day in span.first..=span.last { fits_apart_from(signs, sign, day) }
+}
+
+// No day of the span has all these signs, but if any one is left out, some day has the rest.
+pub spec fn is_conflict(signs: Inscription, span: Span) -> Bool {
+  nothing_fits(signs, span)
+    and every sign: Sign { signs.is_lost(sign) or is_needed(signs, sign, span) }
+}
+
+fn has_fit(date: Inscription, span: Span) -> Bool {
+  claim result == not nothing_fits(date, span)
+
+  search.first_fit(date, span.first, span.last + 1) is not none
+}
+
+// Returns conflicts that have no sign in common, until the signs that are left fit some day.
+pub fn find(date: Inscription, span: Span) -> List<Inscription> {
+  claim result.is_empty() == not nothing_fits(date, span)
+  claim every conflict in result { is_part_of(conflict, date) and is_conflict(conflict, span) }
+
+  var found = List<Inscription>(), rest = date
+  while not has_fit(rest, span) {
+    invariant is_part_of(rest, date)
+    invariant if found.is_empty() { rest == date } else { nothing_fits(date, span) }
+    invariant every conflict in found { is_part_of(conflict, date) and is_conflict(conflict, span) }
+
+    conflict = plainest_conflict(rest, span)
+    for sign in conflict.surviving() {
+      invariant is_part_of(rest, date)
+
+      rest.read_as(sign, [])
+    }
+
+    found.push(conflict)
+  }
+
+  found
+}
+
+// Which conflict is left depends on the order in which signs are dropped. Dropping the Long Count
+// first uncovers signs that can never meet. Dropping it last uncovers one that's outside the span.
+fn plainest_conflict(date: Inscription, span: Span) -> Inscription {
+  proved require nothing_fits(date, span)
+  claim is_part_of(result, date) and is_conflict(result, span)
+
+  from_front = drop_bystanders(date, span, Sign.all)
+  if can_never_meet(from_front) { return from_front }
+
+  from_back = drop_bystanders(date, span, Sign.all.reversed())
+  if from_front.surviving().size < from_back.surviving().size { from_front } else { from_back }
+}
+
+fn drop_bystanders(date: Inscription, span: Span, order: [Sign]) -> Inscription {
+  proved require nothing_fits(date, span), every sign: Sign { order.has(sign) }
+  claim is_part_of(result, date) and is_conflict(result, span)
+
+  var kept = date
+  for at, sign in order {
+    invariant is_part_of(kept, date) and nothing_fits(kept, span)
+    invariant every tried in order[..at] { kept.is_lost(tried) or is_needed(kept, tried, span) }
+
+    if not kept.is_lost(sign) {
+      fewer = kept.without(sign)
+      if not has_fit(fewer, span) { kept = fewer }
+    }
+  }
+
+  kept
+}
+
+// Returns true for signs that no span could reconcile, such as Ajaw and the month day 9.
+pub fn can_never_meet(signs: Inscription) -> Bool {
+  claim if result {
+    every day: Day { not could_be(signs, day) }
+  }
+
+  if not repeats_each_round(signs) { return false }
+  prove every day: Day {
+    could_be(signs, day) == could_be(signs, day.floor_mod(round_days))
+  } by {
+    one_round_is_like_another(signs, day)
+  }
+
+  not has_fit(signs, Span { first: 0, last: round_days - 1 })
+}
+
+// The k'in repeats with the Calendar Round too, since it turns with the day name.
+fn repeats_each_round(date: Inscription) -> Bool {
+  date.is_lost(:baktun) and date.is_lost(:katun) and date.is_lost(:tun) and date.is_lost(:winal)
+}
+
+proof fn one_round_is_like_another(date: Inscription, day: Day) {
+  require repeats_each_round(date)
+  claim could_be(date, day) == could_be(date, day.floor_mod(round_days))
+
+  spec twin = day.floor_mod(round_days)
+  prove day.floor_mod(13) == twin.floor_mod(13)
+  prove day.floor_mod(20) == twin.floor_mod(20)
+  prove day.floor_mod(365) == twin.floor_mod(365)
+  prove every sign: Sign { agrees(date, sign, day) == agrees(date, sign, twin) }
+}

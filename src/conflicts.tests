@@ -1,0 +1,61 @@
+import ./notation
+import ./samples { Margin, NearbyDay, Wear }
+
+const era = Span { first: 0, last: 1_872_000 }
+const classic = Span { first: 8 * 144_000, last: 11 * 144_000 - 1 }
+
+fn conflicts_in(date: Str, span: Span) -> List<List<Sign>> {
+  find(notation.parse_date(date), span).map(conflict => conflict.surviving())
+}
+
+test "a date that fits has no conflict" {
+  expect conflicts_in("9.12.11.5.18 6 Etz'nab 11 Yax", era) == []
+}
+
+test "the other signs of a full date aren't blamed for a pair that can never meet" {
+  expect conflicts_in("9.12.11.5.18 6 Etz'nab 12 Yax", era) == [[:day_name, :month_day]]
+  expect conflicts_in("9.12.11.5.18 6 Ajaw ? Yax", era) == [[:kin, :day_name]]
+  expect conflicts_in("9.?.?.?.? 6 ? 5-19 Wayeb", era) == [[:month_day, :month]]
+}
+
+test "a bak'tun outside the span is blamed alone" {
+  expect conflicts_in("13.0.0.0.0 ? Ajaw 3 ?", classic) == [[:baktun]]
+
+  // No Classic day has the rest of this date either, which is a second conflict.
+  expect conflicts_in("13.0.0.0.0 4 Ajaw 3 K'ank'in", classic)
+    == [[:baktun], [:tun, :winal, :day_number, :month_day]]
+}
+
+test "a Long Count can conflict with a day number" {
+  expect conflicts_in("9.12.11.5.18 7 Etz'nab ? ?", era)
+    == [[:baktun, :katun, :tun, :winal, :kin, :day_number]]
+}
+
+test "two separate conflicts are both found" {
+  expect conflicts_in("9.?.?.?.1 ? Ajaw 9 Wayeb", era) == [[:month_day, :month], [:kin, :day_name]]
+}
+
+test "signs that only miss the span aren't called impossible" {
+  expect can_never_meet(notation.parse_date("?.?.?.?.? ? Ajaw 9 ?"))
+  expect not can_never_meet(notation.parse_date("?.?.?.?.? 3 Kawak 7 Kumk'u"))
+  expect not can_never_meet(notation.parse_date("19.?.?.?.? ? ? ? ?"))
+}
+
+test "trying every day bears out each conflict" (day: NearbyDay, wear: [Wear; 9], margin: Margin) {
+  date = samples.worn(day, wear)
+  span = Span { first: day - margin, last: day + margin }
+  var unblamed = date.surviving()
+  for conflict in find(date, span) {
+    signs = conflict.surviving()
+    expect samples.fitting_days(date, signs, span.first, span.last) == []
+    for spared in signs {
+      others = signs.filter(sign => sign != spared)
+      expect unblamed.has(spared)
+        and samples.fitting_days(date, others, span.first, span.last) != []
+    }
+
+    unblamed.retain(sign => not signs.has(sign))
+  }
+
+  expect samples.fitting_days(date, unblamed, span.first, span.last) != []
+}
