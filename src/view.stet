@@ -3,6 +3,7 @@ import extra/term_ui as ui
 import extra/tui { Style }
 import ./app { App }
 import ./calendar
+import ./gregorian
 import ./strips
 
 const roll_interval = 25ms
@@ -58,7 +59,7 @@ fn strips_height(rows: Size) -> Size { strips.fixed_rows + 2 * (rows / 6 - 2).cl
 fn heading(app: App) {
   ui.row(gap: 2, padding: (1, 0), () => {
     ui.label(calendar.full_date(app.day), style: Style { bold: true })
-    ui.label("day {app.day.with_commas()}", align: :right, width: :fill)
+    ui.label("day {app.day.with_commas()} · {gregorian.date(app.day)}", align: :right, width: :fill)
   })
 }
 

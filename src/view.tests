@@ -70,6 +70,11 @@ test "the strips roll through the days between, and the heading is there at once
   expect student.strips() == "13 0 0 9 0 2 Ajaw 3 Ch'en"
 }
 
+test "the heading gives the day's number and its Gregorian date" {
+  var student = Student.new()
+  expect student.press("T").contains("day -360 · 16 Aug 3115 BCE")
+}
+
 test "the rows around the middle are the neighboring teeth" {
   var student = Student.new()
   rows = student.press("wDDD").lines().map(line => line.words().list().join(" "))
