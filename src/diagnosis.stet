@@ -1,8 +1,9 @@
 // Works out what to tell the student when no day fits.
-import ./calendar { Day, Sign, Value, baktun_days }
+import ./calendar { Day, Sign, Value }
 import ./conflicts { fits_apart_from, is_conflict, is_part_of, nothing_fits }
 import ./inscription { Inscription, could_be }
 import ./search { Span }
+import ./spans { Preset }
 
 pub data Conflict { signs: Inscription, can_never_meet: Bool }
 
@@ -107,9 +108,10 @@ fn values_that_fit(date: Inscription, span: Span, sign: Sign) -> List<Value> {
   }
 }
 
-// Looks through the days that five places can write, beginning with those since creation.
+// Looks through the widest preset, beginning with the days since creation.
 fn fit_in_either_era(date: Inscription) -> Day? {
   claim if result is some(day) { could_be(date, day) }
 
-  search.first_fit(date, 0, 20 * baktun_days) else search.first_fit(date, -13 * baktun_days, 0)
+  widest = Preset.both_eras
+  search.first_fit(date, 0, widest.last + 1) else search.first_fit(date, widest.first, 0)
 }

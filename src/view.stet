@@ -1,9 +1,11 @@
-// The screen as a whole, and the keys that turn the strips.
+// The screen as a whole, and the keys that turn the strips and choose the span.
 import extra/term_ui as ui
 import extra/tui { Style }
 import ./app { App }
 import ./calendar
 import ./gregorian
+import ./results_view
+import ./spans
 import ./strips
 
 const roll_interval = 25ms
@@ -43,12 +45,19 @@ pub fn show(edit app: App) {
       )
     })
 
-    ui.spacer()
+    results_view.show(edit app)
     key_line(turning_help)
-    key_line([("o", "day zero"), ("q", "quit")])
+    key_line([
+      ("↑↓", "browse"),
+      ("Enter", "pick"),
+      ("s [ ]", "span"),
+      ("o", "day zero"),
+      ("q", "quit"),
+    ])
   })
 
   turning_keys(edit app)
+  span_keys(edit app)
   if ui.is_pressed(:char('q')) { ui.quit() }
   if app.is_rolling() and ui.every("roll", roll_interval) { app.roll() }
 }
@@ -72,6 +81,12 @@ fn turning_keys(edit app: App) {
   if ui.is_pressed(:right) { app.turn(1) }
   if ui.is_pressed(:left) { app.turn(-1) }
   if ui.is_pressed(:char('o')) { app.turn_to(0) }
+}
+
+fn span_keys(edit app: App) {
+  if ui.is_pressed(:char('s')) { app.set_span(spans.next(app.matches.span)) }
+  if ui.is_pressed(:char('[')) { app.start_span_here() }
+  if ui.is_pressed(:char(']')) { app.end_span_here() }
 }
 
 // Shows a row of keys, each with what it does.

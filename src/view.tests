@@ -1,5 +1,7 @@
 // These tests type at the view, which a Session runs with no terminal.
 
+const down = "\x1b[B"
+const end = "\x1b[F"
 const left = "\x1b[D"
 const right = "\x1b[C"
 
@@ -81,6 +83,32 @@ test "the rows around the middle are the neighboring teeth" {
   expect rows[4] == "12 19 19 17 16 7 Kib ┣━━┃ 4 Wayeb"
   expect rows[5] == "13 0 0 0 17 8 Kaban ┃━━┫ 0 Pop"
   expect rows[6] == "1 1 1 1 18 9 Etz'nab ┣━━┃ 1 Pop"
+}
+
+test "picking a match turns every strip to it, and browsing alone doesn't" {
+  var student = Student.new()
+  expect student.press("{down}{down}").contains("1,872,001 days fit")
+  expect student.strips() == "13 0 0 0 0 4 Ajaw 8 Kumk'u"
+  expect student.press("\r").contains("▸ 13.0.0.0.2")
+  expect student.strips() == "13 0 0 0 2 6 Ik' 10 Kumk'u"
+  expect strips_after("{end}\r") == "13 0 0 0 0 4 Ajaw 3 K'ank'in"
+}
+
+test "s goes around the preset spans" {
+  var student = Student.new()
+  expect student.press("s").contains("Classic: 8.12.0.0.0 (278 CE) to 10.4.0.0.0 (909 CE)")
+  expect student.press("s").contains("Late Classic: 9.8.0.0.0 (593 CE) to 10.4.0.0.0")
+  expect student.press("s").contains("4,752,000 days fit")
+  expect student.press("s").contains("Creation to 2012")
+}
+
+test "the brackets set the span's ends to the day on the strips" {
+  var student = Student.new()
+  screen = student.press("{end}W[ww]")
+  expect screen.contains("41 days fit")
+    and screen.contains("Span: 12.19.19.17.0 (3114 BCE) to 13.0.0.1.0")
+  expect student.press("t[").contains("1 day fits") and student.app.matches.at(0) == 380
+  expect student.press("o]").contains("1 day fits") and student.app.matches.at(0) == 0
 }
 
 test "a screen of any size can be drawn" (columns: u8, rows: u8) {

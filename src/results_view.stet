@@ -1,0 +1,46 @@
+// The panel that lists the days that fit.
+import extra/term_ui as ui
+import extra/tui { Style }
+import ./app { App }
+import ./calendar { Day }
+import ./gregorian
+import ./search { Span }
+import ./spans
+
+pub fn show(edit app: App) {
+  count = app.matches.size
+  title = if count == 1 { "1 day fits" } else { "{count.with_commas()} days fit" }
+  ui.panel(title, height: :fill, padding: (1, 0), () => {
+    ui.label(describe_span(app.matches.span), style: Style { dim: true })
+    match_list(edit app)
+  })
+}
+
+fn describe_span(span: Span) -> Text {
+  title = spans.preset_of(span)?.title else "Span"
+  "{title}: {describe_day(span.first)} to {describe_day(span.last)}"
+}
+
+// The year tells apart two days that have the same Long Count.
+fn describe_day(day: Day) -> Text { "{calendar.long_count(day)} ({gregorian.year(day)})" }
+
+fn match_list(edit app: App) {
+  selected = ui.list("matches", app.matches.size, app.selected, position => {
+    day = app.matches.at(position)
+    ui.row(gap: 1, () => {
+      mark = if day == app.day { "▸" } else { " " }
+      ui.label("{mark} {calendar.long_count(day)}", width: :fixed(20))
+      ui.label(calendar.calendar_round(day), width: :fixed(24))
+      ui.label(gregorian.date(day), align: :right, width: :fixed(16))
+      ui.label(
+        "#{(position + 1).with_commas()}",
+        style: Style { dim: true },
+        align: :right,
+        width: :fill,
+      )
+    })
+  })
+
+  if selected != app.selected { app.select(selected) }
+  if ui.is_pressed(:enter) { app.pick() }
+}
