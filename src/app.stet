@@ -1,5 +1,6 @@
 // The program's state, and what the student can do to it. It knows nothing about the screen.
 import ./calendar { Day }
+import ./entry { Entry }
 import ./inscription { Inscription, could_be }
 import ./search { Matches, Span }
 import ./spans { Preset }
@@ -12,6 +13,8 @@ pub type App {
   // The inscription and the span are kept only in here, so the matches can't fall behind them.
   pub readonly matches: Matches,
   pub readonly selected: Size = 0,
+  // This is none unless the student is typing signs.
+  pub entry: Entry? = none,
 }
   claim @selected < @matches.size or @selected == 0
 
@@ -49,6 +52,12 @@ pub fn App.search(edit self, date: Inscription, span: Span) {
   if date == @matches.inscription and span == @matches.span { return }
   @selected = 0
   @matches = Matches.new(date, span)
+}
+
+pub fn App.set_inscription(edit self, date: Inscription) {
+  claim @matches.inscription == date and @matches.span == old @matches.span
+
+  @search(date, @matches.span)
 }
 
 pub fn App.set_span(edit self, span: Span) {

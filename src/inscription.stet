@@ -1,4 +1,5 @@
 // What survives of a date, and what it means for a day to fit that.
+import arrays
 import ./calendar { Day, Sign, Value }
 
 // The values that a sign might have. A sign that's lost has none listed, and could be anything.
@@ -11,6 +12,11 @@ pub fn Inscription.new() -> Inscription {
   claim every sign: Sign { result.is_lost(sign) }
 
   Inscription { by_sign: [[], [], [], [], [], [], [], [], []] }
+}
+
+// Returns this day's date with nothing worn away.
+pub fn Inscription.of_day(day: Day) -> Inscription {
+  Inscription { by_sign: arrays.map(Sign.all, sign => [sign.on(day)]) }
 }
 
 pub fn Inscription.readings(self, sign: Sign) -> [Value] { @by_sign[Int(sign)] }

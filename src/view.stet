@@ -4,6 +4,7 @@ import extra/tui { Style }
 import ./app { App }
 import ./calendar
 import ./gregorian
+import ./inscription_view
 import ./results_view
 import ./spans
 import ./strips
@@ -34,6 +35,24 @@ const turning_help: [(Str, Str)] = [
   ("Shift", "back"),
 ]
 
+const searching_help: [(Str, Str)] = [
+  ("e", "enter signs"),
+  ("s [ ]", "span"),
+  ("↑↓", "browse"),
+  ("Enter", "pick"),
+  ("x", "clear"),
+  ("q", "quit"),
+]
+
+const typing_help: [(Str, Str)] = [
+  (". Space →", "next sign"),
+  ("←", "previous"),
+  ("/", "another reading"),
+  ("?", "lost"),
+]
+
+const finishing_help: [(Str, Str)] = [("Enter", "done"), ("Esc", "leave this sign as it was")]
+
 // This runs again after every key or timer, so it changes the state only inside a handler.
 pub fn show(edit app: App) {
   ui.with_size((_columns, rows) => {
@@ -45,15 +64,15 @@ pub fn show(edit app: App) {
       )
     })
 
+    inscription_view.show(edit app)
     results_view.show(edit app)
-    key_line(turning_help)
-    key_line([
-      ("↑↓", "browse"),
-      ("Enter", "pick"),
-      ("s [ ]", "span"),
-      ("o", "day zero"),
-      ("q", "quit"),
-    ])
+    if app.entry is none {
+      key_line(turning_help)
+      key_line(searching_help)
+    } else {
+      key_line(typing_help)
+      key_line(finishing_help)
+    }
   })
 
   turning_keys(edit app)

@@ -1,5 +1,9 @@
 // These tests type at the view, which a Session runs with no terminal.
+import ./inscription { Inscription }
+import ./notation
 
+const delete = "\x1b[3~"
+const escape = "\x1b"
 const down = "\x1b[B"
 const end = "\x1b[F"
 const left = "\x1b[D"
@@ -18,7 +22,7 @@ fn Student.frame(edit self) -> tui.Frame {
 
 // Types the keys, waits for the strips to come to rest, and returns what's on the screen.
 fn Student.press(edit self, keys: Str) -> Text {
-  @session.send_keys(keys)
+  @session.send_keys(keys, uses_alt: false)
   _ = @frame()
   while @app.is_rolling() {
     @session.advance(roll_interval)
@@ -37,6 +41,12 @@ fn strips_after(keys: Str) -> Text {
   var student = Student.new()
   _ = student.press(keys)
   student.strips()
+}
+
+fn inscription_after(keys: Str) -> Inscription {
+  var student = Student.new()
+  _ = student.press(keys)
+  student.app.matches.inscription
 }
 
 test "the strips start at the creation date" {
@@ -109,6 +119,53 @@ test "the brackets set the span's ends to the day on the strips" {
     and screen.contains("Span: 12.19.19.17.0 (3114 BCE) to 13.0.0.1.0")
   expect student.press("t[").contains("1 day fits") and student.app.matches.at(0) == 380
   expect student.press("o]").contains("1 day fits") and student.app.matches.at(0) == 0
+}
+
+test "a date is typed as it's written, and its letters don't turn the strips or quit" {
+  var student = Student.new()
+  screen = student.press("e9.10-15.?..? 6  etz 11 yax\r")
+  expect screen.contains("2 days fit") and screen.contains("9.15.4.0.18")
+  expect student.app.day == 0 and student.app.entry is none
+  expect student.press("\r").contains("fits the day on the strips")
+  expect student.strips() == "9 12 11 5 18 6 Etz'nab 11 Yax"
+  _ = student.press("eq")
+  expect not student.session.has_quit()
+}
+
+test "a sign can be replaced, added to, mended or lost" {
+  typed = "e9.12.11.5.18\r"
+  expect inscription_after("{typed}e{right}3\r") == notation.parse_date("9.3.11.5.18 ? ? ? ?")
+  expect inscription_after("{typed}e\t/3\r") == notation.parse_date("9.3/12.11.5.18 ? ? ? ?")
+  expect inscription_after("{typed}e.\x7f4\r") == notation.parse_date("9.14.11.5.18 ? ? ? ?")
+  expect inscription_after("{typed}e{delete}.?\r") == notation.parse_date("?.?.11.5.18 ? ? ? ?")
+  expect inscription_after("{typed}e{left}pop\r") == notation.parse_date("9.12.11.5.18 ? ? ? Pop")
+  expect inscription_after("{typed}e8{escape}") == inscription_after(typed)
+  expect inscription_after("{typed}x") == Inscription.new()
+}
+
+test "a sign that can't be read stays open until it's mended" {
+  var student = Student.new()
+  expect student.press("e...18\r").contains("The winal is a number from 0 to 17.")
+  expect student.app.matches.inscription == Inscription.new()
+  expect not student.press("\x7f7\r").contains("The winal is")
+  expect student.app.matches.inscription == notation.parse_date("?.?.?.17.? ? ? ? ?")
+}
+
+test "a paste is typed, as far as its first mistake" {
+  date = "9.12.11.5.18 6 Etz'nab 11 Yax"
+  expect inscription_after("e\x1b[200~{date}\r\n\x1b[201~") == notation.parse_date(date)
+  expect inscription_after("e\x1b[200~9.1/.2.5\x1b[201~")
+    == notation.parse_date("9.?.?.?.? ? ? ? ?")
+}
+
+test "c copies the day on the strips, ready to be damaged" {
+  expect inscription_after("dc") == notation.parse_date("13.0.0.0.1 5 Imix 9 Kumk'u")
+}
+
+test "readings that don't fit below their strip are counted, and shown in full in the entry" {
+  var student = Student.new()
+  expect student.press("e1/3/5/7/9\r").contains("+3…")
+  expect student.press("e").contains("bak'tun: 1/3/5/7/9")
 }
 
 test "a screen of any size can be drawn" (columns: u8, rows: u8) {

@@ -1,0 +1,103 @@
+// The panel that shows each sign's readings below its strip, and the keys that enter them.
+import extra/term_ui as ui
+import extra/tui { Event, Frame, Run, Style }
+import ./app { App }
+import ./calendar { Sign }
+import ./entry { Entry }
+import ./inscription { Inscription }
+import ./notation
+import ./strips
+
+// A sign's readings are stacked, in at most this many rows.
+const max_rows = 3
+
+pub fn show(edit app: App) {
+  date = app.matches.inscription
+  border = if app.entry is none { Style {} } else { ui.theme().focus }
+  ui.panel(title(app), border_style: border, () => {
+    most = Sign.all.map(sign => cell_rows(date, sign).size).max() else panic("there are no signs")
+    ui.canvas(height: :fixed(most), (edit frame) => draw_readings(edit frame, app))
+    if app.entry is some(current) { ui.column(padding: (1, 0), () => prompt(current, date)) }
+  })
+
+  ui.intercept_keys(event => handle_entry_event(edit app, event))
+  if ui.is_pressed(:char('e')) { app.entry = Entry.new() }
+  if ui.is_pressed(:char('c')) { app.set_inscription(Inscription.of_day(app.day)) }
+  if ui.is_pressed(:char('x')) { app.set_inscription(Inscription.new()) }
+}
+
+fn title(app: App) -> Text {
+  date = app.matches.inscription
+  if app.entry is none and date.surviving().is_empty() {
+    return "Inscription: press e to enter one"
+  }
+
+  if app.entry is none and date.fits(app.day) { return "Inscription: fits the day on the strips" }
+  "Inscription"
+}
+
+fn cell_rows(date: Inscription, sign: Sign) -> List<Text> {
+  parts = notation.parts(sign, date.readings(sign))
+  if parts.size <= max_rows { return parts }
+
+  var rows = copy parts[..max_rows - 1]
+  rows.push("+{parts.size - rows.size}…")
+  rows
+}
+
+fn draw_readings(edit frame: Frame, app: App) {
+  date = app.matches.inscription
+  for sign in Sign.all {
+    is_lost = date.is_lost(sign)
+    style = Style { bold: not is_lost, dim: is_lost, reverse: app.entry?.sign == sign }
+    for row, text in cell_rows(date, sign) { strips.put_cell(edit frame, sign, row, text, style) }
+  }
+}
+
+fn prompt(current: Entry, date: Inscription) {
+  sign = current.sign
+  var runs: List<Run> = [Run { text: "{sign.title}: ", style: Style { bold: true } }]
+  if current.draft is some(text) {
+    runs.push(Run { text: "{text}▏" })
+  } else {
+    runs.push(Run { text: notation.write(sign, date.readings(sign)), style: Style { dim: true } })
+  }
+
+  ui.styled_text(runs)
+  ui.column(height: :fixed(2), () => {
+    if current.mistake is some(mistake) {
+      ui.text(mistake.message(), style: ui.theme().error)
+    } else {
+      ui.text(hint(sign), style: Style { dim: true })
+    }
+  })
+}
+
+fn hint(sign: Sign) -> Text {
+  if sign.has_names() {
+    return sign.values().map(value => sign.spell(value)).join(" ")
+  }
+
+  "A number from {sign.lowest} to {sign.highest}. Type 6/8 for either, 6-8 for a range, or ? if it's lost."
+}
+
+// While an entry is open it takes every plain key, so that typing a name doesn't turn the strips.
+fn handle_entry_event(edit app: App, event: Event) -> Bool {
+  var current = app.entry else return false
+  var date = copy app.matches.inscription, is_done = false
+  match event {
+    :paste(text) => current.paste(text, edit date)
+    :key(:char(char), :plain) => current.type_char(char, edit date)
+    :key(:left, _) | :key(:tab, :shift) => current.move(-1, edit date)
+    :key(:right, _) | :key(:tab, _) => current.move(1, edit date)
+    :key(:backspace, _) => current.backspace(date)
+    :key(:delete, _) => current.mark_lost(edit date)
+    :key(:enter, _) => is_done = current.accept(edit date)
+    :key(:escape, _) => is_done = true
+    else => return false
+  }
+
+  app.entry = if is_done { none } else { current }
+  app.set_inscription(date)
+  true
+}
