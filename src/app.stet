@@ -1,5 +1,6 @@
 // The program's state, and what the student can do to it. It knows nothing about the screen.
 import ./calendar { Day }
+import ./diagnosis { Diagnosis, diagnose }
 import ./entry { Entry }
 import ./inscription { Inscription, could_be }
 import ./search { Matches, Span }
@@ -12,14 +13,18 @@ pub type App {
   pub readonly passing: Day = 0,
   // The inscription and the span are kept only in here, so the matches can't fall behind them.
   pub readonly matches: Matches,
+  pub readonly diagnosis: Diagnosis?,
   pub readonly selected: Size = 0,
   // This is none unless the student is typing signs.
   pub entry: Entry? = none,
 }
+  claim @diagnosis == diagnose(@matches.inscription, @matches.span)
   claim @selected < @matches.size or @selected == 0
 
 pub fn App.new() -> App {
-  App { matches: Matches.new(Inscription.new(), Preset.creation_to_2012.span()) }
+  date = Inscription.new()
+  span = Preset.creation_to_2012.span()
+  App { matches: Matches.new(date, span), diagnosis: diagnose(date, span) }
 }
 
 // Turns every strip forward, or backward if `days` is negative.
@@ -52,6 +57,7 @@ pub fn App.search(edit self, date: Inscription, span: Span) {
   if date == @matches.inscription and span == @matches.span { return }
   @selected = 0
   @matches = Matches.new(date, span)
+  @diagnosis = diagnose(date, span)
 }
 
 pub fn App.set_inscription(edit self, date: Inscription) {

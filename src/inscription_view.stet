@@ -3,6 +3,7 @@ import extra/term_ui as ui
 import extra/tui { Event, Frame, Run, Style }
 import ./app { App }
 import ./calendar { Sign }
+import ./diagnosis_view
 import ./entry { Entry }
 import ./inscription { Inscription }
 import ./notation
@@ -16,7 +17,8 @@ pub fn show(edit app: App) {
   border = if app.entry is none { Style {} } else { ui.theme().focus }
   ui.panel(title(app), border_style: border, () => {
     most = Sign.all.map(sign => cell_rows(date, sign).size).max() else panic("there are no signs")
-    ui.canvas(height: :fixed(most), (edit frame) => draw_readings(edit frame, app))
+    height = most + if app.diagnosis is none { 0 } else { 1 }
+    ui.canvas(height: :fixed(height), (edit frame) => draw_readings(edit frame, app))
     if app.entry is some(current) { ui.column(padding: (1, 0), () => prompt(current, date)) }
   })
 
@@ -49,9 +51,20 @@ fn draw_readings(edit frame: Frame, app: App) {
   date = app.matches.inscription
   for sign in Sign.all {
     is_lost = date.is_lost(sign)
-    style = Style { bold: not is_lost, dim: is_lost, reverse: app.entry?.sign == sign }
-    for row, text in cell_rows(date, sign) { strips.put_cell(edit frame, sign, row, text, style) }
+    var rows = cell_rows(date, sign), style = Style { bold: not is_lost, dim: is_lost }
+    if conflict_with(app, sign) is some(position) {
+      rows.push(diagnosis_view.mark(position))
+      style = diagnosis_view.conflict_style
+    }
+
+    style.reverse = app.entry?.sign == sign
+    for row, text in rows { strips.put_cell(edit frame, sign, row, text, style) }
   }
+}
+
+fn conflict_with(app: App, sign: Sign) -> Size? {
+  found = try app.diagnosis
+  found.conflicts.find_where(conflict => not conflict.signs.is_lost(sign))
 }
 
 fn prompt(current: Entry, date: Inscription) {

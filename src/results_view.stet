@@ -1,19 +1,30 @@
-// The panel that lists the days that fit.
+// The panel that lists the days that fit, or says why there are none.
 import extra/term_ui as ui
 import extra/tui { Style }
 import ./app { App }
 import ./calendar { Day }
+import ./diagnosis_view
 import ./gregorian
 import ./search { Span }
 import ./spans
 
 pub fn show(edit app: App) {
-  count = app.matches.size
-  title = if count == 1 { "1 day fits" } else { "{count.with_commas()} days fit" }
-  ui.panel(title, height: :fill, padding: (1, 0), () => {
+  ui.panel(title(app.matches.size), height: :fill, padding: (1, 0), () => {
     ui.label(describe_span(app.matches.span), style: Style { dim: true })
-    match_list(edit app)
+    if app.diagnosis is some(found) {
+      diagnosis_view.show(found, app.matches.inscription)
+    } else {
+      match_list(edit app)
+    }
   })
+}
+
+fn title(count: Size) -> Text {
+  match count {
+    0 => "No day fits"
+    1 => "1 day fits"
+    else => "{count.with_commas()} days fit"
+  }
 }
 
 fn describe_span(span: Span) -> Text {

@@ -1,4 +1,5 @@
 // These tests type at the view, which a Session runs with no terminal.
+import ./calendar { Sign }
 import ./inscription { Inscription }
 import ./notation
 
@@ -47,6 +48,13 @@ fn inscription_after(keys: Str) -> Inscription {
   var student = Student.new()
   _ = student.press(keys)
   student.app.matches.inscription
+}
+
+// Returns the signs that have a conflict's mark below them, on a screen of 80 columns.
+fn marked_signs(screen: Str) -> List<Sign> {
+  marks = screen.lines()[11].char_list()
+  edges = [1, 9, 17, 25, 33, 41, 48, 60, 69, 79]
+  Sign.all.filter(sign => marks[edges[Int(sign)]..edges[Int(sign) + 1]].has('✗'))
 }
 
 test "the strips start at the creation date" {
@@ -166,6 +174,45 @@ test "readings that don't fit below their strip are counted, and shown in full i
   var student = Student.new()
   expect student.press("e1/3/5/7/9\r").contains("+3…")
   expect student.press("e").contains("bak'tun: 1/3/5/7/9")
+}
+
+test "signs that conflict are named and marked, and the correction clears them" {
+  var student = Student.new()
+  screen = student.press("e9.12.11.5.18 6 etz 12 yax\r")
+  expect screen.contains("No day fits")
+    and screen.contains("A day fits if month day 12 is really 11.")
+  expect screen.contains("✗1 No day ever has day name Etz'nab together with month day 12.")
+  expect marked_signs(screen) == [:day_name, :month_day]
+
+  _ = student.press("\r")
+  expect student.app.day == 0
+
+  mended = student.press("e{left}{left}11\r")
+  expect mended.contains("1 day fits") and not mended.contains("✗")
+}
+
+test "a date that only misses the span says so" {
+  var student = Student.new()
+  screen = student.press("se7.16.3.2.13\r")
+  expect screen.contains("✗1 No day in this span has bak'tun 7.")
+    and marked_signs(screen) == [:baktun]
+  expect screen.contains("Or widen the span: 7.16.3.2.13 6 Ben 16 Xul (36 BCE) fits.")
+  expect student.press("ss").contains("2 days fit")
+}
+
+test "every suspect of a long conflict is in sight on a small screen" {
+  var student = Student.new()
+  screen = student.press("e9.12.11.5.18 7 etz\r").replace("│", " ").words().list().join(" ")
+  expect screen.contains("if bak'tun 9 is really 8, or k'atun 12 is really 5/18, or tun 11 is")
+  expect screen.contains("or day number 7 is really 6.")
+}
+
+test "two misreadings are both pointed out" {
+  var student = Student.new()
+  screen = student.press("e....1..ajaw.9.wayeb\r")
+  expect screen.contains("✗1 No day ever has month day 9 together with month Wayeb.")
+  expect screen.contains("✗2 No day ever has k'in 1 together with day name Ajaw.")
+  expect screen.contains("No one change of reading")
 }
 
 test "a screen of any size can be drawn" (columns: u8, rows: u8) {
