@@ -3,6 +3,7 @@ import ./calendar { Day }
 import ./diagnosis { Diagnosis, diagnose }
 import ./entry { Entry }
 import ./inscription { Inscription, could_be }
+import ./practice { exercises }
 import ./search { Matches, Span }
 import ./spans { Preset }
 
@@ -17,6 +18,8 @@ pub type App {
   pub readonly selected: Size = 0,
   // This is none unless the student is typing signs.
   pub entry: Entry? = none,
+  // The position of the exercise that the inscription began as, if it did.
+  pub readonly exercise: Size? = none,
 }
   claim @diagnosis == diagnose(@matches.inscription, @matches.span)
   claim @selected < @matches.size or @selected == 0
@@ -64,6 +67,18 @@ pub fn App.set_inscription(edit self, date: Inscription) {
   claim @matches.inscription == date and @matches.span == old @matches.span
 
   @search(date, @matches.span)
+}
+
+// Leaves any exercise behind, which mending its signs doesn't.
+pub fn App.start_afresh(edit self, date: Inscription) {
+  @exercise = none
+  @set_inscription(date)
+}
+
+pub fn App.next_exercise(edit self) {
+  position = if @exercise is some(current) { (current + 1) % exercises.size } else { 0 }
+  @exercise = position
+  @search(exercises[position].inscription(), exercises[position].span.span())
 }
 
 pub fn App.set_span(edit self, span: Span) {

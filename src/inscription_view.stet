@@ -7,6 +7,7 @@ import ./diagnosis_view
 import ./entry { Entry }
 import ./inscription { Inscription }
 import ./notation
+import ./practice { exercises }
 import ./strips
 
 // A sign's readings are stacked, in at most this many rows.
@@ -19,23 +20,33 @@ pub fn show(edit app: App) {
     most = Sign.all.map(sign => cell_rows(date, sign).size).max() else panic("there are no signs")
     height = most + if app.diagnosis is none { 0 } else { 1 }
     ui.canvas(height: :fixed(height), (edit frame) => draw_readings(edit frame, app))
-    if app.entry is some(current) { ui.column(padding: (1, 0), () => prompt(current, date)) }
+    ui.column(padding: (1, 0), () => {
+      if app.entry is some(current) {
+        prompt(current, date)
+      } else if app.exercise is some(position) {
+        ui.text(exercises[position].story, style: Style { italic: true })
+      }
+    })
   })
 
   ui.intercept_keys(event => handle_entry_event(edit app, event))
   if ui.is_pressed(:char('e')) { app.entry = Entry.new() }
-  if ui.is_pressed(:char('c')) { app.set_inscription(Inscription.of_day(app.day)) }
-  if ui.is_pressed(:char('x')) { app.set_inscription(Inscription.new()) }
+  if ui.is_pressed(:char('p')) { app.next_exercise() }
+  if ui.is_pressed(:char('c')) { app.start_afresh(Inscription.of_day(app.day)) }
+  if ui.is_pressed(:char('x')) { app.start_afresh(Inscription.new()) }
 }
 
 fn title(app: App) -> Text {
-  date = app.matches.inscription
-  if app.entry is none and date.surviving().is_empty() {
-    return "Inscription: press e to enter one"
+  name = if app.exercise is some(position) {
+    "Practice {position + 1} of {exercises.size}, {exercises[position].title}"
+  } else {
+    "Inscription"
   }
 
-  if app.entry is none and date.fits(app.day) { return "Inscription: fits the day on the strips" }
-  "Inscription"
+  date = app.matches.inscription
+  if app.entry is not none { return name }
+  if date.surviving().is_empty() { return "{name}: press e to enter one, or p to practice" }
+  if date.fits(app.day) { "{name}: fits the day on the strips" } else { name }
 }
 
 fn cell_rows(date: Inscription, sign: Sign) -> List<Text> {

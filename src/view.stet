@@ -36,7 +36,8 @@ const turning_help: [(Str, Str)] = [
 ]
 
 const searching_help: [(Str, Str)] = [
-  ("e", "enter signs"),
+  ("e", "signs"),
+  ("p", "practice"),
   ("s [ ]", "span"),
   ("↑↓", "browse"),
   ("Enter", "pick"),

@@ -215,6 +215,19 @@ test "two misreadings are both pointed out" {
   expect screen.contains("No one change of reading")
 }
 
+test "p goes around the exercises, each with its own span" {
+  var student = Student.new()
+  expect student.press("p").contains("Practice 1 of 5, the Heron Stela")
+  expect student.press("\r").contains("9.14.7.11.6 9 Kimi 19 Xul")
+  expect student.press("ppp").contains("month day 8 is really 7")
+
+  mended = student.press("e{left}{left}7\r")
+  expect mended.contains("a Hasty Field Drawing") and mended.contains("1 day fits")
+  expect student.press("p").contains("Or widen the span: 12.17.4.9.3")
+  expect student.press("p").contains("Practice 1 of 5")
+  expect not student.press("x").contains("Practice")
+}
+
 test "a screen of any size can be drawn" (columns: u8, rows: u8) {
   var student = Student.new((Int(columns), Int(rows)))
   _ = student.press("d")

@@ -1,0 +1,35 @@
+import ./calendar
+import ./diagnosis { Correction }
+import ./search { Matches }
+
+fn answers(exercise: Exercise, span: Preset) -> List<Text> {
+  matches = Matches.new(exercise.inscription(), span.span())
+  List.filled_by(matches.size, position => calendar.long_count(matches.at(position)))
+}
+
+test "the stela has one answer" { expect answers(exercises[0], :classic) == ["9.14.7.11.6"] }
+
+test "the narrower span halves the lintel's answers" {
+  expect answers(exercises[1], :classic).size == 12
+  expect answers(exercises[1], :late_classic).size == 6
+}
+
+test "the altar has thirteen" {
+  expect answers(exercises[2], :late_classic).join(" ")
+    == "9.11.17.1.8 9.11.17.3.7 9.11.17.3.8 9.11.18.2.7 9.12.17.7.7 9.12.17.7.8 9.12.18.6.7 "
+      + "9.12.19.8.8 9.13.17.11.7 9.13.17.11.8 9.13.17.13.7 9.13.17.13.8 9.13.19.12.8"
+}
+
+test "the drawing has one slip" {
+  found = diagnosis.diagnose(exercises[3].inscription(), exercises[3].span.span())
+  expect found?.corrections == [Correction { sign: :month_day, values: [7] }]
+}
+
+test "the tablet is from before creation" {
+  expect answers(exercises[4], exercises[4].span) == []
+  expect answers(exercises[4], :both_eras) == ["12.17.4.9.3"]
+}
+
+test "each story takes one row of a small screen" {
+  expect exercises.all(exercise => exercise.story.char_count() <= 76)
+}
