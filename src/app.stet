@@ -20,6 +20,7 @@ pub type App {
   pub entry: Entry? = none,
   // The position of the exercise that the inscription began as, if it did.
   pub readonly exercise: Size? = none,
+  pub shows_help: Bool = false,
 }
   claim @diagnosis == diagnose(@matches.inscription, @matches.span)
   claim @selected < @matches.size or @selected == 0

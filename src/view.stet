@@ -4,6 +4,7 @@ import extra/tui { Style }
 import ./app { App }
 import ./calendar
 import ./gregorian
+import ./help_view
 import ./inscription_view
 import ./results_view
 import ./spans
@@ -41,7 +42,7 @@ const searching_help: [(Str, Str)] = [
   ("s [ ]", "span"),
   ("↑↓", "browse"),
   ("Enter", "pick"),
-  ("x", "clear"),
+  ("?", "help"),
   ("q", "quit"),
 ]
 
@@ -78,6 +79,7 @@ pub fn show(edit app: App) {
 
   turning_keys(edit app)
   span_keys(edit app)
+  help_view.show(edit app)
   if ui.is_pressed(:char('q')) { ui.quit() }
   if app.is_rolling() and ui.every("roll", roll_interval) { app.roll() }
 }

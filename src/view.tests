@@ -228,6 +228,14 @@ test "p goes around the exercises, each with its own span" {
   expect not student.press("x").contains("Practice")
 }
 
+test "help takes the keys until it's closed" {
+  var student = Student.new()
+  expect student.press("").contains("q quit")
+  expect student.press("?de").contains("Return to day zero")
+  expect not student.press(each(escape, "?", "q", "\r")).contains("Return to day zero")
+  expect student.app.day == 0 and student.app.entry is none and not student.session.has_quit()
+}
+
 test "a screen of any size can be drawn" (columns: u8, rows: u8) {
   var student = Student.new((Int(columns), Int(rows)))
   _ = student.press("d")
