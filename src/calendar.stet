@@ -86,6 +86,8 @@ pub fn Sign.next_move(self, day: Day) -> Day {
 
 // Returns every value that this sign can have, in order.
 pub fn Sign.values(self) -> List<Value> {
+  claim every value: Value { result.has(value) == (@lowest <= value <= @highest) }
+
   List.filled_by(@highest - @lowest + 1, at => Value(@lowest + at))
 }
 

@@ -28,9 +28,11 @@ pub spec fn is_conflict(signs: Inscription, span: Span) -> Bool {
     and every sign: Sign { signs.is_lost(sign) or is_needed(signs, sign, span) }
 }
 
-fn has_fit(date: Inscription, span: Span) -> Bool {
+pub fn has_fit(date: Inscription, span: Span) -> Bool {
   claim result == not nothing_fits(date, span)
 
+  // A diagnosis asks this many times, and signs that never meet would be sought to the very end.
+  if span.last - span.first > round_days and can_never_meet(date) { return false }
   search.first_fit(date, span.first, span.last + 1) is not none
 }
 
@@ -95,23 +97,19 @@ pub fn can_never_meet(signs: Inscription) -> Bool {
     every day: Day { not could_be(signs, day) }
   }
 
-  if not repeats_each_round(signs) { return false }
+  round = signs.without(:baktun).without(:katun).without(:tun).without(:winal)
   prove every day: Day {
-    could_be(signs, day) == could_be(signs, day.floor_mod(round_days))
+    if could_be(signs, day) { could_be(round, day.floor_mod(round_days)) }
   } by {
-    one_round_is_like_another(signs, day)
+    one_round_is_like_another(round, day)
   }
 
-  not has_fit(signs, Span { first: 0, last: round_days - 1 })
+  search.first_fit(round, 0, round_days) is none
 }
 
 // The k'in repeats with the Calendar Round too, since it turns with the day name.
-fn repeats_each_round(date: Inscription) -> Bool {
-  date.is_lost(:baktun) and date.is_lost(:katun) and date.is_lost(:tun) and date.is_lost(:winal)
-}
-
 proof fn one_round_is_like_another(date: Inscription, day: Day) {
-  require repeats_each_round(date)
+  require date.is_lost(:baktun), date.is_lost(:katun), date.is_lost(:tun), date.is_lost(:winal)
   claim could_be(date, day) == could_be(date, day.floor_mod(round_days))
 
   spec twin = day.floor_mod(round_days)

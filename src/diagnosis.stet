@@ -93,25 +93,23 @@ fn corrections(date: Inscription, span: Span) -> List<Correction> {
 fn values_that_fit(date: Inscription, span: Span, sign: Sign) -> List<Value> {
   claim every value: Value { result.has(value) == would_fit(date, span, sign, value) }
 
-  others = date.without(sign)
-  var values = List<Value>(), day = span.first
-  loop {
-    invariant span.first <= day <= span.last + 1
-    invariant every value in values { would_fit(date, span, sign, value) }
-    invariant every past in span.first..day {
-      if could_be(others, past) { values.has(sign.on(past)) }
-    }
+  if not conflicts.has_fit(date.without(sign), span) { return [] }
+  sign.values().filter(value => fits_if_read_as(date, span, sign, value))
+}
 
-    found = search.first_fit(others, day, span.last + 1) else return values.sorted()
-    values.push_unique(sign.on(found))
-    day = found + 1
-  }
+fn fits_if_read_as(date: Inscription, span: Span, sign: Sign, value: Value) -> Bool {
+  claim result == would_fit(date, span, sign, value)
+
+  var mended = copy date
+  mended.read_as(sign, [value])
+  conflicts.has_fit(mended, span)
 }
 
 // Looks through the widest preset, beginning with the days since creation.
 fn fit_in_either_era(date: Inscription) -> Day? {
   claim if result is some(day) { could_be(date, day) }
 
+  if conflicts.can_never_meet(date) { return none }
   widest = Preset.both_eras
   search.first_fit(date, 0, widest.last + 1) else search.first_fit(date, widest.first, 0)
 }
