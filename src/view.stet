@@ -57,7 +57,7 @@ const finishing_help: [(Str, Str)] = [("Enter", "done"), ("Esc", "leave this sig
 
 // This runs again after every key or timer, so it changes the state only inside a handler.
 pub fn show(edit app: App) {
-  ui.with_size((_columns, rows) => {
+  ui.with_size((columns, rows) => {
     heading(app)
     ui.column(padding: (1, 0), () => {
       ui.canvas(
@@ -68,12 +68,14 @@ pub fn show(edit app: App) {
 
     inscription_view.show(edit app)
     results_view.show(edit app)
-    if app.entry is none {
-      key_line(turning_help)
-      key_line(searching_help)
-    } else {
+    if app.entry is not none {
       key_line(typing_help)
       key_line(finishing_help)
+    } else if columns < 80 or rows < 24 {
+      key_line([("?", "help"), ("q", "quit"), ("80×24", "or more shows it all")])
+    } else {
+      key_line(turning_help)
+      key_line(searching_help)
     }
   })
 

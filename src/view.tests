@@ -236,7 +236,12 @@ test "help takes the keys until it's closed" {
   expect student.app.day == 0 and student.app.entry is none and not student.session.has_quit()
 }
 
+test "a small screen says what size it needs" {
+  var student = Student.new((60, 18))
+  expect student.press("").contains("80×24 or more")
+}
+
 test "a screen of any size can be drawn" (columns: u8, rows: u8) {
   var student = Student.new((Int(columns), Int(rows)))
-  _ = student.press("d")
+  _ = student.press(each("d", "ppp\r", "pppp", "ppppe25\r", "?"))
 }
