@@ -2,6 +2,7 @@
 import ./calendar { Sign }
 import ./inscription { Inscription }
 import ./notation
+import ./samples
 
 const delete = "\x1b[3~"
 const escape = "\x1b"
@@ -241,7 +242,65 @@ test "a small screen says what size it needs" {
   expect student.press("").contains("80×24 or more")
 }
 
-test "a screen of any size can be drawn" (columns: u8, rows: u8) {
+test "a screen of any size can be drawn" (columns: u8, rows: u8, state: u8) {
   var student = Student.new((Int(columns), Int(rows)))
-  _ = student.press(each("d", "ppp\r", "pppp", "ppppe25\r", "?"))
+  states = ["d", "ppp\r", "pppp", "ppppe25\r", "?"]
+  _ = student.press(states[state % states.size])
+}
+
+// Most keys are in groups, since single ones at random would seldom make a readable sign.
+const key_groups: [Str] = [
+  "d",
+  "D",
+  "w",
+  "T",
+  "k",
+  "B",
+  "o",
+  "c",
+  "x",
+  "p",
+  "[w]",
+  "T[tt]",
+  "?",
+  "e",
+  "ce",
+  "4.",
+  "13.",
+  "0-9.",
+  "/3.",
+  "?.",
+  "aj ",
+  "kumku/wayeb ",
+  "é",
+  "\x7f",
+  "\r",
+  "\t",
+  down,
+  end,
+  left,
+  right,
+  delete,
+  escape,
+]
+
+test "whatever is typed, the screen is true to the signs and the span" (choices: [u8; 12]) {
+  set_time_limit(120s)
+  var student = Student.new()
+  _ = student.press("w]")
+  for choice in choices {
+    screen = student.press(key_groups[choice % key_groups.size])
+    matches = student.app.matches
+    span = matches.span
+
+    // An exercise brings a span that's too long to try day by day after every key.
+    if student.app.shows_help or span.last - span.first > 8000 { continue }
+
+    days = samples.fitting_days(matches.inscription, Sign.all, span.first, span.last)
+    expect matches.size == days.size and screen.contains("✗1") == days.is_empty()
+    expect student.strips() == calendar.full_date(student.app.day).replace(".", " ")
+    if days.get(student.app.selected) is some(day) {
+      expect screen.contains(" {calendar.long_count(day)}  ")
+    }
+  }
 }

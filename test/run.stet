@@ -1,6 +1,6 @@
 // Types into the built program, PROGRAM, on a terminal of its own, and checks what it draws.
 //
-// Keep this to starting, a key or two and quitting. Test whole screens with a ui.Session.
+// Keep this to starting, the largest searches and quitting. Test whole screens with a ui.Session.
 import exec
 import net
 import settings
@@ -31,6 +31,16 @@ fn main() {
   wait_for(terminal, edit screen, "13.0.0.0.0 4 Ajaw 8 Kumk'u")
   terminal.add("d".bytes)
   wait_for(terminal, edit screen, "13.0.0.0.1 5 Imix 9 Kumk'u")
+
+  // The widest preset with every sign lost is the longest list, and End goes to its last day.
+  terminal.add("sss".bytes)
+  wait_for(terminal, edit screen, "4,752,000 days fit")
+  terminal.add("\x1b[F\r".bytes)
+  wait_for(terminal, edit screen, "19.19.19.17.19 9 Kawak 12 Yaxk'in")
+
+  // This is the slowest kind of conflict, since no sign lets the search skip ahead.
+  terminal.add("e0-19.0-19.0-19.0-17.1-10.1-13.chuwen-ajaw\r".bytes)
+  wait_for(terminal, edit screen, "No day ever has k'in 1-10 together with day name")
   terminal.add("q".bytes)
 
   // Read to the end, since it can't end while the terminal's buffer is full.
