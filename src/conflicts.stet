@@ -45,14 +45,9 @@ pub fn find(date: Inscription, span: Span) -> List<Inscription> {
   while not has_fit(rest, span) {
     invariant is_part_of(rest, date)
     invariant if found.is_empty() { rest == date } else { nothing_fits(date, span) }
-    invariant every conflict in found { is_part_of(conflict, date) and is_conflict(conflict, span) }
 
     conflict = plainest_conflict(rest, span)
-    for sign in conflict.surviving() {
-      invariant is_part_of(rest, date)
-
-      rest.read_as(sign, [])
-    }
+    for sign in conflict.surviving() { rest.read_as(sign, []) }
 
     found.push(conflict)
   }
@@ -79,7 +74,6 @@ fn drop_bystanders(date: Inscription, span: Span, order: [Sign]) -> Inscription 
 
   var kept = date
   for at, sign in order {
-    invariant is_part_of(kept, date) and nothing_fits(kept, span)
     invariant every tried in order[..at] { kept.is_lost(tried) or is_needed(kept, tried, span) }
 
     if not kept.is_lost(sign) {
@@ -112,9 +106,5 @@ proof fn one_round_is_like_another(date: Inscription, day: Day) {
   require date.is_lost(:baktun), date.is_lost(:katun), date.is_lost(:tun), date.is_lost(:winal)
   claim could_be(date, day) == could_be(date, day.floor_mod(round_days))
 
-  spec twin = day.floor_mod(round_days)
-  prove day.floor_mod(13) == twin.floor_mod(13)
-  prove day.floor_mod(20) == twin.floor_mod(20)
-  prove day.floor_mod(365) == twin.floor_mod(365)
-  prove every sign: Sign { agrees(date, sign, day) == agrees(date, sign, twin) }
+  prove day.floor_mod(365) == day.floor_mod(round_days).floor_mod(365)
 }

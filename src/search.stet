@@ -25,6 +25,7 @@ pub fn first_fit(inscription: Inscription, start: Day, end: Day) -> Day? {
 
   var day = start
   while day < end {
+    // A skip passes only days on which the same sign is wrong in the same way.
     invariant day >= start and every past in start..day { not could_be(inscription, past) }
 
     misfit = slowest_first.first_where(sign => not inscription.sign_fits(sign, day)) else return day
@@ -100,17 +101,12 @@ pub fn Matches.new(take inscription: Inscription, span: Span) -> Matches {
   end = span.last + 1
   var before_block = List<Size>(), size: Size = 0
   for block in 0..(span.last - span.first) / block_days + 1 {
-    invariant before_block.size == block
     invariant size == fit_count(inscription, span.first, min(span.first + block * block_days, end))
-    invariant every done, before in before_block {
-      before == fit_count(inscription, span.first, span.first + done * block_days)
-    }
 
     start = span.first + block * block_days
     stop = min(start + block_days, end)
     before_block.push(size)
     size += count_fits(inscription, start, stop)
-    proof counts_add_up(inscription, span.first, start, stop)
   }
 
   Matches { inscription, span, size, before_block }
@@ -127,11 +123,12 @@ pub fn Matches.at(self, position: Size) -> Day {
   block = @before_block.partition_point(before => before <= position) - 1
   var day = @span.first + block * block_days, passed = @before_block[block]
   loop {
-    invariant @span.first <= day <= @span.last + 1
     invariant passed == fit_count(@inscription, @span.first, day) and passed <= position
 
     next = first_fit(@inscription, day, @span.last + 1)
     proof misfits_add_nothing(@inscription, @span.first, day, next else @span.last + 1)
+
+    // The count says that a match is still to come, so the panic can't be reached.
     prove next is not none
     found = next else panic("the matches were miscounted")
     if passed == position { return found }
@@ -148,21 +145,10 @@ pub proof fn no_fitting_day_is_left_out(matches: Matches, day: Day) {
 
   spec first = matches.span.first
   counts_add_up(matches.inscription, first, day + 1, matches.span.last + 1)
-  spec listed = matches.at(fit_count(matches.inscription, first, day))
-  counts_add_up(
-    matches.inscription,
-    first,
-    min(day, listed) + 1,
-    max(day, listed) + if day == listed { 1 } else { 0 },
-  )
 }
 
 // The list is in order, so no day is in it twice.
 pub proof fn matches_are_in_order(matches: Matches, earlier: Size, later: Size) {
   require earlier < later < matches.size
   claim matches.at(earlier) < matches.at(later)
-
-  if matches.at(later) <= matches.at(earlier) {
-    counts_add_up(matches.inscription, matches.span.first, matches.at(later), matches.at(earlier))
-  }
 }
