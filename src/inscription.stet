@@ -1,5 +1,4 @@
 // What survives of a date, and what it means for a day to fit that.
-import arrays
 import ./calendar { Day, Sign, Value }
 
 // The values that a sign might have. A sign that's lost has none listed, and could be anything.
@@ -16,7 +15,9 @@ pub fn Inscription.new() -> Inscription {
 
 // Returns this day's date with nothing worn away.
 pub fn Inscription.of_day(day: Day) -> Inscription {
-  Inscription { by_sign: arrays.map(Sign.all, sign => [sign.on(day)]) }
+  var date = Inscription.new()
+  for sign in Sign.all { date.read_as(sign, [sign.on(day)]) }
+  date
 }
 
 pub fn Inscription.readings(self, sign: Sign) -> [Value] { @by_sign[Int(sign)] }
