@@ -16,3 +16,24 @@
 5. A correction that I'm offered really makes a day fit, and no one-sign correction is left out.
 6. Picking a match turns every strip to that day.
 7. What I see was worked out from the signs and the span that I have now.
+
+## Other rules
+- Names are in the modern Yucatec spelling. A month's days run from 0, its seating, to 19, or to 4 in
+  Wayeb.
+- The strips turn without end, and a span can be any length. A search takes time in proportion to its
+  span: under a second for a preset, and about two seconds for 1,000 bak'tuns.
+- Only the five usual places of the Long Count can be entered. Higher ones are shown, and match anything.
+- A span includes both its ends. It starts as day zero to 13.0.0.0.0 in 2012. Setting one end past the
+  other moves both to that day.
+- Gregorian dates use the GMT correlation of 584,283, carry the Gregorian rules back before 1582, and
+  have no year 0.
+- A value that a sign can never have, such as winal 18, is refused as it's entered. Values that can't
+  go together, such as 9 Wayeb, are accepted and shown as a conflict.
+- A range doesn't wrap around, so its earlier end comes first. A whole name wins over a longer one
+  that it begins, so `yax` is Yax.
+- Conflicts that are shown together share no sign. More than one needn't mean more than one slip,
+  since a span that's too narrow can cause several.
+- When nothing in the span fits, but a day of the "Both eras" preset does, one such day is named.
+- Changing the signs or the span selects the first match, and leaves the strips where they are. An
+  exercise sets its own span.
+- Nothing is saved between runs.
