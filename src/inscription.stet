@@ -15,6 +15,8 @@ pub fn Inscription.new() -> Inscription {
 
 // Returns this day's date with nothing worn away.
 pub fn Inscription.of_day(day: Day) -> Inscription {
+  claim every sign: Sign { result.readings(sign) == [sign.on(day)] }
+
   var date = Inscription.new()
   for sign in Sign.all { date.read_as(sign, [sign.on(day)]) }
   date

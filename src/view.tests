@@ -130,6 +130,21 @@ test "the brackets set the span's ends to the day on the strips" {
   expect student.press("o]").contains("1 day fits") and student.app.matches.at(0) == 0
 }
 
+test "s goes from a span that the student made to the first preset" {
+  var student = Student.new()
+  expect student.press("w]s").contains("Creation to 2012")
+}
+
+test "a new search selects its first match, and the same search keeps the student's place" {
+  var student = Student.new()
+  _ = student.press("w]{down}{down}]e\r\r")
+  expect student.app.day == 2
+  _ = student.press("{down}e....5-9\r")
+  expect student.app.day == 2
+  _ = student.press("\r")
+  expect student.app.day == 5
+}
+
 test "a date is typed as it's written, and its letters don't turn the strips or quit" {
   var student = Student.new()
   screen = student.press("e9.10-15.?..? 6  etz 11 yax\r")
