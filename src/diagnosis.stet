@@ -94,10 +94,21 @@ fn values_that_fit(date: Inscription, span: Span, sign: Sign) -> List<Value> {
   claim every value: Value { result.has(value) == would_fit(date, span, sign, value) }
 
   if not conflicts.has_fit(date.without(sign), span) { return [] }
-  sign.values().filter(value => fits_if_read_as(date, span, sign, value))
+
+  var values = List<Value>()
+  for tried in sign.lowest..sign.highest + 1 {
+    invariant every value: Value {
+      values.has(value) == (value < tried and would_fit(date, span, sign, value))
+    }
+
+    if fits_if_read_as(date, span, sign, tried) { values.push(tried) }
+  }
+
+  values
 }
 
 fn fits_if_read_as(date: Inscription, span: Span, sign: Sign, value: Value) -> Bool {
+  proved require sign.lowest <= value <= sign.highest
   claim result == would_fit(date, span, sign, value)
 
   var mended = copy date

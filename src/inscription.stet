@@ -4,7 +4,13 @@ import ./calendar { Day, Sign, Value }
 // The values that a sign might have. A sign that's lost has none listed, and could be anything.
 pub type Readings = List<Value>
 
+// Whether the sign can have each of these values on some day, as a winal can't have 18.
+pub spec fn are_possible(sign: Sign, readings: [Value]) -> Bool {
+  every value in readings { sign.lowest <= value <= sign.highest }
+}
+
 pub type Inscription { by_sign: [Readings; 9] }
+  claim every sign: Sign { are_possible(sign, @by_sign[Int(sign)]) }
 
 // Returns an inscription in which every sign is lost.
 pub fn Inscription.new() -> Inscription {
@@ -27,6 +33,7 @@ pub fn Inscription.readings(self, sign: Sign) -> [Value] { @by_sign[Int(sign)] }
 pub fn Inscription.is_lost(self, sign: Sign) -> Bool { @readings(sign).is_empty() }
 
 pub fn Inscription.read_as(edit self, sign: Sign, take readings: Readings) {
+  proved require are_possible(sign, readings)
   claim @readings(sign) == readings
   claim every other: Sign {
     other == sign or @readings(other) == (old self).readings(other)

@@ -1,6 +1,6 @@
 // How a sign's readings are typed and shown: "12", "11/13", "10-14", "Ajaw/Imix", or "?" if lost.
 import ./calendar { Sign, Value }
-import ./inscription { Inscription, Readings }
+import ./inscription { Inscription, Readings, are_possible }
 
 pub type Mistake =
   | missing
@@ -21,21 +21,35 @@ pub fn Mistake.message(self) -> Text {
 
 // Returns the readings in ascending order, each once.
 pub fn parse(sign: Sign, text: Str) -> Readings {
+  claim if succeeds { are_possible(sign, result) }
+
+  // Only a sign that's left blank or marked with ? is lost.
+  claim if succeeds { result.is_empty() == (text == "" or text == "?") }
+
   var readings = Readings()
   if text == "" or text == "?" { return readings }
 
   for part in text.split('/') {
+    invariant are_possible(sign, readings)
+    invariant not readings.is_empty() or _rest.remaining().size > 0
+
     (from, to) = part.cut('-')
     first = parse_value(sign, from)
     last = parse_value(sign, to else from)
     if last < first { fail Mistake.backward_range }
-    for value in first..=last { readings.push_unique(value) }
+    for value in first..last + 1 {
+      invariant are_possible(sign, readings) and (value == first or not readings.is_empty())
+
+      readings.push_unique(value)
+    }
   }
 
   readings.sorted()
 }
 
 fn parse_value(sign: Sign, typed: Str) -> Value {
+  claim if succeeds { sign.lowest <= result <= sign.highest }
+
   if name_key(typed).is_empty() { fail Mistake.missing }
   if sign.has_names() { return parse_name(sign, typed) }
 
