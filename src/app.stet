@@ -36,7 +36,7 @@ spec fn only_turned(before: App, after: App) -> Bool {
 
 // Whether `after` lists the days for these signs and this span, with the strips left where they
 // were. A new search selects its first match, and the same search again keeps the student's place.
-pub spec fn searched(before: App, after: App, date: Inscription, span: Span) -> Bool {
+spec fn searched(before: App, after: App, date: Inscription, span: Span) -> Bool {
   is_new = date != before.matches.inscription or span != before.matches.span
   after.matches.inscription == date
     and after.matches.span == span

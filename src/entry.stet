@@ -10,9 +10,52 @@ pub type Entry {
   pub readonly mistake: Mistake? = none,
 }
 
-pub fn Entry.new() -> Entry { Entry {} }
+// Whether the other eight signs have the readings that they had.
+pub spec fn changes_only(sign: Sign, before: Inscription, after: Inscription) -> Bool {
+  every other: Sign {
+    other == sign or after.readings(other) == before.readings(other)
+  }
+}
+
+// Whether the draft has become the readings of the sign that it was typed for, and of no other. If
+// there's no draft, or it can't be read, nothing may have changed.
+pub spec fn is_stored(entry: Entry, before: Inscription, after: Inscription) -> Bool {
+  text = entry.draft else return after == before
+  if notation.parse(entry.sign, text) returns readings {
+    after.readings(entry.sign) == readings and changes_only(entry.sign, before, after)
+  } else {
+    after == before
+  }
+}
+
+pub spec fn is_readable(entry: Entry) -> Bool {
+  text = entry.draft else return true
+  notation.parse(entry.sign, text) returns _
+}
+
+// Whether the entry has gone `step` signs along with no draft, so that what was typed for one sign
+// can't land in another. A draft that can't be read keeps it where it was, with the reason.
+pub spec fn has_moved(before: Entry, after: Entry, step: Int) -> Bool {
+  if is_readable(before) {
+    Int(after.sign) == (Int(before.sign) + step).floor_mod(9) and after.draft is none
+  } else {
+    after.sign == before.sign and after.draft == before.draft and after.mistake is not none
+  }
+}
+
+pub fn Entry.new() -> Entry {
+  claim result.sign is :baktun and result.draft is none
+
+  Entry {}
+}
 
 pub fn Entry.type_char(edit self, char: Char, edit date: Inscription) {
+  claim if char == '.' or (char.is_space() and old @draft is not none) {
+    is_stored(old self, old date, date) and has_moved(old self, self, 1)
+  } else {
+    @sign == old @sign and date == old date
+  }
+
   if char == '.' { return @move(1, edit date) }
   if char.is_space() {
     // A second space in a row mustn't skip a sign.
@@ -35,18 +78,25 @@ pub fn Entry.paste(edit self, text: Str, edit date: Inscription) {
 }
 
 pub fn Entry.backspace(edit self, date: Inscription) {
+  claim @sign == old @sign
+
   var text = @draft else written(date, @sign)
   _ = text.pop()
   (@draft, @mistake) = (text, none)
 }
 
 pub fn Entry.mark_lost(edit self, edit date: Inscription) {
+  claim date.is_lost(@sign) and changes_only(@sign, old date, date)
+  claim @sign == old @sign and @draft is none
+
   date.read_as(@sign, [])
   (@draft, @mistake) = (none, none)
 }
 
 // Goes to another sign, around the ends, unless the draft can't be read.
 pub fn Entry.move(edit self, step: Int, edit date: Inscription) {
+  claim is_stored(old self, old date, date) and has_moved(old self, self, step)
+
   if @accept(edit date) {
     @sign = Sign.all[(Int(@sign) + step).floor_mod(Sign.all.size)]
   }
@@ -55,6 +105,8 @@ pub fn Entry.move(edit self, step: Int, edit date: Inscription) {
 // Stores the draft as the sign's readings, or returns false and says what's wrong with it.
 pub fn Entry.accept(edit self, edit date: Inscription) -> Bool {
   claim result or date == old date
+  claim result == is_readable(old self)
+  claim is_stored(old self, old date, date) and has_moved(old self, self, 0)
 
   text = @draft else return true
   readings = notation.parse(@sign, text) catch mistake {

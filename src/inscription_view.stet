@@ -4,7 +4,7 @@ import extra/tui { Event, Frame, Run, Style }
 import ./app { App }
 import ./calendar { Sign }
 import ./diagnosis_view
-import ./entry { Entry }
+import ./entry { Entry, changes_only, has_moved, is_readable, is_stored }
 import ./inscription { Inscription }
 import ./notation
 import ./practice { exercises }
@@ -107,6 +107,13 @@ fn hint(sign: Sign) -> Text {
 
 // While an entry is open it takes every plain key, so that typing a name doesn't turn the strips.
 fn handle_entry_event(edit app: App, event: Event) -> Bool {
+  claim app.day == old app.day and app.matches.span == old app.matches.span
+  claim if old app.entry is some(open) {
+    is_obeyed(event, open, old app.matches.inscription, app)
+  } else {
+    not result and app == old app
+  }
+
   var current = app.entry else return false
   var date = copy app.matches.inscription, is_done = false
   match event {
@@ -124,4 +131,21 @@ fn handle_entry_event(edit app: App, event: Event) -> Bool {
   app.entry = if is_done { none } else { current }
   app.set_inscription(date)
   true
+}
+
+// Whether `after` is what the event should have made of the open entry and the signs.
+spec fn is_obeyed(event: Event, open: Entry, before: Inscription, after: App) -> Bool {
+  date = after.matches.inscription
+  is_kept = is_stored(open, before, date)
+  goes_on = after.entry is some(next) and has_moved(open, next, 1)
+  goes_back = after.entry is some(next) and has_moved(open, next, -1)
+  match event {
+    :key(:char('.'), :plain) | :key(:right, _) | :key(:tab, :plain) => is_kept and goes_on
+    :key(:left, _) | :key(:tab, :shift) => is_kept and goes_back
+    :key(:enter, _) => is_kept and (after.entry is none) == is_readable(open)
+    :key(:escape, _) => date == before and after.entry is none
+    :key(:delete, _) => date.is_lost(open.sign) and changes_only(open.sign, before, date)
+    :paste(_) => true  // A paste may hold several signs. It's only tested.
+    else => date == before or is_kept
+  }
 }

@@ -1,0 +1,71 @@
+import ./calendar { Value }
+
+type Separator = dot | space | spaces
+
+table text_of(separator: Separator) -> Str {
+  :dot    => "."
+  :space  => " "
+  :spaces => " \t "
+}
+
+fn inscription_of(chosen: [List<Value>; 9]) -> Inscription {
+  var date = Inscription.new()
+  for at, sign in Sign.all {
+    date.read_as(sign, sign.values().filter(value => chosen[at].has(value)))
+  }
+
+  date
+}
+
+fn type_text(edit entry: Entry, text: Str, edit date: Inscription) {
+  for char in text.chars { entry.type_char(char, edit date) }
+}
+
+test "a whole date, typed or pasted over another, lands sign for sign" (
+  previous: [List<Value>; 9],
+  chosen: [List<Value>; 9],
+  separators: [Separator; 9],
+  is_pasted: Bool,
+) {
+  wanted = inscription_of(chosen)
+  var text = ""
+  for at, sign in Sign.all {
+    text.add(notation.write(sign, wanted.readings(sign)) + text_of(separators[at]))
+  }
+
+  var entry = Entry.new(), date = inscription_of(previous)
+  if is_pasted { entry.paste(text, edit date) } else { type_text(edit entry, text, edit date) }
+  expect date == wanted and entry == Entry.new()
+}
+
+test "a slash adds a reading to those that the sign has" (chosen: [List<Value>; 9], sign: Sign) {
+  before = inscription_of(chosen)
+  var entry = Entry { sign }, date = copy before
+  type_text(edit entry, "/{sign.spell(7)}.", edit date)
+
+  // A lost sign has nothing to add to, so the slash is refused.
+  var wanted = copy before
+  if not before.is_lost(sign) {
+    wanted.read_as(
+      sign,
+      sign.values().filter(value => value == 7 or before.readings(sign).has(value)),
+    )
+  }
+
+  expect date == wanted and (entry.mistake is :missing) == before.is_lost(sign)
+}
+
+test "a paste changes nothing from its first mistake on" (
+  previous: [List<Value>; 9],
+  spoiled: Sign,
+) {
+  var text = "", wanted = inscription_of(previous)
+  for sign in Sign.all {
+    text.add(if sign == spoiled { "1/." } else { "{sign.spell(2)}." })
+    if Int(sign) < Int(spoiled) { wanted.read_as(sign, [2]) }
+  }
+
+  var entry = Entry.new(), date = inscription_of(previous)
+  entry.paste(text, edit date)
+  expect date == wanted and entry.sign == spoiled and entry.draft == "1/"
+}
