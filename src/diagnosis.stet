@@ -28,9 +28,7 @@ pub fn diagnose(date: Inscription, span: Span) -> Diagnosis? {
 
   claim if result is some(found) {
     every conflict in found.conflicts {
-      if conflict.can_never_meet {
-        every day: Day { not could_be(conflict.signs, day) }
-      }
+      conflict.can_never_meet == every day: Day { not could_be(conflict.signs, day) }
     }
   }
 
