@@ -41,7 +41,11 @@ pub fn diagnose(date: Inscription, span: Span) -> Diagnosis? {
   }
 
   claim if result?.elsewhere is some(day) {
-    could_be(date, day) and not span.first <= day <= span.last
+    could_be(date, day) and is_in_either_era(day) and not span.first <= day <= span.last
+  }
+
+  claim if result is some(found) and found.elsewhere is none {
+    nothing_fits(date, Preset.both_eras.span())
   }
 
   found = conflicts.find(date, span)
@@ -114,9 +118,14 @@ fn fits_if_read_as(date: Inscription, span: Span, sign: Sign, value: Value) -> B
   conflicts.has_fit(mended, span)
 }
 
+spec fn is_in_either_era(day: Day) -> Bool {
+  Preset.both_eras.first <= day <= Preset.both_eras.last
+}
+
 // Looks through the widest preset, beginning with the days since creation.
 fn fit_in_either_era(date: Inscription) -> Day? {
-  claim if result is some(day) { could_be(date, day) }
+  claim if result is some(day) { could_be(date, day) and is_in_either_era(day) }
+  claim (result is none) == nothing_fits(date, Preset.both_eras.span())
 
   if conflicts.can_never_meet(date) { return none }
   widest = Preset.both_eras

@@ -34,6 +34,12 @@ test "a day that fits outside the span is mentioned" {
   expect diagnosis_of("?.?.?.?.? ? Ajaw 9 ?").elsewhere is none
 }
 
+test "so are the first and the last day of both eras, but not the day after" {
+  expect diagnosis_of("13.0.0.0.0 4 Ajaw 8 Sotz'").elsewhere == -1_872_000
+  expect diagnosis_of("19.19.19.17.19 ? ? ? ?").elsewhere == 2_879_999
+  expect diagnosis_of("0.0.0.0.0 ? ? ? ?").elsewhere is none
+}
+
 test "the corrections are those found by trying every day" (
   day: NearbyDay,
   wear: [Wear; 9],
