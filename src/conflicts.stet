@@ -28,6 +28,26 @@ pub spec fn is_conflict(signs: Inscription, span: Span) -> Bool {
     and every sign: Sign { signs.is_lost(sign) or is_needed(signs, sign, span) }
 }
 
+// Whether no sign is in two of these conflicts.
+pub spec fn share_no_sign(found: [Inscription]) -> Bool {
+  every later in 0..found.size {
+    every earlier in 0..later {
+      every sign: Sign { found[earlier].is_lost(sign) or found[later].is_lost(sign) }
+    }
+  }
+}
+
+spec fn is_blamed(found: [Inscription], sign: Sign) -> Bool {
+  any conflict in found { not conflict.is_lost(sign) }
+}
+
+// Whether some day of the span fits all the signs that are in none of these conflicts.
+pub spec fn the_rest_fit(found: [Inscription], date: Inscription, span: Span) -> Bool {
+  any day in span.first..=span.last {
+    every sign: Sign { is_blamed(found, sign) or agrees(date, sign, day) }
+  }
+}
+
 pub fn has_fit(date: Inscription, span: Span) -> Bool {
   claim result == not nothing_fits(date, span)
 
@@ -40,15 +60,20 @@ pub fn has_fit(date: Inscription, span: Span) -> Bool {
 pub fn find(date: Inscription, span: Span) -> List<Inscription> {
   claim result.is_empty() == not nothing_fits(date, span)
   claim every conflict in result { is_part_of(conflict, date) and is_conflict(conflict, span) }
+  claim share_no_sign(result)
+  claim the_rest_fit(result, date, span)
 
   var found = List<Inscription>(), rest = date
   while not has_fit(rest, span) {
     invariant is_part_of(rest, date)
     invariant if found.is_empty() { rest == date } else { nothing_fits(date, span) }
+    invariant share_no_sign(found)
+    invariant every sign: Sign {
+      rest.is_lost(sign) == (date.is_lost(sign) or is_blamed(found, sign))
+    }
 
     conflict = plainest_conflict(rest, span)
-    for sign in conflict.surviving() { rest.read_as(sign, []) }
-
+    rest.lose_signs_of(conflict)
     found.push(conflict)
   }
 

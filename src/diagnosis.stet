@@ -1,6 +1,8 @@
 // Works out what to tell the student when no day fits.
 import ./calendar { Day, Sign, Value }
-import ./conflicts { fits_apart_from, is_conflict, is_part_of, nothing_fits }
+import ./conflicts {
+  fits_apart_from, is_conflict, is_part_of, nothing_fits, share_no_sign, the_rest_fit,
+}
 import ./inscription { Inscription, could_be }
 import ./search { Span }
 import ./spans { Preset }
@@ -24,6 +26,11 @@ pub fn diagnose(date: Inscription, span: Span) -> Diagnosis? {
     found.conflicts.size > 0 and every conflict in found.conflicts {
       is_part_of(conflict.signs, date) and is_conflict(conflict.signs, span)
     }
+  }
+
+  claim if result is some(found) {
+    blamed = found.conflicts.map(conflict => conflict.signs)
+    share_no_sign(blamed) and the_rest_fit(blamed, date, span)
   }
 
   claim if result is some(found) {
@@ -53,6 +60,7 @@ pub fn diagnose(date: Inscription, span: Span) -> Diagnosis? {
 
   described =
     found.map(signs => Conflict { signs, can_never_meet: conflicts.can_never_meet(signs) })
+  prove described.map(conflict => conflict.signs) == found
   Diagnosis {
     conflicts: described,
     corrections: corrections(date, span),
