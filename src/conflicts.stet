@@ -48,6 +48,16 @@ pub spec fn the_rest_fit(found: [Inscription], date: Inscription, span: Span) ->
   }
 }
 
+spec fn signs_left(date: Inscription) -> Int {
+  Sign.all.sum(sign => if date.is_lost(sign) { 0 } else { 1 })
+}
+
+proof fn fewer_are_left(before: Inscription, after: Inscription) {
+  require every sign: Sign { after.is_lost(sign) or not before.is_lost(sign) }
+  require any sign: Sign { after.is_lost(sign) and not before.is_lost(sign) }
+  claim 0 <= signs_left(after) < signs_left(before)
+}
+
 pub fn has_fit(date: Inscription, span: Span) -> Bool {
   claim result == not nothing_fits(date, span)
 
@@ -62,6 +72,7 @@ pub fn find(date: Inscription, span: Span) -> List<Inscription> {
   claim every conflict in result { is_part_of(conflict, date) and is_conflict(conflict, span) }
   claim share_no_sign(result)
   claim the_rest_fit(result, date, span)
+  claim terminates
 
   var found = List<Inscription>(), rest = date
   while not has_fit(rest, span) {
@@ -72,8 +83,15 @@ pub fn find(date: Inscription, span: Span) -> List<Inscription> {
       rest.is_lost(sign) == (date.is_lost(sign) or is_blamed(found, sign))
     }
 
+    decreases signs_left(rest)
+
     conflict = plainest_conflict(rest, span)
+
+    // Each conflict takes at least one sign with it, so the loop ends.
+    spec before = rest
     rest.lose_signs_of(conflict)
+    prove not could_be(conflict, span.first)
+    proof fewer_are_left(before, rest)
     found.push(conflict)
   }
 

@@ -55,6 +55,8 @@ pub fn diagnose(date: Inscription, span: Span) -> Diagnosis? {
     nothing_fits(date, Preset.both_eras.span())
   }
 
+  claim terminates
+
   found = conflicts.find(date, span)
   if found.is_empty() { return none }
 

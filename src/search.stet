@@ -68,6 +68,7 @@ fn count_fits(inscription: Inscription, start: Day, end: Day) -> Int {
   var count = 0, day = start
   loop {
     invariant start <= day <= end and count == fit_count(inscription, start, day)
+    decreases end - day
 
     next = first_fit(inscription, day, end)
     proof misfits_add_nothing(inscription, start, day, next else end)
@@ -97,6 +98,7 @@ pub type Matches {
 
 pub fn Matches.new(take inscription: Inscription, span: Span) -> Matches {
   claim result.inscription == inscription and result.span == span
+  claim terminates
 
   end = span.last + 1
   var before_block = List<Size>(), size: Size = 0
@@ -119,11 +121,13 @@ pub fn Matches.at(self, position: Size) -> Day {
   // No day is listed that's outside the span or doesn't fit.
   claim @span.first <= result <= @span.last and could_be(@inscription, result)
   claim fit_count(@inscription, @span.first, result) == position
+  claim terminates
 
   block = @before_block.partition_point(before => before <= position) - 1
   var day = @span.first + block * block_days, passed = @before_block[block]
   loop {
     invariant passed == fit_count(@inscription, @span.first, day) and passed <= position
+    decreases position - passed
 
     next = first_fit(@inscription, day, @span.last + 1)
     proof misfits_add_nothing(@inscription, @span.first, day, next else @span.last + 1)
