@@ -32,3 +32,32 @@ test "a Calendar Round names each of its days differently, and then repeats" {
   for day in 0..round_days { names.add(calendar_round(day)) }
   expect names.size == 260 * 73 and calendar_round(round_days) == calendar_round(0)
 }
+
+fn spelled(sign: Sign) -> Text { sign.values().map(value => sign.spell(value)).join(" ") }
+
+// The proofs know names only by their positions.
+test "the names are in their traditional order" {
+  expect spelled(:day_name)
+    == "Imix Ik' Ak'bal K'an Chikchan Kimi Manik' Lamat Muluk Ok "
+      + "Chuwen Eb Ben Ix Men Kib Kaban Etz'nab Kawak Ajaw"
+  expect spelled(:month)
+    == "Pop Wo Sip Sotz' Sek Xul Yaxk'in Mol Ch'en Yax "
+      + "Sak Keh Mak K'ank'in Muwan Pax K'ayab Kumk'u Wayeb"
+}
+
+test "a Long Count from 1.0.0.0.0 on adds up to its day, however many places it has" (later: u32) {
+  day = 144_000 + Int(later)
+  places = long_count(day).split('.').map(place => place.to_int() else panic("not a numeral"))
+  var total = 0
+  for at, place in places {
+    base = if at == places.size - 2 { 18 } else { 20 }
+    expect 0 <= place < base
+    total = total * base + place
+  }
+
+  expect total == day and places[0] > 0
+}
+
+test "no day before creation has a sixth place" (earlier: u32) {
+  expect long_count(-Int(earlier)).split('.').count() == 5
+}

@@ -47,3 +47,35 @@ test "a day fits if it has one of the readings of each sign that survives" {
   expect not parse_date("9.?.10-14.5.? 6/7 Etz'nab ? Ch'en/Sak").fits(pakal)
   expect parse_date("9.12.11.5.18 6 Etz'nab 11") fails :missing
 }
+
+test "a range is every value from one end to the other, and no other" {
+  sign = each(Sign.all)
+  for first in sign.values() {
+    for last in sign.values() {
+      text = "{sign.spell(first)}-{sign.spell(last)}"
+      if first <= last {
+        expect parse(sign, text) == sign.values().filter(value => first <= value <= last)
+      } else {
+        expect parse(sign, text) fails :backward_range
+      }
+    }
+  }
+}
+
+test "the start of a name is never read as another name, unless it's the whole of that one" {
+  sign = each(Sign.day_name, Sign.month)
+  for value in sign.values() {
+    name = sign.spell(value).replace("'", "")
+    for length in 1..=name.size {
+      start = name[..length]
+      rivals = sign.values().count(other => sign.spell(other).replace("'", "").starts_with(start))
+      if start == "Yax" {
+        expect parse(sign, start) == [9]
+      } else if rivals == 1 {
+        expect parse(sign, start) == [value]
+      } else {
+        expect parse(sign, start) fails :ambiguous_name(_, _)
+      }
+    }
+  }
+}
