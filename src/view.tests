@@ -3,6 +3,8 @@ import ./calendar { Sign }
 import ./inscription { Inscription }
 import ./notation
 import ./samples
+import ./screen { expect_true_to }
+import ./spans { Preset }
 
 const delete = "\x1b[3~"
 const escape = "\x1b"
@@ -244,6 +246,28 @@ test "p goes around the exercises, each with its own span" {
   expect not student.press("x").contains("Practice")
 }
 
+test "the screen is true to every kind of answer in every preset" {
+  set_time_limit(120s)
+  typed = each(
+    "?.?.?.?.? ? ? ? ?",
+    "?.?.?.?.? 6 eb 10 mak",
+    "9.12.11.5.18 6 etz 11 yax",
+    "9.12.11.5.18 7 etz ? ?",
+    "7.16.3.2.13 ? ? ? ?",
+    "1/3/5/7.1.1.1.1 1 ajaw 9 wayeb",
+    "?.?.?.?.? ? ajaw/imix/ik/akbal 9/14 pop-sak",
+  )
+
+  var student = Student.new(each((80, 24), (132, 50)))
+  _ = student.press("e{typed}\r")
+  for _ in Preset.all {
+    for keys in ["s", down, "\r", end] {
+      _ = student.press(keys)
+      expect_true_to(student.frame(), student.app)
+    }
+  }
+}
+
 test "help takes the keys until it's closed" {
   var student = Student.new()
   expect student.press("").contains("q quit")
@@ -275,6 +299,7 @@ const key_groups: [Str] = [
   "c",
   "x",
   "p",
+  "s",
   "[w]",
   "T[tt]",
   "?",
@@ -308,8 +333,11 @@ test "whatever is typed, the screen is true to the signs and the span" (choices:
     matches = student.app.matches
     span = matches.span
 
-    // An exercise brings a span that's too long to try day by day after every key.
-    if student.app.shows_help or span.last - span.first > 8000 { continue }
+    if student.app.shows_help { continue }
+    expect_true_to(student.frame(), student.app)
+
+    // A preset is too long to try day by day after every key, and its matches are proved.
+    if span.last - span.first > 8000 { continue }
 
     days = samples.fitting_days(matches.inscription, Sign.all, span.first, span.last)
     expect matches.size == days.size and screen.contains("✗1") == days.is_empty()
