@@ -33,6 +33,7 @@
   that it begins, so `yax` is Yax.
 - Conflicts that are shown together share no sign. More than one needn't mean more than one slip,
   since a span that's too narrow can cause several.
+- A long diagnosis scrolls, and a new one always opens at its first conflict.
 - When nothing in the span fits, but a day of the "Both eras" preset does, one such day is named.
 - Changing the signs or the span selects the first match, and leaves the strips where they are. An
   exercise sets its own span.

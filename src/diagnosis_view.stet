@@ -6,14 +6,17 @@ import ./diagnosis { Conflict, Correction, Diagnosis }
 import ./gregorian
 import ./inscription { Inscription }
 import ./notation
+import ./search { Span }
 
 pub const conflict_style = Style { color: :red, bold: true }
 
 // The same mark is put under each of the conflict's signs, so that it shows without color too.
 pub fn mark(position: Size) -> Text { "✗{position + 1}" }
 
-pub fn show(found: Diagnosis, date: Inscription) {
-  ui.scroll("diagnosis", () => {
+pub fn show(found: Diagnosis, date: Inscription, span: Span) {
+  // The scroll position is kept under this name, so each new diagnosis opens at its first conflict.
+  signs = Sign.all.map(sign => as_read(date, sign))
+  ui.scroll("diagnosis of {signs} in {span}", () => {
     for position, conflict in found.conflicts {
       ui.row(gap: 1, () => {
         ui.label(mark(position), style: conflict_style)

@@ -12,7 +12,7 @@ pub fn show(edit app: App) {
   ui.panel(title(app.matches.size), height: :fill, padding: (1, 0), () => {
     ui.label(describe_span(app.matches.span), style: Style { dim: true })
     if app.diagnosis is some(found) {
-      diagnosis_view.show(found, app.matches.inscription)
+      diagnosis_view.show(found, app.matches.inscription, app.matches.span)
     } else {
       match_list(edit app)
     }

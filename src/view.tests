@@ -1,8 +1,10 @@
 // These tests type at the view, which a Session runs with no terminal.
-import ./calendar { Sign }
+import ./calendar { Day, Sign, Value }
 import ./inscription { Inscription }
 import ./notation
-import ./samples
+import ./practice { exercises }
+import ./samples { NearbyDay, Wear }
+import ./search { Span }
 import ./screen { expect_true_to }
 import ./spans { Preset }
 
@@ -10,6 +12,8 @@ const delete = "\x1b[3~"
 const escape = "\x1b"
 const down = "\x1b[B"
 const end = "\x1b[F"
+const home = "\x1b[H"
+const up = "\x1b[A"
 const left = "\x1b[D"
 const right = "\x1b[C"
 
@@ -225,6 +229,14 @@ test "every suspect of a long conflict is in sight on a small screen" {
   expect screen.contains("or day number 7 is really 6.")
 }
 
+test "a new diagnosis opens at its first conflict, however far the last was scrolled" {
+  var student = Student.new()
+  expect not student.press("pe{left}kumku\ro[{end}").contains("✗1 No day")
+  expect not student.press("d").contains("✗1 No day")
+  expect student.press(each("[", "e{left}kayab\r")).contains("✗1 No day")
+  expect not student.press(end).contains("✗1 No day")
+}
+
 test "two misreadings are both pointed out" {
   var student = Student.new()
   screen = student.press("e....1..ajaw.9.wayeb\r")
@@ -345,5 +357,121 @@ test "whatever is typed, the screen is true to the signs and the span" (choices:
     if days.get(student.app.selected) is some(day) {
       expect screen.contains(" {calendar.long_count(day)}  ")
     }
+  }
+}
+
+// What a student might set out to do. Signs are worn from the day on the strips, so that they often
+// fit, or nearly do.
+type Step =
+  | turn(Period, is_back: Bool)
+  | day_zero
+  | next_preset
+  | start_here
+  | end_here
+  | enter_date([Wear; 9])
+  | enter_sign(Sign, Wear)
+  | copy_day
+  | clear
+  | practice
+  | browse(Direction)
+  | pick
+
+type Direction = previous | next | first | last
+
+// Where the steps should have left the student, going by README.md and NOTES.md.
+type Model { day: Day, date: Inscription, span: Span, selected: Int = 0, exercise: Int = -1 }
+
+// The readings are in order and each is there once, as they are after being typed.
+fn worn_sign(day: Day, sign: Sign, wear: Wear) -> List<Value> {
+  date = samples.worn(day, [wear; 9])
+  sign.values().filter(value => date.readings(sign).has(value))
+}
+
+// Takes the step, and returns the keys for it. `count` is how many days fit before it.
+fn Model.take_step(edit self, step: Step, count: Int) -> Text {
+  match step {
+    :turn(period, is_back) => {
+      days = [1, 20, 360, 7200, 144_000, 260, 365, 18_980][Int(period)]
+      @day += if is_back { -days } else { days }
+      "{if is_back { period.back } else { period.forward }}"
+    }
+    :day_zero => {
+      @day = 0
+      "o"
+    }
+    :next_preset => {
+      current = Preset.all.find_where(preset => preset.span() == @span) else 3
+      @span = Preset.all[(current + 1) % 4].span()
+      "s"
+    }
+    :start_here => {
+      @span = Span { first: @day, last: max(@day, @span.last) }
+      "["
+    }
+    :end_here => {
+      @span = Span { first: min(@day, @span.first), last: @day }
+      "]"
+    }
+    :enter_date(wear) => {
+      for sign in Sign.all { @date.read_as(sign, worn_sign(@day, sign, wear[Int(sign)])) }
+      "e{Sign.all.map(sign => notation.write(sign, @date.readings(sign))).join(" ")}\r"
+    }
+    :enter_sign(sign, wear) => {
+      readings = worn_sign(@day, sign, wear)
+      @date.read_as(sign, readings)
+      "e{right.repeat(Int(sign))}{notation.write(sign, readings)}\r"
+    }
+    :copy_day => {
+      (@date, @exercise) = (samples.worn(@day, [Wear.clear; 9]), -1)
+      "c"
+    }
+    :clear => {
+      (@date, @exercise) = (Inscription.new(), -1)
+      "x"
+    }
+    :practice => {
+      @exercise = (@exercise + 1) % exercises.size
+      (@date, @span) = (exercises[@exercise].inscription(), exercises[@exercise].span.span())
+      "p"
+    }
+    :browse(direction) => {
+      wanted = [@selected - 1, @selected + 1, 0, count - 1][Int(direction)]
+      @selected = max(min(wanted, count - 1), 0)
+      [up, down, home, end][Int(direction)]
+    }
+    :pick => "\r"
+  }
+}
+
+test "each key does what it says, and the screen shows it" (
+  start: NearbyDay,
+  steps: [Step; 10],
+  is_large: Bool,
+) {
+  set_time_limit(120s)
+  var student = Student.new(if is_large { (120, 40) } else { (80, 24) })
+  student.app.turn_to(start)
+  _ = student.press("T[tt]T")
+  var model = Model {
+    day: start,
+    date: Inscription.new(),
+    span: Span { first: start - 360, last: start + 360 },
+  }
+
+  for step in steps {
+    before = copy model
+    listed = copy student.app.matches
+    shown = student.press(model.take_step(step, listed.size))
+    if step is :pick and listed.size > 0 { model.day = listed.at(model.selected) }
+
+    is_new_search = model.date != before.date or model.span != before.span
+    if is_new_search { model.selected = 0 }
+
+    app = student.app
+    expect app.day == model.day and app.selected == model.selected and app.entry is none
+    expect app.matches.inscription == model.date and app.matches.span == model.span
+    expect shown.contains("Practice {model.exercise + 1} of") == (model.exercise >= 0)
+    expect_true_to(student.frame(), student.app)
+    if is_new_search and app.matches.size == 0 { expect shown.contains("✗1 No day") }
   }
 }
