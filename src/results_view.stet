@@ -40,9 +40,11 @@ fn match_list(edit app: App) {
     day = app.matches.at(position)
     ui.row(gap: 1, () => {
       mark = if day == app.day { "▸" } else { " " }
-      ui.label("{mark} {calendar.long_count(day)}", width: :fixed(20))
+
+      // A date that's hundreds of bak'tuns away outgrows its columns, and mustn't be cut short.
+      ui.label("{mark} {calendar.long_count(day)}".pad_end(20), width: :fit)
       ui.label(calendar.calendar_round(day), width: :fixed(24))
-      ui.label(gregorian.date(day), align: :right, width: :fixed(16))
+      ui.label(gregorian.date(day).pad_start(16), width: :fit)
       ui.label(
         "#{(position + 1).with_commas()}",
         style: Style { dim: true },

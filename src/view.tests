@@ -280,6 +280,13 @@ test "the screen is true to every kind of answer in every preset" {
   }
 }
 
+test "a match is shown in full, however many bak'tuns away it is" {
+  var student = Student.new()
+  student.app.turn_to(each(-8000, -420, 20, 400, 420, 800, 8000) * 144_000 - 1)
+  _ = student.press("c[]")
+  expect_true_to(student.frame(), student.app)
+}
+
 test "help takes the keys until it's closed" {
   var student = Student.new()
   expect student.press("").contains("q quit")
