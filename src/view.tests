@@ -97,6 +97,13 @@ test "the strips roll through the days between, and the heading is there at once
   expect student.strips() == "13 0 0 9 0 2 Ajaw 3 Ch'en"
 }
 
+test "a key that's pressed while the strips roll acts on the day that they're rolling to" {
+  var hasty = Student.new(), patient = Student.new()
+  key = each("c", "[", "]", "d")
+  _ = patient.press("k")
+  expect hasty.press("k{key}") == patient.press(key)
+}
+
 test "the heading gives the day's number and its Gregorian date" {
   var student = Student.new()
   expect student.press("T").contains("day -360 · 16 Aug 3115 BCE")
@@ -213,6 +220,13 @@ test "signs that conflict are named and marked, and the correction clears them" 
   expect mended.contains("1 day fits") and not mended.contains("✗")
 }
 
+test "only the signs that conflict are red" {
+  var student = Student.new()
+  _ = student.press("e9.12.11.5.18 6 etz 12 yax\r")
+  red = student.frame().runs()[10].filter(run => run.style.color == :red)
+  expect red.map(run => run.text.trim().text()) == ["Etz'nab", "12"]
+}
+
 test "a date that only misses the span says so" {
   var student = Student.new()
   screen = student.press("se7.16.3.2.13\r")
@@ -258,6 +272,14 @@ test "p goes around the exercises, each with its own span" {
   expect not student.press("x").contains("Practice")
 }
 
+test "each exercise tells its own story" {
+  var student = Student.new()
+  for exercise in exercises {
+    screen = student.press("p")
+    expect screen.contains(exercise.title) and screen.contains(exercise.story)
+  }
+}
+
 test "the screen is true to every kind of answer in every preset" {
   set_time_limit(120s)
   typed = each(
@@ -277,6 +299,8 @@ test "the screen is true to every kind of answer in every preset" {
       _ = student.press(keys)
       expect_true_to(student.frame(), student.app)
     }
+
+    expect student.app.selected == max(student.app.matches.size - 1, 0)
   }
 }
 
