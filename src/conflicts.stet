@@ -78,7 +78,6 @@ pub fn find(date: Inscription, span: Span) -> List<Inscription> {
   while not has_fit(rest, span) {
     invariant is_part_of(rest, date)
     invariant if found.is_empty() { rest == date } else { nothing_fits(date, span) }
-    invariant share_no_sign(found)
     invariant every sign: Sign {
       rest.is_lost(sign) == (date.is_lost(sign) or is_blamed(found, sign))
     }

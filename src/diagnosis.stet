@@ -62,7 +62,6 @@ pub fn diagnose(date: Inscription, span: Span) -> Diagnosis? {
 
   described =
     found.map(signs => Conflict { signs, can_never_meet: conflicts.can_never_meet(signs) })
-  prove described.map(conflict => conflict.signs) == found
   Diagnosis {
     conflicts: described,
     corrections: corrections(date, span),

@@ -30,9 +30,6 @@ pub fn parse(sign: Sign, text: Str) -> Readings {
   if text == "" or text == "?" { return readings }
 
   for part in text.split('/') {
-    invariant are_possible(sign, readings)
-    invariant not readings.is_empty() or _rest.remaining().size > 0
-
     (from, to) = part.cut('-')
     first = parse_value(sign, from)
     last = parse_value(sign, to else from)

@@ -147,6 +147,7 @@ pub proof fn no_fitting_day_is_left_out(matches: Matches, day: Day) {
   claim fit_count(matches.inscription, matches.span.first, day) < matches.size
   claim matches.at(fit_count(matches.inscription, matches.span.first, day)) == day
 
+  // The whole count is that of the days up to this one, plus that of the days after it.
   spec first = matches.span.first
   counts_add_up(matches.inscription, first, day + 1, matches.span.last + 1)
 }
