@@ -16,6 +16,7 @@
 5. A correction that I'm offered really makes a day fit, and no one-sign correction is left out.
 6. Picking a match turns every strip to that day.
 7. What I see was worked out from the signs and the span that I have now.
+8. A reading lands in the sign that I typed it for, and the other eight stay as they were.
 
 ## Other rules
 - Names are in the modern Yucatec spelling. A month's days run from 0, its seating, to 19, or to 4 in
@@ -31,8 +32,9 @@
   go together, such as 9 Wayeb, are accepted and shown as a conflict.
 - A range doesn't wrap around, so its earlier end comes first. A whole name wins over a longer one
   that it begins, so `yax` is Yax.
-- Conflicts that are shown together share no sign. More than one needn't mean more than one slip,
-  since a span that's too narrow can cause several.
+- Conflicts that are shown together share no sign, and a day in the span fits the signs left over.
+  More than one needn't mean more than one slip, since a span that's too narrow can cause several.
+- A conflict says "No day ever" if no span could reconcile its signs, and otherwise "No day in this span".
 - A long diagnosis scrolls, and a new one always opens at its first conflict.
 - When nothing in the span fits, but a day of the "Both eras" preset does, one such day is named.
 - Changing the signs or the span selects the first match, and leaves the strips where they are. An

@@ -29,20 +29,59 @@ A sign is a value (`12`), lost (`?`), one of several (`11/13`, `ajaw/imix`) or a
 The start of a name is enough, with no capital or apostrophe.
 
 ## What's proved
-These hold for every inscription and span, whenever the search finishes.
-- Day zero has the signs of the creation date. From any day to the next, the day number, the day
-  name and the Haab each take one step, and the Long Count adds one and carries (src/calendar.stet).
-- The list has every day of the span that fits, once and in order, and no other day
-  (src/search.stet).
+These hold for every inscription and span. A search always ends, but it isn't proved to end without
+an overflow or a bad index. Those are caught at run time, and the proofs are about the calls that return.
+
+**The calendar** (src/calendar.stet). Day zero has the signs of the creation date. From any day to the
+next, the day number, the day name and the Haab each take one step, and the Long Count adds one and
+carries. The proof knows a name only by its position, and stops at the bak'tun.
+
+**The matches** (src/search.stet). The list has every day of the span that fits, once and in order,
+and no other day.
+
+**The conflicts** (src/conflicts.stet, src/diagnosis.stet).
 - A conflict is found exactly when nothing fits. No day in the span has all of a conflict's signs,
-  and leaving out any one of them lets a day have the rest. Signs that are said never to meet don't
-  meet on any day at all (src/conflicts.stet, src/diagnosis.stet).
+  and leaving out any one of them lets a day have the rest.
+- Conflicts that are found together share no sign, and a day in the span fits the signs left over.
+- A conflict's signs are said never to meet exactly when no day at all has them.
 - The corrections are exactly the changes to one sign that make a day in the span fit.
-- The list and the conflicts always belong to the current signs and span, and picking a match sets
-  the strips' day to it (src/app.stet).
+- When nothing in the span fits, a day of "Both eras" that does fit is named whenever there is one.
+
+Which conflict is chosen, when there are several to choose from, is only tested.
+
+**The student's actions** (src/app.stet).
+- The list and the conflicts always belong to the current signs and span.
+- Changing the signs or the span selects the first match, and leaves the strips where they are.
+- Starting or ending the span here puts that end on the strips' day, and moves the other end only if
+  it would be on the wrong side.
+- The exercises come in order, each with its own signs and span, and starting afresh leaves them.
+- Browsing changes only the selection. Picking a match sets the strips' day to it, and neither that
+  nor turning changes the list.
+
+Which key takes which of these actions is only tested.
+
+**Entry** (src/entry.stet, src/inscription_view.stet).
+- When you leave a sign by `.`, Space, Tab, ←, → or Enter, the readings of what you typed become that
+  sign's, and the other eight stay as they were. If it can't be read, nothing changes and the sign
+  stays open.
+- No key in an entry changes any sign but the open one, turns the strips or changes the span. Esc
+  changes no sign, and Delete marks the open one as lost.
+- No sign ever holds a value that it can't have, and text is read as lost only if it's blank or `?`.
+
+Gathering keys into text, which values a text stands for, and where the signs of a paste land are
+only tested.
 
 ## What's only tested
-Reading what you type, the keys, and everything that's drawn, including the strips, the spelling of
-names, the places above the bak'tun and the Gregorian dates. The calendar is compared with dates
-from real monuments, and the searches with one that tries every day. An overflow or a bad index
-outside the proofs is caught at run time.
+The proofs stop at the state, so everything that's drawn is only tested.
+- **The screen** is read back after generated keys and compared with the state, in the presets as
+  well as in short spans (src/screen.tests). That covers the heading, every row of the strips, the
+  readings and their marks, the count, every row of the list, and the words of the conflicts and
+  corrections. The help, the hints, the colors and the rolling have only examples, and a terminal
+  smaller than 80×24 is only checked to draw without a panic.
+- **The keys** are compared with a small model of what each should do (src/view.tests).
+- **Spelling.** Names, the places above the bak'tun, Gregorian dates, and readings as they're typed
+  and shown have tests of their own, and the calendar is compared with dates from real monuments. The
+  ends of the presets and the answers to the exercises are checked by examples.
+- **The built program** is run on the longest list and the slowest conflict of a preset (test/run.stet).
+
+The searches are also compared with one that tries every day, on short spans.
