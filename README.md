@@ -68,8 +68,8 @@ Which key takes which of these actions is only tested.
   changes no sign, and Delete marks the open one as lost.
 - No sign ever holds a value that it can't have, and text is read as lost only if it's blank or `?`.
 
-Gathering keys into text, which values a text stands for, and where the signs of a paste land are
-only tested.
+Gathering keys into text, Backspace, which texts can be read and what values they stand for, and where
+the signs of a paste land are only tested.
 
 ## What's only tested
 The proofs stop at the state, so everything that's drawn is only tested.
