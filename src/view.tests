@@ -188,6 +188,13 @@ test "a sign that can't be read stays open until it's mended" {
   expect student.app.matches.inscription == notation.parse_date("?.?.?.17.? ? ? ? ?")
 }
 
+test "the rest of a date, typed on past a refused sign, lands in no sign" {
+  var student = Student.new()
+  screen = student.press("e9.10-.11.5.8\r")
+  expect student.app.matches.inscription == notation.parse_date("9.?.?.?.? ? ? ? ?")
+  expect screen.contains("k'atun: 10-▏") and screen.contains("A reading is missing")
+}
+
 test "a paste is typed, as far as its first mistake" {
   date = "9.12.11.5.18 6 Etz'nab 11 Yax"
   expect inscription_after("e\x1b[200~{date}\r\n\x1b[201~") == notation.parse_date(date)
