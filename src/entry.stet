@@ -56,6 +56,9 @@ pub fn Entry.type_char(edit self, char: Char, edit date: Inscription) {
     @sign == old @sign and date == old date
   }
 
+  // What's typed after a refused sign was meant for the signs that follow, so none of it is taken.
+  claim if old @mistake is not none { self == old self and date == old date }
+
   if char == '.' { return @move(1, edit date) }
   if char.is_space() {
     // A second space in a row mustn't skip a sign.
