@@ -30,6 +30,7 @@
   have no year 0.
 - A value that a sign can never have, such as winal 18, is refused as it's entered. Values that can't
   go together, such as 9 Wayeb, are accepted and shown as a conflict.
+- After a sign is refused, typing and pasting are ignored until Backspace, Delete or Esc is pressed.
 - A range doesn't wrap around, so its earlier end comes first. A whole name wins over a longer one
   that it begins, so `yax` is Yax.
 - Conflicts that are shown together share no sign, and a day in the span fits the signs left over.

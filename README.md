@@ -62,8 +62,8 @@ Which key takes which of these actions is only tested.
 
 **Entry** (src/entry.stet, src/inscription_view.stet).
 - When you leave a sign by `.`, Space, Tab, ←, → or Enter, the readings of what you typed become that
-  sign's, and the other eight stay as they were. If it can't be read, nothing changes and the sign
-  stays open.
+  sign's, and the other eight stay as they were. If it can't be read, nothing changes, the sign
+  stays open, and it takes no more characters until it's mended.
 - No key in an entry changes any sign but the open one, turns the strips or changes the span. Esc
   changes no sign, and Delete marks the open one as lost.
 - No sign ever holds a value that it can't have, and text is read as lost only if it's blank or `?`.

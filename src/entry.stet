@@ -7,8 +7,10 @@ pub type Entry {
   pub readonly sign: Sign = :baktun,
   // What has been typed for this sign. It replaces the sign's readings when the student moves on.
   pub readonly draft: Text? = none,
+  // Why the draft was refused. Typing is ignored until it's mended.
   pub readonly mistake: Mistake? = none,
 }
+  claim if @mistake is not none { @draft is some(text) and notation.parse(@sign, text) fails _ }
 
 // Whether the other eight signs have the readings that they had.
 pub spec fn changes_only(sign: Sign, before: Inscription, after: Inscription) -> Bool {
@@ -59,6 +61,7 @@ pub fn Entry.type_char(edit self, char: Char, edit date: Inscription) {
   // What's typed after a refused sign was meant for the signs that follow, so none of it is taken.
   claim if old @mistake is not none { self == old self and date == old date }
 
+  if @mistake is not none { return }
   if char == '.' { return @move(1, edit date) }
   if char.is_space() {
     // A second space in a row mustn't skip a sign.
@@ -69,15 +72,11 @@ pub fn Entry.type_char(edit self, char: Char, edit date: Inscription) {
   // A slash adds to the readings that are there, and anything else starts afresh.
   var text = @draft else if char == '/' { written(date, @sign) } else { "" }
   text.push_char(char)
-  (@draft, @mistake) = (text, none)
+  @draft = text
 }
 
-// Stops at a sign that can't be read, or the rest would land in the wrong places.
 pub fn Entry.paste(edit self, text: Str, edit date: Inscription) {
-  for char in text.chars {
-    @type_char(char, edit date)
-    if @mistake is not none { return }
-  }
+  for char in text.chars { @type_char(char, edit date) }
 }
 
 pub fn Entry.backspace(edit self, date: Inscription) {

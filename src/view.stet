@@ -53,6 +53,11 @@ const typing_help: [(Str, Str)] = [
   ("?", "lost"),
 ]
 
+const mending_help: [(Str, Str)] = [
+  ("Backspace", "mend this sign, and then type on"),
+  ("Delete", "mark it as lost"),
+]
+
 const finishing_help: [(Str, Str)] = [("Enter", "done"), ("Esc", "leave this sign as it was")]
 
 // This runs again after every key or timer, so it changes the state only inside a handler.
@@ -68,8 +73,8 @@ pub fn show(edit app: App) {
 
     inscription_view.show(edit app)
     results_view.show(edit app)
-    if app.entry is not none {
-      key_line(typing_help)
+    if app.entry is some(open) {
+      key_line(if open.mistake is none { typing_help } else { mending_help })
       key_line(finishing_help)
     } else if columns < 80 or rows < 24 {
       key_line([("?", "help"), ("q", "quit"), ("80×24", "or more shows it all")])

@@ -193,6 +193,16 @@ test "the rest of a date, typed on past a refused sign, lands in no sign" {
   screen = student.press("e9.10-.11.5.8\r")
   expect student.app.matches.inscription == notation.parse_date("9.?.?.?.? ? ? ? ?")
   expect screen.contains("k'atun: 10-▏") and screen.contains("A reading is missing")
+  expect screen.contains("Backspace mend this sign")
+
+  expect student.press("\x7f-12.11.5.8").contains("next sign")
+  _ = student.press("\r")
+  expect student.app.matches.inscription == notation.parse_date("9.10-12.11.5.8 ? ? ? ?")
+}
+
+test "a second paste doesn't join the sign at which the first was refused" {
+  expect inscription_after("e\x1b[200~9.1/.2\x1b[201~\x1b[200~9.12.11.5.8\x1b[201~\r")
+    == notation.parse_date("9.?.?.?.? ? ? ? ?")
 }
 
 test "a paste is typed, as far as its first mistake" {
