@@ -212,6 +212,12 @@ test "a paste is typed, as far as its first mistake" {
     == notation.parse_date("9.?.?.?.? ? ? ? ?")
 }
 
+test "what follows the month in a paste doesn't replace the start of the date" {
+  date = "13.0.0.0.0 4 Ajaw 8 Kumk'u"
+  rest = each(" 11 Aug 3114 BCE", "\r10.4.0.0.0\r")
+  expect inscription_after("e\x1b[200~{date}{rest}\x1b[201~\r") == notation.parse_date(date)
+}
+
 test "c copies the day on the strips, ready to be damaged" {
   expect inscription_after("dc") == notation.parse_date("13.0.0.0.1 5 Imix 9 Kumk'u")
 }
