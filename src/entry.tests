@@ -69,3 +69,25 @@ test "a paste changes nothing from its first mistake on" (
   entry.paste(text, edit date)
   expect date == wanted and entry.sign == spoiled and entry.draft == "1/"
 }
+
+test "a paste fills the signs from the open one to the month, whatever follows them" (
+  previous: [List<Value>; 9],
+  chosen: [List<Value>; 9],
+  open: Sign,
+  separators: [Separator; 9],
+  following: List<Value>,
+  remark: Text,
+) {
+  pasted = inscription_of(chosen)
+  var text = "", wanted = inscription_of(previous)
+  for sign in Sign.all[Int(open)..] {
+    text.add(notation.write(sign, pasted.readings(sign)) + text_of(separators[Int(sign)]))
+    wanted.read_as(sign, pasted.readings(sign))
+  }
+
+  for numeral in following { text.add("{numeral}.") }
+
+  var entry = Entry { sign: open }, date = inscription_of(previous)
+  entry.paste(text + remark, edit date)
+  expect date == wanted and entry == Entry.new()
+}
