@@ -75,8 +75,13 @@ pub fn Entry.type_char(edit self, char: Char, edit date: Inscription) {
   @draft = text
 }
 
+// Stops after the month, or whatever follows the date would go around and replace its start.
 pub fn Entry.paste(edit self, text: Str, edit date: Inscription) {
-  for char in text.chars { @type_char(char, edit date) }
+  for char in text.chars {
+    was_at_month = @sign is :month
+    @type_char(char, edit date)
+    if was_at_month and @sign is not :month { return }
+  }
 }
 
 pub fn Entry.backspace(edit self, date: Inscription) {
