@@ -218,6 +218,11 @@ test "what follows the month in a paste doesn't replace the start of the date" {
   expect inscription_after("e\x1b[200~{date}{rest}\x1b[201~\r") == notation.parse_date(date)
 }
 
+test "spaces around the dots of a paste skip no sign" {
+  expect inscription_after("e\x1b[200~9.12. ? .5.8\x1b[201~\r")
+    == notation.parse_date("9.12.?.5.8 ? ? ? ?")
+}
+
 test "c copies the day on the strips, ready to be damaged" {
   expect inscription_after("dc") == notation.parse_date("13.0.0.0.1 5 Imix 9 Kumk'u")
 }
