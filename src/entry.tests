@@ -91,3 +91,33 @@ test "a paste fills the signs from the open one to the month, whatever follows t
   entry.paste(text + remark, edit date)
   expect date == wanted and entry == Entry.new()
 }
+
+type Padding = nothing | space | spaces | no_break
+
+table padding_text(padding: Padding) -> Str {
+  :nothing  => ""
+  :space    => " "
+  :spaces   => " \t "
+  :no_break => "\u{a0}"
+}
+
+// A sign that's left out between two dots keeps the readings that it had.
+test "the spaces in a paste move no sign from the place that its dots give it" (
+  previous: [List<Value>; 9],
+  chosen: [List<Value>; 9],
+  left_out: [Bool; 9],
+  paddings: [(Padding, Padding); 9],
+) {
+  pasted = inscription_of(chosen)
+  var text = "", wanted = inscription_of(previous)
+  for at, sign in Sign.all {
+    (before, after) = paddings[at]
+    readings = if left_out[at] { "" } else { notation.write(sign, pasted.readings(sign)) }
+    text.add("{padding_text(before)}{readings}{padding_text(after)}.")
+    if not left_out[at] { wanted.read_as(sign, pasted.readings(sign)) }
+  }
+
+  var entry = Entry.new(), date = inscription_of(previous)
+  entry.paste(text, edit date)
+  expect date == wanted and entry == Entry.new()
+}
