@@ -32,7 +32,7 @@
   go together, such as 9 Wayeb, are accepted and shown as a conflict.
 - After a sign is refused, typing and pasting are ignored until Backspace, Delete or Esc is pressed.
 - Keys go around from the month to the bak'tun. A paste starts at the open sign, and whatever follows
-  its month is left out.
+  its month is left out. Spaces beside its dots don't count.
 - A range doesn't wrap around, so its earlier end comes first. A whole name wins over a longer one
   that it begins, so `yax` is Yax.
 - Conflicts that are shown together share no sign, and a day in the span fits the signs left over.

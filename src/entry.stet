@@ -77,11 +77,24 @@ pub fn Entry.type_char(edit self, char: Char, edit date: Inscription) {
 
 // Stops after the month, or whatever follows the date would go around and replace its start.
 pub fn Entry.paste(edit self, text: Str, edit date: Inscription) {
-  for char in text.chars {
+  for char in without_spaces_before_dots(text).chars {
     was_at_month = @sign is :month
     @type_char(char, edit date)
     if was_at_month and @sign is not :month { return }
   }
+}
+
+// In "9 . 12" only the dot ends the sign. Typed as it is, the space would, and the dot skip the
+// next.
+fn without_spaces_before_dots(text: Str) -> Text {
+  var kept = "", unpadded_size = 0
+  for char in text.chars {
+    if char == '.' { kept.truncate(unpadded_size) }
+    kept.push_char(char)
+    if not char.is_space() { unpadded_size = kept.size }
+  }
+
+  kept
 }
 
 pub fn Entry.backspace(edit self, date: Inscription) {
