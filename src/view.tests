@@ -180,6 +180,12 @@ test "a sign can be replaced, added to, mended or lost" {
   expect inscription_after("{typed}x") == Inscription.new()
 }
 
+test "Space goes to the next sign when nothing was typed, as the key line says" {
+  typed = "e9.12.11.5.18\r"
+  expect inscription_after("{typed}e  13\r") == notation.parse_date("9.12.13.5.18 ? ? ? ?")
+  expect inscription_after("{typed}e8.{delete} 3\r") == notation.parse_date("8.?.3.5.18 ? ? ? ?")
+}
+
 test "a sign that can't be read stays open until it's mended" {
   var student = Student.new()
   expect student.press("e...18\r").contains("The winal is a number from 0 to 17.")
