@@ -121,3 +121,26 @@ test "the spaces in a paste move no sign from the place that its dots give it" (
   entry.paste(text, edit date)
   expect date == wanted and entry == Entry.new()
 }
+
+type Move = space | forward | back | lose | type_two
+
+test "Space goes to the next sign as an arrow does, after any other way of getting about" (
+  moves: List<Move>,
+) {
+  var entry = Entry.new(), date = Inscription.new(), position = 0
+  for move in moves {
+    match move {
+      :space => entry.type_char(' ', edit date)
+      :forward => entry.move(1, edit date)
+      :back => entry.move(-1, edit date)
+      :lose => entry.mark_lost(edit date)
+      :type_two => {
+        type_text(edit entry, "?.?", edit date)
+        entry.move(1, edit date)
+      }
+    }
+
+    position += [1, 1, -1, 0, 2][Int(move)]
+    expect Int(entry.sign) == position.floor_mod(9)
+  }
+}
