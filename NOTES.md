@@ -31,6 +31,7 @@
 - A value that a sign can never have, such as winal 18, is refused as it's entered. Values that can't
   go together, such as 9 Wayeb, are accepted and shown as a conflict.
 - After a sign is refused, typing and pasting are ignored until Backspace, Delete or Esc is pressed.
+- Spaces that follow a `.`, or the space that ended a typed sign, skip nothing, so `9. 12` is two signs.
 - Keys go around from the month to the bak'tun. A paste starts at the open sign, and whatever follows
   its month is left out. Spaces beside its dots don't count.
 - A range doesn't wrap around, so its earlier end comes first. A whole name wins over a longer one

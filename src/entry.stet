@@ -9,6 +9,9 @@ pub type Entry {
   pub readonly draft: Text? = none,
   // Why the draft was refused. Typing is ignored until it's mended.
   pub readonly mistake: Mistake? = none,
+  // Whether spaces here only pad a date's text, as in "9. 12" or "6  Eb", and so mustn't skip a
+  // sign.
+  pub readonly is_padding: Bool = false,
 }
   claim if @mistake is not none { @draft is some(text) and notation.parse(@sign, text) fails _ }
 
@@ -45,14 +48,16 @@ pub spec fn has_moved(before: Entry, after: Entry, step: Int) -> Bool {
   }
 }
 
+pub spec fn space_moves(entry: Entry) -> Bool { entry.draft is not none or not entry.is_padding }
+
 pub fn Entry.new() -> Entry {
-  claim result.sign is :baktun and result.draft is none
+  claim result.sign is :baktun and result.draft is none and space_moves(result)
 
   Entry {}
 }
 
 pub fn Entry.type_char(edit self, char: Char, edit date: Inscription) {
-  claim if char == '.' or (char.is_space() and old @draft is not none) {
+  claim if char == '.' or (char.is_space() and space_moves(old self)) {
     is_stored(old self, old date, date) and has_moved(old self, self, 1)
   } else {
     @sign == old @sign and date == old date
@@ -62,10 +67,11 @@ pub fn Entry.type_char(edit self, char: Char, edit date: Inscription) {
   claim if old @mistake is not none { self == old self and date == old date }
 
   if @mistake is not none { return }
-  if char == '.' { return @move(1, edit date) }
-  if char.is_space() {
-    // A second space in a row mustn't skip a sign.
-    if @draft is not none { @move(1, edit date) }
+  if char.is_space() and @is_padding and @draft is none { return }
+  if char == '.' or char.is_space() {
+    is_in_text = char == '.' or @draft is not none
+    @move(1, edit date)
+    @is_padding = is_in_text
     return
   }
 
@@ -77,6 +83,7 @@ pub fn Entry.type_char(edit self, char: Char, edit date: Inscription) {
 
 // Stops after the month, or whatever follows the date would go around and replace its start.
 pub fn Entry.paste(edit self, text: Str, edit date: Inscription) {
+  @is_padding = true
   for char in without_spaces_before_dots(text).chars {
     was_at_month = @sign is :month
     @type_char(char, edit date)
@@ -107,18 +114,19 @@ pub fn Entry.backspace(edit self, date: Inscription) {
 
 pub fn Entry.mark_lost(edit self, edit date: Inscription) {
   claim date.is_lost(@sign) and changes_only(@sign, old date, date)
-  claim @sign == old @sign and @draft is none
+  claim @sign == old @sign and @draft is none and space_moves(self)
 
   date.read_as(@sign, [])
-  (@draft, @mistake) = (none, none)
+  self = Entry { sign: @sign }
 }
 
 // Goes to another sign, around the ends, unless the draft can't be read.
 pub fn Entry.move(edit self, step: Int, edit date: Inscription) {
   claim is_stored(old self, old date, date) and has_moved(old self, self, step)
+  claim space_moves(self)
 
   if @accept(edit date) {
-    @sign = Sign.all[(Int(@sign) + step).floor_mod(Sign.all.size)]
+    self = Entry { sign: Sign.all[(Int(@sign) + step).floor_mod(Sign.all.size)] }
   }
 }
 

@@ -35,7 +35,7 @@ test "a whole date, typed or pasted over another, lands sign for sign" (
 
   var entry = Entry.new(), date = inscription_of(previous)
   if is_pasted { entry.paste(text, edit date) } else { type_text(edit entry, text, edit date) }
-  expect date == wanted and entry == Entry.new()
+  expect date == wanted and entry == Entry { is_padding: true }
 }
 
 test "a slash adds a reading to those that the sign has" (chosen: [List<Value>; 9], sign: Sign) {
@@ -89,7 +89,7 @@ test "a paste fills the signs from the open one to the month, whatever follows t
 
   var entry = Entry { sign: open }, date = inscription_of(previous)
   entry.paste(text + remark, edit date)
-  expect date == wanted and entry == Entry.new()
+  expect date == wanted and entry == Entry { is_padding: true }
 }
 
 type Padding = nothing | space | spaces | no_break
@@ -119,7 +119,7 @@ test "the spaces in a paste move no sign from the place that its dots give it" (
 
   var entry = Entry.new(), date = inscription_of(previous)
   entry.paste(text, edit date)
-  expect date == wanted and entry == Entry.new()
+  expect date == wanted and entry == Entry { is_padding: true }
 }
 
 type Move = space | forward | back | lose | type_two

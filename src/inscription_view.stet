@@ -4,7 +4,7 @@ import extra/tui { Event, Frame, Run, Style }
 import ./app { App }
 import ./calendar { Sign }
 import ./diagnosis_view
-import ./entry { Entry, changes_only, has_moved, is_readable, is_stored }
+import ./entry { Entry, changes_only, has_moved, is_readable, is_stored, space_moves }
 import ./inscription { Inscription }
 import ./notation
 import ./practice { exercises }
@@ -141,7 +141,7 @@ spec fn is_obeyed(event: Event, open: Entry, before: Inscription, after: App) ->
   goes_back = after.entry is some(next) and has_moved(open, next, -1)
   match event {
     :key(:char('.'), :plain) | :key(:right, _) | :key(:tab, :plain) => is_kept and goes_on
-    :key(:char(' '), :plain) if open.draft is not none => is_kept and goes_on
+    :key(:char(' '), :plain) if space_moves(open) => is_kept and goes_on
     :key(:left, _) | :key(:tab, :shift) => is_kept and goes_back
     :key(:enter, _) => is_kept and (after.entry is none) == is_readable(open)
     :key(:escape, _) => date == before and after.entry is none
