@@ -114,6 +114,12 @@ fn handle_entry_event(edit app: App, event: Event) -> Bool {
     not result and app == old app
   }
 
+  // A key that isn't taken goes on to the shortcuts, which the claims above don't see.
+  claim if old app.entry is not none
+      and event is :key(:char(_), :plain) | :key(:left | :right | :enter, _) {
+    result
+  }
+
   var current = app.entry else return false
   var date = copy app.matches.inscription, is_done = false
   match event {
