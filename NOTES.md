@@ -7,6 +7,15 @@
   and then by 1.0.0.0.0.0. So a bak'tun read as 0 fits nothing until that sixth place appears.
 - **Which signs "conflict"?** Often several sets of signs do. The program shows sets from which no
   sign can be spared, and apart from that, each sign whose misreading alone would explain it all.
+- **Should a gap in a date mean "lost"?** Entering `9..11` over an older inscription keeps the old
+  k'atun, and a short date keeps the old signs after it. That suits mending one sign, but a student
+  who means a new date gets too few days.
+- **Should there be an undo?** `x`, `c` and `p` replace the signs at once, and `s` and `p` replace a
+  span that the student made. Neither can be got back.
+- **Should a sixth place be refused?** The program shows `1.0.0.0.0.8`, but entered, that's a Long Count
+  of five places and the day number 8.
+- **Should the strips shrink during an entry?** At 80×24, long readings can leave no row for the matches
+  or the conflict's words until the entry is closed. The count and the marks stay in sight.
 
 ## Rules that must always hold
 1. Day zero is 13.0.0.0.0 4 Ajaw 8 Kumk'u, and from any day to the next, every cycle takes one step.
@@ -22,7 +31,8 @@
 - Names are in the modern Yucatec spelling. A month's days run from 0, its seating, to 19, or to 4 in
   Wayeb.
 - The strips turn without end, and a span can be any length. A search takes time in proportion to its
-  span: under a second for a preset, and about two seconds for 1,000 bak'tuns.
+  span, and the screen waits for it. A preset takes about a second at most. 1,000 bak'tuns take a second
+  or two, or up to half a minute if most signs have wide ranges, and each sign entered is a new search.
 - Only the five usual places of the Long Count can be entered. Higher ones are shown, and match anything.
 - A span includes both its ends. It starts as day zero to 13.0.0.0.0 in 2012. Setting one end past the
   other moves both to that day.

@@ -26,7 +26,8 @@ offered in place of 12. Press `p` for five invented inscriptions to practice on.
 | ↑ ↓ Enter | Browse the days that fit, and turn the strips to one |
 
 A sign is a value (`12`), lost (`?`), one of several (`11/13`, `ajaw/imix`) or a range (`10-14`).
-The start of a name is enough, with no capital or apostrophe.
+The start of a name is enough, with no capital or apostrophe. A sign that you pass over keeps its
+readings, so press `x` before you enter a different date. While the entry is open, you can paste one.
 
 ## What's proved
 These hold for every inscription and span. A search always ends, but it isn't proved to end without
@@ -54,7 +55,8 @@ Which conflict is chosen, when there are several to choose from, is only tested.
 - Changing the signs or the span selects the first match, and leaves the strips where they are.
 - Starting or ending the span here puts that end on the strips' day, and moves the other end only if
   it would be on the wrong side.
-- The exercises come in order, each with its own signs and span, and starting afresh leaves them.
+- The exercises come in order, each with its own signs and span, and copying or clearing the
+  inscription ends the practice.
 - Browsing changes only the selection. Picking a match sets the strips' day to it, and neither that
   nor turning changes the list.
 
@@ -68,8 +70,9 @@ Which key takes which of these actions is only tested.
   changes no sign, and Delete marks the open one as lost.
 - No sign ever holds a value that it can't have, and text is read as lost only if it's blank or `?`.
 
-Gathering keys into text, Backspace, which texts can be read and what values they stand for, and where
-the signs of a paste land are only tested.
+These are only tested: that the entry gets each key before the shortcuts do, gathering keys into text,
+which spaces skip nothing, Backspace, which texts can be read and what values they stand for, and
+where the signs of a paste land.
 
 ## What's only tested
 The proofs stop at the state, so everything that's drawn is only tested.
