@@ -1,5 +1,7 @@
 // How a sign's readings are typed and shown: "12", "11/13", "10-14", "Ajaw/Imix", or "?" if lost.
+// A Distance Number is a direction and a row of those, as in "+12.?.8/9".
 import ./calendar { Sign, Value }
+import ./distance { Distance, Place, back, forward }
 import ./inscription { Inscription, Readings, are_possible }
 
 pub type Mistake =
@@ -8,6 +10,10 @@ pub type Mistake =
   | unknown_name(Sign, Text)
   | ambiguous_name(Text, List<Text>)
   | backward_range
+  | no_direction
+  | no_places
+  | empty_place
+  | too_many_places
 
 pub fn Mistake.message(self) -> Text {
   match self {
@@ -16,6 +22,10 @@ pub fn Mistake.message(self) -> Text {
     :unknown_name(sign, typed) => "No {sign.title} begins with \"{typed}\"."
     :ambiguous_name(typed, names) => "\"{typed}\" could be {names.join(" or ")}."
     :backward_range => "Put the earlier end of a range first."
+    :no_direction => "Begin with + for forward, - for back or +/- for either."
+    :no_places => "Give at least the k'ins after the direction."
+    :empty_place => "A place is empty. Type ? if it's lost."
+    :too_many_places => "A Distance Number has five places at most."
   }
 }
 
@@ -103,4 +113,35 @@ pub fn parse_date(line: Str) -> Inscription {
   var date = Inscription.new()
   for at, sign in Sign.all { date.read_as(sign, parse(sign, fields[at])) }
   date
+}
+
+pub fn parse_distance(line: Str) -> Distance {
+  (direction, rest) = cut_direction(line.trim())
+  if rest.is_blank() { fail Mistake.no_places }
+
+  fields = rest.split('.').map(field => field.trim().text())
+  if fields.size > Place.all.size { fail Mistake.too_many_places }
+  if fields.any(field => field.is_empty()) { fail Mistake.empty_place }
+
+  var places = List<Readings>()
+  for at in 0..fields.size {
+    places.push(parse(Place.all[at].sign, fields[fields.size - 1 - at]))
+  }
+
+  Distance.new(direction, places)
+}
+
+fn cut_direction(line: Str) -> (Readings, Str) {
+  if line.strip_prefix("+/-") is some(rest) { return ([], rest) }
+  if line.strip_prefix("+") is some(rest) { return ([forward], rest) }
+  ([back], line.strip_prefix("-") else fail Mistake.no_direction)
+}
+
+pub fn write_direction(distance: Distance) -> Str {
+  if not distance.may_go(back) { "+" } else if distance.may_go(forward) { "+/-" } else { "-" }
+}
+
+pub fn write_distance(distance: Distance) -> Text {
+  places = distance.written().map(place => write(place.sign, distance.places[Int(place)]))
+  "{write_direction(distance)}{places.join(".")}"
 }

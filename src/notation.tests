@@ -79,3 +79,39 @@ test "the start of a name is never read as another name, unless it's the whole o
     }
   }
 }
+
+fn distance_complaint(line: Str) -> Text {
+  _ = parse_distance(line) catch mistake { return mistake.message() }
+  "accepted"
+}
+
+test "a Distance Number is a direction and up to five places, k'ins last" {
+  expect parse_distance("+12.?.8/9") == Distance.new([forward], [[8, 9], [], [12]])
+  expect parse_distance("-1.2.3.4.5") == Distance.new([back], [[5], [4], [3], [2], [1]])
+  expect parse_distance("+/-0-1") == Distance.new([], [[0, 1]])
+  expect parse_distance(" + 17 . 19 ") == parse_distance("+17.19")
+}
+
+test "a Distance Number that can't be read is refused, with the reason" {
+  expect distance_complaint(each("12.9.8", "", "?"))
+    == "Begin with + for forward, - for back or +/- for either."
+  expect distance_complaint(each("+", "+/- ")) == "Give at least the k'ins after the direction."
+  expect distance_complaint("+1.18.0") == "The winal is a number from 0 to 17."
+  expect distance_complaint(each("+20", "+1 2", "++1")) == "The k'in is a number from 0 to 19."
+  expect distance_complaint(each("+1..2", "+1.", "-.1", "+1. .2"))
+    == "A place is empty. Type ? if it's lost."
+  expect distance_complaint("+1.0.0.0.0.0") == "A Distance Number has five places at most."
+  expect distance_complaint(each("+-1", "+/1")) == "A reading is missing beside the / or the -."
+}
+
+test "any Distance Number is read back as it was written" (chosen: [List<Value>; 5]) {
+  places = List.filled_by(each(1..6), at => {
+    Place.all[at].sign.values().filter(value => chosen[at].has(value))
+  })
+
+  directions: List<Readings> = [[], [forward], [back]]
+  for direction in directions {
+    written = Distance.new(direction, places)
+    expect parse_distance(write_distance(written)) == written
+  }
+}
