@@ -3,7 +3,9 @@ import ./calendar { Day, Sign }
 import ./diagnosis { Diagnosis, diagnose }
 import ./entry { Entry }
 import ./inscription { Inscription, could_be }
+import ./passage { Passage }
 import ./practice { exercises }
+import ./restorations { Restorations }
 import ./search { Matches, Span }
 import ./spans { Preset }
 
@@ -12,8 +14,8 @@ pub type App {
   pub readonly day: Day = 0,
   // The day that the strips are passing as they roll toward `day`.
   pub readonly passing: Day = 0,
-  // The inscription and the span are kept only in here, so the matches can't fall behind them.
-  pub readonly matches: Matches,
+  // The text and the span are kept only in here, so the matches can't fall behind them.
+  pub readonly found: Restorations,
   pub readonly diagnosis: Diagnosis?,
   pub readonly selected: Size = 0,
   // This is none unless the student is typing signs.
@@ -22,13 +24,13 @@ pub type App {
   pub readonly exercise: Size? = none,
   pub shows_help: Bool = false,
 }
-  claim @diagnosis == diagnose(@matches.inscription, @matches.span)
-  claim @selected < @matches.size or @selected == 0
+  claim @diagnosis == diagnose(@found.text.dates[0], @found.span)
+  claim @selected < @found.lists[0].size or @selected == 0
   claim if @exercise is some(position) { position < exercises.size }
 
 // Whether only the strips differ.
 spec fn only_turned(before: App, after: App) -> Bool {
-  after.matches == before.matches
+  after.found == before.found
     and after.selected == before.selected
     and after.exercise == before.exercise
     and after.entry == before.entry
@@ -37,9 +39,9 @@ spec fn only_turned(before: App, after: App) -> Bool {
 // Whether `after` lists the days for these signs and this span, with the strips left where they
 // were. A new search selects its first match, and the same search again keeps the student's place.
 spec fn searched(before: App, after: App, date: Inscription, span: Span) -> Bool {
-  is_new = date != before.matches.inscription or span != before.matches.span
-  after.matches.inscription == date
-    and after.matches.span == span
+  is_new = date != before.date() or span != before.found.span
+  after.date() == date
+    and after.found.span == span
     and after.selected == (if is_new { 0 } else { before.selected })
     and after.day == before.day
     and after.passing == before.passing
@@ -48,13 +50,18 @@ spec fn searched(before: App, after: App, date: Inscription, span: Span) -> Bool
 
 pub fn App.new() -> App {
   claim result.day == 0 and result.passing == 0 and result.selected == 0
-  claim result.matches.span.first == 0 and result.matches.span.last == 1_872_000
-  claim every sign: Sign { result.matches.inscription.is_lost(sign) }
+  claim result.found.span.first == 0 and result.found.span.last == 1_872_000
+  claim every sign: Sign { result.date().is_lost(sign) }
 
   date = Inscription.new()
   span = Preset.creation_to_2012.span()
-  App { matches: Matches.new(date, span), diagnosis: diagnose(date, span) }
+  App { found: Restorations.new(Passage.new(date), span), diagnosis: diagnose(date, span) }
 }
+
+// The date that's shown, and its matches.
+pub fn App.date(self) -> read Inscription { @found.text.dates[0] }
+
+pub fn App.matches(self) -> read Matches { @found.lists[0] }
 
 // Turns every strip forward, or backward if `days` is negative.
 pub fn App.turn(edit self, days: Int) {
@@ -83,21 +90,21 @@ pub fn App.roll(edit self) {
 pub fn App.search(edit self, date: Inscription, span: Span) {
   claim searched(old self, self, date, span) and @exercise == old @exercise
 
-  if date == @matches.inscription and span == @matches.span { return }
+  if date == @date() and span == @found.span { return }
   @selected = 0
-  @matches = Matches.new(date, span)
+  @found = Restorations.new(Passage.new(date), span)
   @diagnosis = diagnose(date, span)
 }
 
 pub fn App.set_inscription(edit self, date: Inscription) {
-  claim searched(old self, self, date, old @matches.span) and @exercise == old @exercise
+  claim searched(old self, self, date, old @found.span) and @exercise == old @exercise
 
-  @search(date, @matches.span)
+  @search(date, @found.span)
 }
 
 // Leaves any exercise behind, which mending its signs doesn't.
 pub fn App.start_afresh(edit self, date: Inscription) {
-  claim searched(old self, self, date, old @matches.span) and @exercise is none
+  claim searched(old self, self, date, old @found.span) and @exercise is none
 
   @exercise = none
   @set_inscription(date)
@@ -119,34 +126,33 @@ pub fn App.next_exercise(edit self) {
 }
 
 pub fn App.set_span(edit self, span: Span) {
-  claim searched(old self, self, old @matches.inscription, span) and @exercise == old @exercise
+  claim searched(old self, self, (old self).date(), span) and @exercise == old @exercise
 
-  @search(@matches.inscription, span)
+  @search(@date(), span)
 }
 
 // An end that would be on the wrong side of the other takes that one with it.
 pub fn App.start_span_here(edit self) {
-  claim @matches.span.first == @day
-  claim @matches.span.last
-    == if @day <= old @matches.span.last { old @matches.span.last } else { @day }
-  claim searched(old self, self, old @matches.inscription, @matches.span)
+  claim @found.span.first == @day
+  claim @found.span.last == if @day <= old @found.span.last { old @found.span.last } else { @day }
+  claim searched(old self, self, (old self).date(), @found.span)
   claim @exercise == old @exercise
 
-  @set_span(Span { first: @day, last: max(@day, @matches.span.last) })
+  @set_span(Span { first: @day, last: max(@day, @found.span.last) })
 }
 
 pub fn App.end_span_here(edit self) {
-  claim @matches.span.last == @day
-  claim @matches.span.first
-    == if @day >= old @matches.span.first { old @matches.span.first } else { @day }
-  claim searched(old self, self, old @matches.inscription, @matches.span)
+  claim @found.span.last == @day
+  claim @found.span.first
+    == if @day >= old @found.span.first { old @found.span.first } else { @day }
+  claim searched(old self, self, (old self).date(), @found.span)
   claim @exercise == old @exercise
 
-  @set_span(Span { first: min(@day, @matches.span.first), last: @day })
+  @set_span(Span { first: min(@day, @found.span.first), last: @day })
 }
 
 pub fn App.select(edit self, position: Size) {
-  require position < @matches.size
+  require position < @matches().size
 
   // Browsing alone neither turns the strips nor changes the list.
   claim self == App { ..old self, selected: position }
@@ -157,10 +163,15 @@ pub fn App.select(edit self, position: Size) {
 // Turns every strip to the selected match.
 pub fn App.pick(edit self) {
   claim only_turned(old self, self)
-  claim if @matches.size == 0 { @day == old @day } else { @day == (old @matches).at(old @selected) }
-  claim if @matches.size > 0 {
-    could_be(@matches.inscription, @day) and @matches.span.first <= @day <= @matches.span.last
+  claim if @matches().size == 0 {
+    @day == old @day
+  } else {
+    @day == (old self).matches().at(old @selected)
   }
 
-  if @matches.size > 0 { @turn_to(@matches.at(@selected)) }
+  claim if @matches().size > 0 {
+    could_be(@date(), @day) and @found.span.first <= @day <= @found.span.last
+  }
+
+  if @matches().size > 0 { @turn_to(@matches().at(@selected)) }
 }

@@ -19,6 +19,16 @@ const haab_winals = 73
 // Some of the days of a span.
 pub type DaySet { pub readonly span: Span, rows: List<u32> }
 
+pub spec fn DaySet.has(self, day: Day) -> Bool {
+  holds(@rows, day - first_winal(@span) * winal_days)
+}
+
+// Whether the bit for a day is set, counting days from the start of the first row.
+spec fn holds(rows: [u32], position: Int) -> Bool {
+  0 <= position < rows.size * winal_days
+    and has_bit32(rows[position / winal_days], position % winal_days)
+}
+
 fn first_winal(span: Span) -> Int { span.first.floor_div(winal_days) }
 
 fn winal_count(span: Span) -> Size { span.last.floor_div(winal_days) - first_winal(span) + 1 }

@@ -41,6 +41,15 @@ pub fn Distance.written(self) -> List<Place> { Place.all[..@places.size].reverse
 
 pub fn Distance.may_go(self, way: Value) -> Bool { @direction.is_empty() or @direction.has(way) }
 
+// Returns the Distance Number that leads the other way.
+pub fn Distance.reversed(self) -> Distance {
+  claim every from: Day {
+    every to: Day { leads(result, from, to) == leads(self, to, from) }
+  }
+
+  Distance.new(@direction.map(way => if way == forward { back } else { forward }), @places)
+}
+
 // Returns this Distance Number with nothing worn away, given two days that it leads between.
 pub fn Distance.restored(self, from: Day, to: Day) -> Distance {
   way = if to >= from and @may_go(forward) { forward } else { back }

@@ -14,7 +14,7 @@ import ./strips
 const max_rows = 3
 
 pub fn show(edit app: App) {
-  date = app.matches.inscription
+  date = app.date()
   border = if app.entry is none { Style {} } else { ui.theme().focus }
   ui.panel(title(app), border_style: border, () => {
     most = Sign.all.map(sign => cell_rows(date, sign).size).max() else panic("there are no signs")
@@ -43,7 +43,7 @@ fn title(app: App) -> Text {
     "Inscription"
   }
 
-  date = app.matches.inscription
+  date = app.date()
   if app.entry is not none { return name }
   if date.surviving().is_empty() { return "{name}: press e to enter one, or p to practice" }
   if date.fits(app.day) { "{name}: fits the day on the strips" } else { name }
@@ -59,7 +59,7 @@ fn cell_rows(date: Inscription, sign: Sign) -> List<Text> {
 }
 
 fn draw_readings(edit frame: Frame, app: App) {
-  date = app.matches.inscription
+  date = app.date()
   for sign in Sign.all {
     is_lost = date.is_lost(sign)
     var rows = cell_rows(date, sign), style = Style { bold: not is_lost, dim: is_lost }
@@ -107,9 +107,9 @@ fn hint(sign: Sign) -> Text {
 
 // While an entry is open it takes every plain key, so that typing a name doesn't turn the strips.
 fn handle_entry_event(edit app: App, event: Event) -> Bool {
-  claim app.day == old app.day and app.matches.span == old app.matches.span
+  claim app.day == old app.day and app.found.span == old app.found.span
   claim if old app.entry is some(open) {
-    is_obeyed(event, open, old app.matches.inscription, app)
+    is_obeyed(event, open, (old app).date(), app)
   } else {
     not result and app == old app
   }
@@ -121,7 +121,7 @@ fn handle_entry_event(edit app: App, event: Event) -> Bool {
   }
 
   var current = app.entry else return false
-  var date = copy app.matches.inscription, is_done = false
+  var date = copy app.date(), is_done = false
   match event {
     :paste(text) => current.paste(text, edit date)
     :key(:char(char), :plain) => current.type_char(char, edit date)
@@ -141,7 +141,7 @@ fn handle_entry_event(edit app: App, event: Event) -> Bool {
 
 // Whether `after` is what the event should have made of the open entry and the signs.
 spec fn is_obeyed(event: Event, open: Entry, before: Inscription, after: App) -> Bool {
-  date = after.matches.inscription
+  date = after.date()
   is_kept = is_stored(open, before, date)
   goes_on = after.entry is some(next) and has_moved(open, next, 1)
   goes_back = after.entry is some(next) and has_moved(open, next, -1)

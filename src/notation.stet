@@ -3,6 +3,7 @@
 import ./calendar { Sign, Value }
 import ./distance { Distance, Place, back, forward }
 import ./inscription { Inscription, Readings, are_possible }
+import ./passage { Passage }
 
 pub type Mistake =
   | missing
@@ -113,6 +114,20 @@ pub fn parse_date(line: Str) -> Inscription {
   var date = Inscription.new()
   for at, sign in Sign.all { date.read_as(sign, parse(sign, fields[at])) }
   date
+}
+
+// Reads dates and Distance Numbers in turn, as in "9.8.9.13.0 ? ? ? ?, +12.?.8, ?.?.?.?.? 5 Lamat ?
+// ?".
+pub fn parse_text(line: Str) -> Passage {
+  fields = line.split(',').list()
+  if fields.size % 2 == 0 { fail Mistake.missing }
+
+  var text = Passage.new(parse_date(fields[0]))
+  for at in 1..fields.size by 2 {
+    text.add(parse_distance(fields[at]), parse_date(fields[at + 1]))
+  }
+
+  text
 }
 
 pub fn parse_distance(line: Str) -> Distance {

@@ -3,7 +3,7 @@ import ./diagnosis { Correction }
 import ./search { Matches }
 
 fn answers(exercise: Exercise, span: Preset) -> List<Text> {
-  matches = Matches.new(exercise.inscription(), span.span())
+  matches = Matches.new(:alone(exercise.inscription()), span.span())
   List.filled_by(matches.size, position => calendar.long_count(matches.at(position)))
 }
 

@@ -9,10 +9,10 @@ import ./search { Span }
 import ./spans
 
 pub fn show(edit app: App) {
-  ui.panel(title(app.matches.size), height: :fill, padding: (1, 0), () => {
-    ui.label(describe_span(app.matches.span), style: Style { dim: true })
+  ui.panel(title(app.matches().size), height: :fill, padding: (1, 0), () => {
+    ui.label(describe_span(app.found.span), style: Style { dim: true })
     if app.diagnosis is some(found) {
-      diagnosis_view.show(found, app.matches.inscription, app.matches.span)
+      diagnosis_view.show(found, app.date(), app.found.span)
     } else {
       match_list(edit app)
     }
@@ -36,8 +36,8 @@ fn describe_span(span: Span) -> Text {
 fn describe_day(day: Day) -> Text { "{calendar.long_count(day)} ({gregorian.year(day)})" }
 
 fn match_list(edit app: App) {
-  selected = ui.list("matches", app.matches.size, app.selected, position => {
-    day = app.matches.at(position)
+  selected = ui.list("matches", app.matches().size, app.selected, position => {
+    day = app.matches().at(position)
     ui.row(gap: 1, () => {
       mark = if day == app.day { "▸" } else { " " }
 

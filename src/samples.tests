@@ -2,6 +2,8 @@
 import ./calendar { Day, Sign, Value }
 import ./distance { Distance, back, forward }
 import ./inscription { Inscription }
+import ./passage { Passage }
+import ./search { Span }
 
 pub type NearbyDay = Int where -3_000_000 <= it <= 3_000_000
 pub type Margin = Int where 0 <= it <= 1000
@@ -77,4 +79,58 @@ pub fn can_lead(distance: Distance, from: Day, to: Day) -> Bool {
   }
 
   true
+}
+
+pub type DateCount = Int where 1 <= it <= 6
+pub type Offset = Int where 0 <= it <= 45
+
+// A date of a text, and the Distance Number that leads to it. Only some of its signs are worn, and
+// the rest are all clear or all lost, or hardly any text would have a restoration.
+pub data Carving {
+  offset: Offset,
+  is_lost: Bool,
+  date_wear: [(Sign, Wear); 2],
+  distance_wear: (u8, Wear),
+  is_padded: Bool,
+}
+
+// A text of real days that are close together, and so a span that's short enough to try every day.
+pub data Sample { start: NearbyDay, count: DateCount, carvings: [Carving; 6] }
+
+pub fn Sample.span(self) -> Span { Span { first: @start + 2, last: @start + 45 } }
+
+pub fn Sample.text(self) -> Passage {
+  var text = Passage.new(@date(0))
+  for at in 1..@count {
+    carving = @carvings[at]
+    var wear = [Wear.clear; 6]
+    wear[[0, 0, 1, 2, 5][carving.distance_wear.0 % 5]] = carving.distance_wear.1
+    text.add(worn_distance(@day(at - 1), @day(at), wear, carving.is_padded), @date(at))
+  }
+
+  text
+}
+
+fn Sample.day(self, at: Size) -> Day { @start + (@carvings[at].offset + 20) % 46 }
+
+fn Sample.date(self, at: Size) -> Inscription {
+  var wear = [if @carvings[at].is_lost { Wear.lost } else { Wear.clear }; 9]
+  for (sign, worn_as) in @carvings[at].date_wear { wear[Int(sign)] = worn_as }
+  worn(@day(at), wear)
+}
+
+// Starts with each date's own days, and strikes out any that a neighbor has no partner for, until
+// there are no more to strike out.
+pub fn restored_days(text: Passage, span: Span) -> List<List<Day>> {
+  var lists = text.dates.map(date => fitting_days(date, Sign.all, span.first, span.last))
+  loop {
+    before = copy lists
+    for at, distance in text.distances {
+      (earlier, later) = (copy lists[at], copy lists[at + 1])
+      lists[at] = earlier.filter(from => later.any(to => can_lead(distance, from, to)))
+      lists[at + 1] = later.filter(to => earlier.any(from => can_lead(distance, from, to)))
+    }
+
+    if lists == before { return lists }
+  }
 }

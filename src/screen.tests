@@ -36,10 +36,9 @@ pub fn expect_true_to(frame: Frame, app: App) {
   // The strips' middle row is the first that's highlighted, and the selected match is the last.
   highlighted = ui.highlighted_text(frame).lines().map(line => squeezed(line))
   expect highlighted[0] == sign_values(app.day).join(" ")
-  if app.matches.size > 0 { expect highlighted.last() == match_row(app, app.selected) }
+  if app.matches().size > 0 { expect highlighted.last() == match_row(app, app.selected) }
   if app.entry is some(open) {
-    expect highlighted[1]
-      == notation.parts(open.sign, app.matches.inscription.readings(open.sign))[0]
+    expect highlighted[1] == notation.parts(open.sign, app.date().readings(open.sign))[0]
   }
 }
 
@@ -63,7 +62,7 @@ fn expect_strips(rows: [Text], headings: [Word], day: Day) {
 
 // Below each strip are that sign's readings, and then the number of the conflict that it's in.
 fn expect_signs(panel: Panel, headings: [Word], app: App) {
-  date = app.matches.inscription
+  date = app.date()
   wanted = Sign.all.map(sign => {
     parts = notation.parts(sign, date.readings(sign))
     var cells = if parts.size > 3 { parts[..2] + ["+{parts.size - 2}…"] } else { parts }
@@ -96,14 +95,14 @@ fn expect_signs(panel: Panel, headings: [Word], app: App) {
 }
 
 fn expect_results(panel: Panel, app: App) {
-  count = app.matches.size
+  count = app.matches().size
   expect panel.title == match count {
     0 => "No day fits"
     1 => "1 day fits"
     else => "{count.with_commas()} days fit"
   }
 
-  span = app.matches.span
+  span = app.found.span
   name = Preset.all.first_where(preset => preset.span() == span)?.title else "Span"
   expect squeezed(panel.rows[0]) == "{name}: {with_year(span.first)} to {with_year(span.last)}"
 
@@ -112,7 +111,7 @@ fn expect_results(panel: Panel, app: App) {
   if app.diagnosis is some(found) {
     // A long word may be broken at the end of a row, so spaces don't count.
     shown = unspaced(rows.join(""))
-    wanted = unspaced(explanation(found, app.matches.inscription))
+    wanted = unspaced(explanation(found, app.date()))
     expect shown != "" and if has_scrollbar { wanted.contains(shown) } else { shown == wanted }
     return
   }
@@ -127,7 +126,7 @@ fn expect_results(panel: Panel, app: App) {
 }
 
 fn match_row(app: App, position: Int) -> Text {
-  day = app.matches.at(position)
+  day = app.matches().at(position)
   mark = if day == app.day { "▸ " } else { "" }
   "{mark}{calendar.full_date(day)} {gregorian.date(day)} #{(position + 1).with_commas()}"
 }

@@ -1,5 +1,6 @@
 // Finds the days of a span that fit an inscription.
 import ./calendar { Day, Sign }
+import ./day_set { DaySet }
 import ./inscription { Inscription, could_be }
 
 // Both of its ends are included.
@@ -35,43 +36,63 @@ pub fn first_fit(inscription: Inscription, start: Day, end: Day) -> Day? {
   none
 }
 
+// Where a date's matches come from. A lone date needs no set of days, however long the span is.
+pub type Source = alone(Inscription) | linked(DaySet)
+
+pub spec fn is_match(source: Source, day: Day) -> Bool {
+  match source {
+    :alone(date) => could_be(date, day)
+    :linked(days) => days.has(day)
+  }
+}
+
+fn first_match(source: Source, start: Day, end: Day) -> Day? {
+  claim if result is some(found) { start <= found < end and is_match(source, found) }
+  claim every day in start..(result else end) { not is_match(source, day) }
+
+  match source {
+    :alone(date) => first_fit(date, start, end)
+    :linked(days) => days.first_in(start, end)
+  }
+}
+
 // How many days fit, from `start` up to but not including `end`, if each is tried in turn.
-pub spec fn fit_count(inscription: Inscription, start: Day, end: Day) -> Int {
+pub spec fn fit_count(source: Source, start: Day, end: Day) -> Int {
   claim 0 <= result <= max(end - start, 0)
   decreases max(end - start, 0)
 
   if end <= start { return 0 }
-  fit_count(inscription, start, end - 1) + if could_be(inscription, end - 1) { 1 } else { 0 }
+  fit_count(source, start, end - 1) + if is_match(source, end - 1) { 1 } else { 0 }
 }
 
-proof fn counts_add_up(inscription: Inscription, start: Day, middle: Day, end: Day) {
+proof fn counts_add_up(source: Source, start: Day, middle: Day, end: Day) {
   require start <= middle <= end
-  claim fit_count(inscription, start, end)
-    == fit_count(inscription, start, middle) + fit_count(inscription, middle, end)
+  claim fit_count(source, start, end)
+    == fit_count(source, start, middle) + fit_count(source, middle, end)
   decreases end - middle
 
-  if middle < end { counts_add_up(inscription, start, middle, end - 1) }
+  if middle < end { counts_add_up(source, start, middle, end - 1) }
 }
 
-proof fn misfits_add_nothing(inscription: Inscription, start: Day, middle: Day, end: Day) {
-  require start <= middle <= end, every day in middle..end { not could_be(inscription, day) }
-  claim fit_count(inscription, start, end) == fit_count(inscription, start, middle)
+proof fn misfits_add_nothing(source: Source, start: Day, middle: Day, end: Day) {
+  require start <= middle <= end, every day in middle..end { not is_match(source, day) }
+  claim fit_count(source, start, end) == fit_count(source, start, middle)
   decreases end - middle
 
-  if middle < end { misfits_add_nothing(inscription, start, middle, end - 1) }
+  if middle < end { misfits_add_nothing(source, start, middle, end - 1) }
 }
 
-fn count_fits(inscription: Inscription, start: Day, end: Day) -> Int {
+fn count_fits(source: Source, start: Day, end: Day) -> Int {
   require start <= end
-  claim result == fit_count(inscription, start, end)
+  claim result == fit_count(source, start, end)
 
   var count = 0, day = start
   loop {
-    invariant start <= day <= end and count == fit_count(inscription, start, day)
+    invariant start <= day <= end and count == fit_count(source, start, day)
     decreases end - day
 
-    next = first_fit(inscription, day, end)
-    proof misfits_add_nothing(inscription, start, day, next else end)
+    next = first_match(source, day, end)
+    proof misfits_add_nothing(source, start, day, next else end)
     found = next else return count
     count += 1
     day = found + 1
@@ -82,36 +103,36 @@ fn count_fits(inscription: Inscription, start: Day, end: Day) -> Int {
 // the start of each block of this many days, and finds a match again by searching its block.
 const block_days = 360
 
-// The days of a span that fit an inscription, in order.
+// The days of a span that fit a date, in order.
 pub type Matches {
-  pub readonly inscription: Inscription,
+  pub readonly source: Source,
   pub readonly span: Span,
   pub readonly size: Size,
   before_block: List<Size>,
 }
   claim @span.last < Int.max_value()
-  claim @size == fit_count(@inscription, @span.first, @span.last + 1)
+  claim @size == fit_count(@source, @span.first, @span.last + 1)
   claim @before_block.size == (@span.last - @span.first) / block_days + 1
   claim every block, before in @before_block {
-    before == fit_count(@inscription, @span.first, @span.first + block * block_days)
+    before == fit_count(@source, @span.first, @span.first + block * block_days)
   }
 
-pub fn Matches.new(take inscription: Inscription, span: Span) -> Matches {
-  claim result.inscription == inscription and result.span == span
+pub fn Matches.new(take source: Source, span: Span) -> Matches {
+  claim result.source == source and result.span == span
   claim terminates
 
   end = span.last + 1
   var before_block = List<Size>(), size: Size = 0
   for block in 0..(span.last - span.first) / block_days + 1 {
-    invariant size == fit_count(inscription, span.first, min(span.first + block * block_days, end))
+    invariant size == fit_count(source, span.first, min(span.first + block * block_days, end))
 
     start = span.first + block * block_days
     stop = min(start + block_days, end)
     before_block.push(size)
-    size += count_fits(inscription, start, stop)
+    size += count_fits(source, start, stop)
   }
 
-  Matches { inscription, span, size, before_block }
+  Matches { source, span, size, before_block }
 }
 
 // Returns the match that has `position` others before it.
@@ -119,18 +140,18 @@ pub fn Matches.at(self, position: Size) -> Day {
   require position < @size
 
   // No day is listed that's outside the span or doesn't fit.
-  claim @span.first <= result <= @span.last and could_be(@inscription, result)
-  claim fit_count(@inscription, @span.first, result) == position
+  claim @span.first <= result <= @span.last and is_match(@source, result)
+  claim fit_count(@source, @span.first, result) == position
   claim terminates
 
   block = @before_block.partition_point(before => before <= position) - 1
   var day = @span.first + block * block_days, passed = @before_block[block]
   loop {
-    invariant passed == fit_count(@inscription, @span.first, day) and passed <= position
+    invariant passed == fit_count(@source, @span.first, day) and passed <= position
     decreases position - passed
 
-    next = first_fit(@inscription, day, @span.last + 1)
-    proof misfits_add_nothing(@inscription, @span.first, day, next else @span.last + 1)
+    next = first_match(@source, day, @span.last + 1)
+    proof misfits_add_nothing(@source, @span.first, day, next else @span.last + 1)
 
     // The count says that a match is still to come, so the panic can't be reached.
     prove next is not none
@@ -143,13 +164,13 @@ pub fn Matches.at(self, position: Size) -> Day {
 
 // Every day of the span that fits has its place in the list.
 pub proof fn no_fitting_day_is_left_out(matches: Matches, day: Day) {
-  require matches.span.first <= day <= matches.span.last, could_be(matches.inscription, day)
-  claim fit_count(matches.inscription, matches.span.first, day) < matches.size
-  claim matches.at(fit_count(matches.inscription, matches.span.first, day)) == day
+  require matches.span.first <= day <= matches.span.last, is_match(matches.source, day)
+  claim fit_count(matches.source, matches.span.first, day) < matches.size
+  claim matches.at(fit_count(matches.source, matches.span.first, day)) == day
 
   // The whole count is that of the days up to this one, plus that of the days after it.
   spec first = matches.span.first
-  counts_add_up(matches.inscription, first, day + 1, matches.span.last + 1)
+  counts_add_up(matches.source, first, day + 1, matches.span.last + 1)
 }
 
 // The list is in order, so no day is in it twice.

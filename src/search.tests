@@ -6,7 +6,7 @@ const era = Span { first: 0, last: 1_872_000 }
 fn listed(matches: Matches) -> List<Day> { List.filled_by(matches.size, at => matches.at(at)) }
 
 fn long_counts(date: Str, span: Span) -> List<Text> {
-  listed(Matches.new(notation.parse_date(date), span)).map(day => calendar.long_count(day))
+  listed(Matches.new(:alone(notation.parse_date(date)), span)).map(day => calendar.long_count(day))
 }
 
 test "a Calendar Round date comes back every 52 years" {
@@ -19,20 +19,21 @@ test "several readings give the days of each" {
 }
 
 test "both ends of the span count" {
-  expect listed(Matches.new(notation.parse_date("13.0.0.0.0 4 Ajaw ? ?"), era)) == [0, 1_872_000]
+  expect listed(Matches.new(:alone(notation.parse_date("13.0.0.0.0 4 Ajaw ? ?")), era))
+    == [0, 1_872_000]
   expect long_counts("13.0.0.0.0 4 Ajaw ? ?", Span { first: 1, last: 1_871_999 }) == []
   expect long_counts("?.?.?.?.? ? ? ? ?", Span { first: -1, last: -1 }) == ["12.19.19.17.19"]
 }
 
 test "skipping a short Wayeb doesn't pass the start of Pop" {
-  expect listed(Matches.new(notation.parse_date("?.?.?.?.? ? ? 0 Pop"), Span {
+  expect listed(Matches.new(:alone(notation.parse_date("?.?.?.?.? ? ? 0 Pop")), Span {
     first: 12,
     last: 400,
   })) == [17, 382]
 }
 
 test "if every sign is lost, every day fits" {
-  matches = Matches.new(Inscription.new(), era)
+  matches = Matches.new(:alone(Inscription.new()), era)
   expect matches.size == 1_872_001
   position = each(0, 359, 360, 1_871_999, 1_872_000)
   expect matches.at(position) == position
@@ -46,6 +47,6 @@ test "the matches are those found by trying every day" (
 ) {
   date = samples.worn(day, wear)
   span = Span { first: day - before, last: day + after }
-  expect listed(Matches.new(date, span))
+  expect listed(Matches.new(:alone(date), span))
     == samples.fitting_days(date, Sign.all, span.first, span.last)
 }

@@ -113,7 +113,7 @@ fn turning_keys(edit app: App) {
 }
 
 fn span_keys(edit app: App) {
-  if ui.is_pressed(:char('s')) { app.set_span(spans.next(app.matches.span)) }
+  if ui.is_pressed(:char('s')) { app.set_span(spans.next(app.found.span)) }
   if ui.is_pressed(:char('[')) { app.start_span_here() }
   if ui.is_pressed(:char(']')) { app.end_span_here() }
 }

@@ -54,7 +54,7 @@ fn strips_after(keys: Str) -> Text {
 fn inscription_after(keys: Str) -> Inscription {
   var student = Student.new()
   _ = student.press(keys)
-  student.app.matches.inscription
+  student.app.date()
 }
 
 // Returns the signs that have a conflict's mark below them, on a screen of 80 columns.
@@ -139,8 +139,8 @@ test "the brackets set the span's ends to the day on the strips" {
   screen = student.press("{end}W[ww]")
   expect screen.contains("41 days fit")
     and screen.contains("Span: 12.19.19.17.0 (3114 BCE) to 13.0.0.1.0")
-  expect student.press("t[").contains("1 day fits") and student.app.matches.at(0) == 380
-  expect student.press("o]").contains("1 day fits") and student.app.matches.at(0) == 0
+  expect student.press("t[").contains("1 day fits") and student.app.matches().at(0) == 380
+  expect student.press("o]").contains("1 day fits") and student.app.matches().at(0) == 0
 }
 
 test "s goes from a span that the student made to the first preset" {
@@ -189,21 +189,21 @@ test "Space goes to the next sign when nothing was typed, as the key line says" 
 test "a sign that can't be read stays open until it's mended" {
   var student = Student.new()
   expect student.press("e...18\r").contains("The winal is a number from 0 to 17.")
-  expect student.app.matches.inscription == Inscription.new()
+  expect student.app.date() == Inscription.new()
   expect not student.press("\x7f7\r").contains("The winal is")
-  expect student.app.matches.inscription == notation.parse_date("?.?.?.17.? ? ? ? ?")
+  expect student.app.date() == notation.parse_date("?.?.?.17.? ? ? ? ?")
 }
 
 test "the rest of a date, typed on past a refused sign, lands in no sign" {
   var student = Student.new()
   screen = student.press("e9.10-.11.5.8\r")
-  expect student.app.matches.inscription == notation.parse_date("9.?.?.?.? ? ? ? ?")
+  expect student.app.date() == notation.parse_date("9.?.?.?.? ? ? ? ?")
   expect screen.contains("k'atun: 10-▏") and screen.contains("A reading is missing")
   expect screen.contains("Backspace mend this sign")
 
   expect student.press("\x7f-12.11.5.8").contains("next sign")
   _ = student.press("\r")
-  expect student.app.matches.inscription == notation.parse_date("9.10-12.11.5.8 ? ? ? ?")
+  expect student.app.date() == notation.parse_date("9.10-12.11.5.8 ? ? ? ?")
 }
 
 test "a second paste doesn't join the sign at which the first was refused" {
@@ -334,7 +334,7 @@ test "the screen is true to every kind of answer in every preset" {
       expect_true_to(student.frame(), student.app)
     }
 
-    expect student.app.selected == max(student.app.matches.size - 1, 0)
+    expect student.app.selected == max(student.app.matches().size - 1, 0)
   }
 }
 
@@ -407,8 +407,8 @@ test "whatever is typed, the screen is true to the signs and the span" (choices:
   _ = student.press("w]")
   for choice in choices {
     screen = student.press(key_groups[choice % key_groups.size])
-    matches = student.app.matches
-    span = matches.span
+    matches = copy student.app.matches()
+    span = student.app.found.span
 
     if student.app.shows_help { continue }
     expect_true_to(student.frame(), student.app)
@@ -416,7 +416,7 @@ test "whatever is typed, the screen is true to the signs and the span" (choices:
     // A preset is too long to try day by day after every key, and its matches are proved.
     if span.last - span.first > 8000 { continue }
 
-    days = samples.fitting_days(matches.inscription, Sign.all, span.first, span.last)
+    days = samples.fitting_days(student.app.date(), Sign.all, span.first, span.last)
     expect matches.size == days.size and screen.contains("✗1") == days.is_empty()
     expect student.strips() == calendar.full_date(student.app.day).replace(".", " ")
     if days.get(student.app.selected) is some(day) {
@@ -525,7 +525,7 @@ test "each key does what it says, and the screen shows it" (
 
   for step in steps {
     before = copy model
-    listed = copy student.app.matches
+    listed = copy student.app.matches()
     shown = student.press(model.take_step(step, listed.size))
     if step is :pick and listed.size > 0 { model.day = listed.at(model.selected) }
 
@@ -534,9 +534,9 @@ test "each key does what it says, and the screen shows it" (
 
     app = student.app
     expect app.day == model.day and app.selected == model.selected and app.entry is none
-    expect app.matches.inscription == model.date and app.matches.span == model.span
+    expect app.date() == model.date and app.found.span == model.span
     expect shown.contains("Practice {model.exercise + 1} of") == (model.exercise >= 0)
     expect_true_to(student.frame(), student.app)
-    if is_new_search and app.matches.size == 0 { expect shown.contains("✗1 No day") }
+    if is_new_search and app.matches().size == 0 { expect shown.contains("✗1 No day") }
   }
 }
