@@ -24,7 +24,7 @@ pub type App {
   pub readonly exercise: Size? = none,
   pub shows_help: Bool = false,
 }
-  claim @diagnosis == diagnose(@found.text.dates[0], @found.span)
+  claim @diagnosis == diagnose(@found.text, @found.span)
   claim @selected < @found.lists[0].size or @selected == 0
   claim if @exercise is some(position) { position < exercises.size }
 
@@ -55,7 +55,10 @@ pub fn App.new() -> App {
 
   date = Inscription.new()
   span = Preset.creation_to_2012.span()
-  App { found: Restorations.new(Passage.new(date), span), diagnosis: diagnose(date, span) }
+  App {
+    found: Restorations.new(Passage.new(date), span),
+    diagnosis: diagnose(Passage.new(date), span),
+  }
 }
 
 // The date that's shown, and its matches.
@@ -93,7 +96,7 @@ pub fn App.search(edit self, date: Inscription, span: Span) {
   if date == @date() and span == @found.span { return }
   @selected = 0
   @found = Restorations.new(Passage.new(date), span)
-  @diagnosis = diagnose(date, span)
+  @diagnosis = diagnose(Passage.new(date), span)
 }
 
 pub fn App.set_inscription(edit self, date: Inscription) {

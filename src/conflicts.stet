@@ -1,126 +1,115 @@
-// Finds which signs conflict when no day fits.
+// Finds which signs conflict when a text has no restoration.
 import ./calendar { Day, Sign, round_days }
 import ./inscription { Inscription, agrees, could_be }
+import ./passage { Passage, TextSign, bears_out, is_laid_out, nothing_fits, same_shape }
+import ./restorations { Restorer }
 import ./search { Span }
 
-pub spec fn nothing_fits(date: Inscription, span: Span) -> Bool {
-  every day in span.first..=span.last { not could_be(date, day) }
-}
-
-pub spec fn fits_apart_from(date: Inscription, spared: Sign, day: Day) -> Bool {
-  every sign: Sign { sign == spared or agrees(date, sign, day) }
+pub spec fn fits_apart_from(text: Passage, spared: TextSign, span: Span, days: [Day]) -> Bool {
+  is_laid_out(days, text, span)
+    and every sign: TextSign { sign == spared or bears_out(days, text, sign) }
 }
 
 // Whether `part` is `whole` with some of its signs left out.
-pub spec fn is_part_of(part: Inscription, whole: Inscription) -> Bool {
-  every sign: Sign {
+pub spec fn is_part_of(part: Passage, whole: Passage) -> Bool {
+  same_shape(part, whole) and every sign: TextSign {
     part.is_lost(sign) or part.readings(sign) == whole.readings(sign)
   }
 }
 
-spec fn is_needed(signs: Inscription, sign: Sign, span: Span) -> Bool {
-  any day in span.first..=span.last { fits_apart_from(signs, sign, day) }
+spec fn is_needed(signs: Passage, sign: TextSign, span: Span) -> Bool {
+  any days: List<Day> { fits_apart_from(signs, sign, span, days) }
 }
 
-// No day of the span has all these signs, but if any one is left out, some day has the rest.
-pub spec fn is_conflict(signs: Inscription, span: Span) -> Bool {
+// No restoration has all these signs, but if any one is left out, some restoration has the rest.
+pub spec fn is_conflict(signs: Passage, span: Span) -> Bool {
   nothing_fits(signs, span)
-    and every sign: Sign { signs.is_lost(sign) or is_needed(signs, sign, span) }
+    and every sign: TextSign { signs.is_lost(sign) or is_needed(signs, sign, span) }
 }
 
 // Whether no sign is in two of these conflicts.
-pub spec fn share_no_sign(found: [Inscription]) -> Bool {
+pub spec fn share_no_sign(found: [Passage]) -> Bool {
   every later in 0..found.size {
     every earlier in 0..later {
-      every sign: Sign { found[earlier].is_lost(sign) or found[later].is_lost(sign) }
+      every sign: TextSign { found[earlier].is_lost(sign) or found[later].is_lost(sign) }
     }
   }
 }
 
-spec fn is_blamed(found: [Inscription], sign: Sign) -> Bool {
+spec fn is_blamed(found: [Passage], sign: TextSign) -> Bool {
   any conflict in found { not conflict.is_lost(sign) }
 }
 
-// Whether some day of the span fits all the signs that are in none of these conflicts.
-pub spec fn the_rest_fit(found: [Inscription], date: Inscription, span: Span) -> Bool {
-  any day in span.first..=span.last {
-    every sign: Sign { is_blamed(found, sign) or agrees(date, sign, day) }
+// Whether some restoration has all the signs that are in none of these conflicts.
+pub spec fn the_rest_fit(found: [Passage], text: Passage, span: Span) -> Bool {
+  any days: List<Day> {
+    is_laid_out(days, text, span)
+      and every sign: TextSign { is_blamed(found, sign) or bears_out(days, text, sign) }
   }
 }
 
-spec fn signs_left(date: Inscription) -> Int {
-  Sign.all.sum(sign => if date.is_lost(sign) { 0 } else { 1 })
-}
-
-proof fn fewer_are_left(before: Inscription, after: Inscription) {
-  require every sign: Sign { after.is_lost(sign) or not before.is_lost(sign) }
-  require any sign: Sign { after.is_lost(sign) and not before.is_lost(sign) }
-  claim 0 <= signs_left(after) < signs_left(before)
-}
-
+// Whether some day of the span fits a date that's taken alone.
 pub fn has_fit(date: Inscription, span: Span) -> Bool {
-  claim result == not nothing_fits(date, span)
+  claim result == any day in span.first..=span.last { could_be(date, day) }
 
   // A diagnosis asks this many times, and signs that never meet would be sought to the very end.
   if span.last - span.first > round_days and can_never_meet(date) { return false }
   search.first_fit(date, span.first, span.last + 1) is not none
 }
 
-// Returns conflicts that have no sign in common, until the signs that are left fit some day.
-pub fn find(date: Inscription, span: Span) -> List<Inscription> {
-  claim result.is_empty() == not nothing_fits(date, span)
-  claim every conflict in result { is_part_of(conflict, date) and is_conflict(conflict, span) }
+// Returns conflicts that have no sign in common, until the signs that are left can be restored.
+// Each is the text with all its other signs lost.
+pub fn find(text: Passage, span: Span) -> List<Passage> {
+  claim result.is_empty() == not nothing_fits(text, span)
+  claim every conflict in result { is_part_of(conflict, text) and is_conflict(conflict, span) }
   claim share_no_sign(result)
-  claim the_rest_fit(result, date, span)
+  claim the_rest_fit(result, text, span)
   claim terminates
 
-  var found = List<Inscription>(), rest = date
-  while not has_fit(rest, span) {
-    invariant is_part_of(rest, date)
-    invariant if found.is_empty() { rest == date } else { nothing_fits(date, span) }
-    invariant every sign: Sign {
-      rest.is_lost(sign) == (date.is_lost(sign) or is_blamed(found, sign))
-    }
-
-    decreases signs_left(rest)
-
-    conflict = plainest_conflict(rest, span)
-
-    // Each conflict takes at least one sign with it, so the loop ends.
-    spec before = rest
-    rest.lose_signs_of(conflict)
-    prove not could_be(conflict, span.first)
-    proof fewer_are_left(before, rest)
+  var restorer = Restorer.new(span), found = List<Passage>(), rest = text
+  while not restorer.can_restore(rest, 0) {
+    conflict = plainest_conflict(edit restorer, narrowed(rest, span))
+    rest = rest.without(conflict.surviving())
     found.push(conflict)
   }
 
   found
 }
 
+// A date that fits no day even alone is at fault whatever its neighbors say, so they're left out.
+fn narrowed(text: Passage, span: Span) -> Passage {
+  proved require nothing_fits(text, span)
+  claim is_part_of(result, text) and nothing_fits(result, span)
+
+  at = text.dates.find_where(date => not has_fit(date, span)) else return text
+  text.without(text.signs().filter(sign => not (sign is :of_date(date, _) and date == at)))
+}
+
 // Which conflict is left depends on the order in which signs are dropped. Dropping the Long Count
 // first uncovers signs that can never meet. Dropping it last uncovers one that's outside the span.
-fn plainest_conflict(date: Inscription, span: Span) -> Inscription {
-  proved require nothing_fits(date, span)
-  claim is_part_of(result, date) and is_conflict(result, span)
+fn plainest_conflict(edit restorer: Restorer, text: Passage) -> Passage {
+  proved require nothing_fits(text, restorer.span)
+  claim is_part_of(result, text) and is_conflict(result, restorer.span)
+  claim restorer.span == old restorer.span
 
-  from_front = drop_bystanders(date, span, Sign.all)
-  if can_never_meet(from_front) { return from_front }
+  from_front = drop_bystanders(edit restorer, text, text.signs())
+  if from_front.dates.any(can_never_meet) { return from_front }
 
-  from_back = drop_bystanders(date, span, Sign.all.reversed())
+  from_back = drop_bystanders(edit restorer, text, text.signs().reversed())
   if from_front.surviving().size < from_back.surviving().size { from_front } else { from_back }
 }
 
-fn drop_bystanders(date: Inscription, span: Span, order: [Sign]) -> Inscription {
-  proved require nothing_fits(date, span), every sign: Sign { order.has(sign) }
-  claim is_part_of(result, date) and is_conflict(result, span)
+fn drop_bystanders(edit restorer: Restorer, text: Passage, order: [TextSign]) -> Passage {
+  proved require nothing_fits(text, restorer.span)
+  proved require every sign: TextSign { text.is_lost(sign) or order.has(sign) }
+  claim is_part_of(result, text) and is_conflict(result, restorer.span)
+  claim restorer.span == old restorer.span
 
-  var kept = date
-  for at, sign in order {
-    invariant every tried in order[..at] { kept.is_lost(tried) or is_needed(kept, tried, span) }
-
+  var kept = text
+  for sign in order {
     if not kept.is_lost(sign) {
-      fewer = kept.without(sign)
-      if not has_fit(fewer, span) { kept = fewer }
+      fewer = kept.without([sign])
+      if not restorer.can_restore(fewer, sign.date()) { kept = fewer }
     }
   }
 

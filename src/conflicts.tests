@@ -1,11 +1,11 @@
 import ./notation
-import ./samples { Margin, NearbyDay, Wear }
+import ./samples { Margin, NearbyDay, Sample, Wear }
 
 const era = Span { first: 0, last: 1_872_000 }
 const classic = Span { first: 8 * 144_000, last: 11 * 144_000 - 1 }
 
 fn conflicts_in(date: Str, span: Span) -> List<List<Sign>> {
-  find(notation.parse_date(date), span).map(conflict => conflict.surviving())
+  find(notation.parse_text(date), span).map(conflict => conflict.dates[0].surviving())
 }
 
 test "a date that fits has no conflict" {
@@ -45,8 +45,8 @@ test "trying every day bears out each conflict" (day: NearbyDay, wear: [Wear; 9]
   date = samples.worn(day, wear)
   span = Span { first: day - margin, last: day + margin }
   var unblamed = date.surviving()
-  for conflict in find(date, span) {
-    signs = conflict.surviving()
+  for conflict in find(Passage.new(date), span) {
+    signs = conflict.dates[0].surviving()
     expect samples.fitting_days(date, signs, span.first, span.last) == []
     for spared in signs {
       others = signs.filter(sign => sign != spared)
@@ -58,4 +58,38 @@ test "trying every day bears out each conflict" (day: NearbyDay, wear: [Wear; 9]
   }
 
   expect samples.fitting_days(date, unblamed, span.first, span.last) != []
+}
+
+fn conflicts_across(text: Str) -> List<List<TextSign>> {
+  find(notation.parse_text(text), classic).map(conflict => conflict.surviving())
+}
+
+test "a conflict can run through a Distance Number" {
+  expect conflicts_across("?.?.?.?.0 ? ? ? ?, +3.9, ?.?.?.?.8 ? ? ? ?")
+    == [[:of_date(0, :kin), :place(0, :kin), :of_date(1, :kin)]]
+}
+
+test "a Distance Number that's longer than the span is blamed alone" {
+  expect conflicts_across("9.?.?.?.? ? ? ? ?, +3.0.0.0.0, ?.?.?.?.? ? ? ? ?")
+    == [[:place(0, :baktun)]]
+}
+
+test "a date that's wrong in itself isn't blamed on its neighbors" {
+  text =
+    "9.8.9.13.0 8 Ajaw 13 Pop, +12.9.8, ?.?.?.?.? 5 Lamat 2 Mol, +3.9.1.10, 9.12.11.5.18 ? ? ? ?"
+  expect conflicts_across(text) == [[:of_date(1, :day_name), :of_date(1, :month_day)]]
+}
+
+test "trying every day bears out each conflict of a whole text" (sample: Sample) {
+  (text, span) = (sample.text(), sample.span())
+  var unblamed = text
+  for conflict in find(text, span) {
+    signs = conflict.surviving()
+    expect signs.all(sign => conflict.readings(sign) == unblamed.readings(sign))
+    expect not samples.can_restore(conflict, span)
+    for spared in signs { expect samples.can_restore(conflict.without([spared]), span) }
+    unblamed = unblamed.without(signs)
+  }
+
+  expect samples.can_restore(unblamed, span)
 }

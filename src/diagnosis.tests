@@ -1,18 +1,22 @@
+import ./calendar { Sign }
+import ./distance { back, forward }
 import ./notation
-import ./samples { Margin, NearbyDay, Wear }
+import ./samples { Margin, NearbyDay, Sample, Wear }
 
 const classic = Span { first: 8 * 144_000, last: 11 * 144_000 - 1 }
 
 fn diagnosis_of(date: Str) -> Diagnosis {
-  diagnose(notation.parse_date(date), classic) else panic("a day fits")
+  diagnose(notation.parse_text(date), classic) else panic("a day fits")
 }
 
 fn offers_for(date: Str) -> List<Text> {
-  diagnosis_of(date).corrections
-    .map(offer => "{offer.sign.title} {notation.write(offer.sign, offer.values)}")
+  diagnosis_of(date).corrections.map(offer => {
+    :of_date(0, sign) = offer.sign else panic("it isn't a sign of the date")
+    "{sign.title} {notation.write(sign, offer.values)}"
+  })
 }
 
-expect diagnose(notation.parse_date("9.12.11.5.18 6 Etz'nab 11 Yax"), classic) is none
+expect diagnose(notation.parse_text("9.12.11.5.18 6 Etz'nab 11 Yax"), classic) is none
 
 test "a full date shows which sign was misread, and what it said" {
   expect offers_for("9.12.11.5.18 6 Etz'nab 12 Yax") == ["month day 11"]
@@ -29,14 +33,14 @@ test "no one correction mends two misreadings" {
 }
 
 test "a day that fits outside the span is mentioned" {
-  expect diagnosis_of("13.0.0.0.0 4 Ajaw 3 K'ank'in").elsewhere == 1_872_000
-  expect diagnosis_of("12.19.13.4.0 8 Ajaw 18 Sek").elsewhere == -2440
+  expect diagnosis_of("13.0.0.0.0 4 Ajaw 3 K'ank'in").elsewhere?.day == 1_872_000
+  expect diagnosis_of("12.19.13.4.0 8 Ajaw 18 Sek").elsewhere?.day == -2440
   expect diagnosis_of("?.?.?.?.? ? Ajaw 9 ?").elsewhere is none
 }
 
 test "so are the first and the last day of both eras, but not the day after" {
-  expect diagnosis_of("13.0.0.0.0 4 Ajaw 8 Sotz'").elsewhere == -1_872_000
-  expect diagnosis_of("19.19.19.17.19 ? ? ? ?").elsewhere == 2_879_999
+  expect diagnosis_of("13.0.0.0.0 4 Ajaw 8 Sotz'").elsewhere?.day == -1_872_000
+  expect diagnosis_of("19.19.19.17.19 ? ? ? ?").elsewhere?.day == 2_879_999
   expect diagnosis_of("0.0.0.0.0 ? ? ? ?").elsewhere is none
 }
 
@@ -52,8 +56,57 @@ test "the corrections are those found by trying every day" (
     days =
       samples.fitting_days(date, Sign.all.filter(other => other != sign), span.first, span.last)
     values = sign.values().filter(value => days.any(fitting => sign.on(fitting) == value))
-    if not values.is_empty() { expected.push(Correction { sign, values }) }
+    if not values.is_empty() {
+      expected.push(Correction { sign: :of_date(0, sign), values })
+    }
   }
 
-  expect corrections(date, span) == expected
+  expect corrections(Passage.new(date), span) == expected
+}
+
+test "a Distance Number's place or its direction may be the misread sign" {
+  expect diagnosis_of("9.8.9.13.0 8 Ajaw 13 Pop, +12.9.9, ?.?.?.?.? 5 Lamat 1 Mol").corrections
+    == [Correction { sign: :place(0, :kin), values: [8] }]
+  expect diagnosis_of("9.8.9.13.0 8 Ajaw 13 Pop, -12.9.8, ?.?.?.?.? 5 Lamat 1 Mol").corrections
+    == [Correction { sign: :direction(0), values: [forward] }]
+}
+
+test "a place that isn't written isn't offered as a correction" {
+  expect diagnosis_of("9.8.9.13.0 8 Ajaw 13 Pop, +9.8, 9.9.2.4.8 5 Lamat 1 Mol").corrections == []
+}
+
+test "signs of two dates aren't said never to meet, even if no span could reconcile them" {
+  found = diagnosis_of("?.?.?.?.? ? Ajaw ? ?, +1, ?.?.?.?.? ? Ajaw ? ?")
+  expect found.conflicts.map(conflict => conflict.can_never_meet) == [false]
+  expect found.elsewhere is none
+}
+
+test "a wider span is offered for the date that needs it, and only if the whole text fits there" {
+  expect diagnosis_of("?.?.?.?.? ? ? ? ?, +/-?.?.?.?.?, 7.0.0.0.0 ? ? ? ?").elsewhere
+    == Elsewhere { date: 1, day: 7 * 144_000 }
+  expect diagnosis_of("7.0.0.0.0 ? ? ? ?, +1, 7.0.0.0.2 ? ? ? ?").elsewhere is none
+
+  // Either date can be in the span, but not both at once.
+  expect diagnosis_of("?.?.?.?.? ? ? ? ?, +3.0.0.0.0, ?.?.?.?.? ? ? ? ?").elsewhere
+    == Elsewhere { date: 0, day: 0 }
+}
+
+test "the corrections of a whole text are those found by trying every change" (sample: Sample) {
+  set_time_limit(120s)
+  (text, span) = (sample.text(), sample.span())
+  if samples.can_restore(text, span) { return }
+
+  var expected = List<Correction>()
+  for sign in text.surviving().filter(sign => samples.can_restore(text.without([sign]), span)) {
+    var values = List<Value>()
+    for value in sign.lowest()..=sign.highest() {
+      var changed = copy text
+      changed.read_as(sign, [value])
+      if samples.can_restore(changed, span) { values.push(value) }
+    }
+
+    expected.push(Correction { sign, values })
+  }
+
+  expect corrections(text, span) == expected
 }

@@ -1,11 +1,12 @@
 // Tells the student why no day fits.
 import extra/term_ui as ui
 import extra/tui { Run, Style }
-import ./calendar { Sign }
+import ./calendar { Value }
 import ./diagnosis { Conflict, Correction, Diagnosis }
+import ./distance { forward }
 import ./gregorian
-import ./inscription { Inscription }
 import ./notation
+import ./passage { Passage, TextSign }
 import ./search { Span }
 
 pub const conflict_style = Style { color: :red, bold: true }
@@ -13,9 +14,9 @@ pub const conflict_style = Style { color: :red, bold: true }
 // The same mark is put under each of the conflict's signs, so that it shows without color too.
 pub fn mark(position: Size) -> Text { "✗{position + 1}" }
 
-pub fn show(found: Diagnosis, date: Inscription, span: Span) {
+pub fn show(found: Diagnosis, text: Passage, span: Span) {
   // The scroll position is kept under this name, so each new diagnosis opens at its first conflict.
-  signs = Sign.all.map(sign => as_read(date, sign))
+  signs = text.signs().map(sign => as_read(text, sign))
   ui.scroll("diagnosis of {signs} in {span}", () => {
     for position, conflict in found.conflicts {
       ui.row(gap: 1, () => {
@@ -27,36 +28,76 @@ pub fn show(found: Diagnosis, date: Inscription, span: Span) {
     if found.corrections.is_empty() {
       ui.text("No one change of reading makes a day in this span fit.")
     } else {
-      show_corrections(found.corrections, date)
+      show_corrections(found.corrections, text)
     }
 
-    if found.elsewhere is some(day) {
-      ui.text("Or widen the span: {calendar.full_date(day)} ({gregorian.year(day)}) fits.")
+    if found.elsewhere is some(named) {
+      date = if text.dates.size == 1 { "" } else { " date {named.date + 1}" }
+      ui.text(
+        "Or widen the span: {calendar.full_date(named.day)} ({gregorian.year(named.day)}) fits{date}."
+      )
     }
   })
 }
 
+// Signs that are in the same date or Distance Number are listed together, and it's named once.
 fn describe(conflict: Conflict) -> Text {
-  var signs = conflict.signs.surviving().map(sign => as_read(conflict.signs, sign))
-  last = signs.pop() else panic("a conflict has no signs")
-  listed = if signs.is_empty() { last } else { "{signs.join(", ")} together with {last}" }
-  "No day {if conflict.can_never_meet { "ever" } else { "in this span" }} has {listed}."
+  text = conflict.signs
+  groups = text.surviving().chunks_by(sign => whereabouts(text, sign)).map(group => copy group)
+  if groups.size > 1 {
+    listed = groups.map(group => {
+      group.map(sign => as_read(text, sign)).join(", ") + whereabouts(text, group[0])
+    })
+
+    return "No restoration in this span has {together(listed, "; ")}."
+  }
+
+  signs = groups[0].map(sign => as_read(text, sign))
+  subject = if groups[0][0] is :of_date(_, _) { "day" } else { "restoration" }
+  reach = if conflict.can_never_meet { "ever" } else { "in this span" }
+  "No {subject} {reach} has {together(signs, ", ")}{whereabouts(text, groups[0][0])}."
 }
 
-fn as_read(date: Inscription, sign: Sign) -> Text {
-  "{sign.title} {notation.write(sign, date.readings(sign))}"
+fn together(take items: List<Text>, separator: Str) -> Text {
+  last = items.pop() else panic("a conflict has no signs")
+  if items.is_empty() { last } else { "{items.join(separator)} together with {last}" }
+}
+
+fn whereabouts(text: Passage, sign: TextSign) -> Text {
+  if text.dates.size == 1 { return "" }
+  part = if sign is :of_date(_, _) { "" } else { "the Distance Number to " }
+  " in {part}date {sign.date() + 1}"
+}
+
+fn as_read(text: Passage, sign: TextSign) -> Text {
+  title = match sign {
+    :of_date(_, of_date) => of_date.title
+    :direction(_) => "direction"
+    :place(_, place) => place.sign.title
+  }
+
+  "{title} {spelled(sign, text.readings(sign))}"
+}
+
+fn spelled(sign: TextSign, values: [Value]) -> Text {
+  match sign {
+    :of_date(_, of_date) => notation.write(of_date, values)
+    :direction(_) => values.map(way => if way == forward { "forward" } else { "back" }).join("/")
+    :place(_, place) => notation.write(place.sign, values)
+  }
 }
 
 // They're run together, since there can be more of them than a small terminal has rows left.
-fn show_corrections(corrections: [Correction], date: Inscription) {
+fn show_corrections(corrections: [Correction], text: Passage) {
   var runs: List<Run> = [Run { text: "Misread one? " }]
   for position, correction in corrections {
-    values = notation.write(correction.sign, correction.values)
+    sign = correction.sign
+    lead = if position == 0 { "A day fits if" } else { ", or" }
+    runs.push(Run { text: "{lead} {as_read(text, sign)}{whereabouts(text, sign)} is really " })
     runs.push(Run {
-      text: "{if position == 0 { "A day fits if" } else { ", or" }} {as_read(date, correction.sign)} is really ",
+      text: spelled(sign, correction.values),
+      style: Style { color: :green, bold: true },
     })
-
-    runs.push(Run { text: values, style: Style { color: :green, bold: true } })
   }
 
   runs.push(Run { text: "." })

@@ -41,6 +41,20 @@ pub fn Distance.written(self) -> List<Place> { Place.all[..@places.size].reverse
 
 pub fn Distance.may_go(self, way: Value) -> Bool { @direction.is_empty() or @direction.has(way) }
 
+pub fn Distance.read_direction_as(edit self, take readings: Readings) {
+  proved require are_directions(readings)
+  claim @direction == readings and @places == old @places
+
+  @direction = readings
+}
+
+pub fn Distance.read_as(edit self, place: Place, take readings: Readings) {
+  proved require Int(place) < @places.size, are_possible(place.sign, readings)
+  claim @places == (old @places).with_item_at(Int(place), readings) and @direction == old @direction
+
+  @places[Int(place)] = readings
+}
+
 // Returns the Distance Number that leads the other way.
 pub fn Distance.reversed(self) -> Distance {
   claim every from: Day {

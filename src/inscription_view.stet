@@ -75,7 +75,7 @@ fn draw_readings(edit frame: Frame, app: App) {
 
 fn conflict_with(app: App, sign: Sign) -> Size? {
   found = try app.diagnosis
-  found.conflicts.find_where(conflict => not conflict.signs.is_lost(sign))
+  found.conflicts.find_where(conflict => not conflict.signs.is_lost(:of_date(0, sign)))
 }
 
 fn prompt(current: Entry, date: Inscription) {

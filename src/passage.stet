@@ -1,8 +1,10 @@
 // A text: dates that are linked by Distance Numbers, and what it means to restore one. The type
 // isn't called Text because Stet's strings are.
-import ./calendar { Day }
-import ./distance { Distance, leads }
-import ./inscription { Inscription, could_be }
+import ./calendar { Day, Sign, Value }
+import ./distance {
+  Distance, Place, back, direction_agrees, forward, has_room, leads, numeral, place_agrees,
+}
+import ./inscription { Inscription, Readings, could_be }
 import ./search { Span }
 
 pub const max_dates = 6
@@ -28,6 +30,105 @@ pub fn Passage.add(edit self, take distance: Distance, take date: Inscription) {
   @dates.push(date)
 }
 
+// One sign of a text, with the position of the date or the Distance Number that it's in.
+pub type TextSign = of_date(Size, Sign) | direction(Size) | place(Size, Place)
+
+// Returns the position of the date that the sign is in, or that its Distance Number leads to.
+pub fn TextSign.date(self) -> Int {
+  match self {
+    :of_date(at, _) => at
+    :direction(at) | :place(at, _) => at + 1
+  }
+}
+
+pub fn TextSign.lowest(self) -> Value {
+  if self is :of_date(_, sign) { sign.lowest } else { 0 }
+}
+
+pub fn TextSign.highest(self) -> Value {
+  match self {
+    :of_date(_, sign) => sign.highest
+    :direction(_) => back
+    :place(_, place) => place.sign.highest
+  }
+}
+
+// The places of a Distance Number that aren't written aren't signs.
+pub spec fn Passage.has(self, sign: TextSign) -> Bool {
+  match sign {
+    :of_date(at, _) => at < @dates.size
+    :direction(at) => at < @distances.size
+    :place(at, place) => at < @distances.size and Int(place) < @distances[at].places.size
+  }
+}
+
+// Returns the text's signs, in the order that they're written.
+pub fn Passage.signs(self) -> List<TextSign> {
+  claim every sign: TextSign { result.has(sign) == @has(sign) }
+
+  var signs = List<TextSign>()
+  for at in 0..@dates.size {
+    for sign in Sign.all { signs.push(:of_date(at, sign)) }
+    if @distances.get(at) is some(distance) {
+      signs.push(:direction(at))
+      for place in distance.written() { signs.push(:place(at, place)) }
+    }
+  }
+
+  signs
+}
+
+// A sign that the text doesn't have has no readings, like one that's lost.
+pub fn Passage.readings(self, sign: TextSign) -> [Value] {
+  match sign {
+    :of_date(at, of_date) if at < @dates.size => @dates[at].readings(of_date)
+    :direction(at) if at < @distances.size => @distances[at].direction
+    :place(at, place) if at < @distances.size and Int(place) < @distances[at].places.size =>
+      @distances[at].places[Int(place)]
+    else => []
+  }
+}
+
+pub fn Passage.is_lost(self, sign: TextSign) -> Bool { @readings(sign).is_empty() }
+
+pub fn Passage.surviving(self) -> List<TextSign> { @signs().filter(sign => not @is_lost(sign)) }
+
+pub fn Passage.read_as(edit self, sign: TextSign, take readings: Readings) {
+  proved require @has(sign), every value in readings { sign.lowest() <= value <= sign.highest() }
+  claim @readings(sign) == readings and same_shape(self, old self)
+  claim every other: TextSign {
+    other == sign or @readings(other) == (old self).readings(other)
+  }
+
+  match sign {
+    :of_date(at, of_date) => @dates[at].read_as(of_date, readings)
+    :direction(at) => @distances[at].read_direction_as(readings)
+    :place(at, place) => @distances[at].read_as(place, readings)
+  }
+}
+
+// Whether two texts have as many dates, and as many places in each Distance Number.
+pub spec fn same_shape(one: Passage, other: Passage) -> Bool {
+  one.dates.size == other.dates.size and every at, distance in one.distances {
+    distance.places.size == other.distances[at].places.size
+  }
+}
+
+// Returns the same text with these signs lost.
+pub fn Passage.without(self, signs: [TextSign]) -> Passage {
+  claim same_shape(result, self)
+  claim every sign: TextSign {
+    if signs.has(sign) { result.is_lost(sign) } else { result.readings(sign) == @readings(sign) }
+  }
+
+  var rest = copy self
+  for sign in signs {
+    if not rest.is_lost(sign) { rest.read_as(sign, []) }
+  }
+
+  rest
+}
+
 // The rule that the claims about a text are stated in: a restoration gives each date a day in the
 // span that fits its signs, such that each Distance Number can lead from one day to the next.
 pub spec fn is_restoration(days: [Day], text: Passage, span: Span) -> Bool {
@@ -41,4 +142,34 @@ pub spec fn is_restoration(days: [Day], text: Passage, span: Span) -> Bool {
 // Whether the date at this position has this day in some restoration.
 pub spec fn can_have(text: Passage, span: Span, at: Int, day: Day) -> Bool {
   any days: List<Day> { is_restoration(days, text, span) and days.get(at) == day }
+}
+
+pub spec fn nothing_fits(text: Passage, span: Span) -> Bool {
+  every days: List<Day> { not is_restoration(days, text, span) }
+}
+
+// The rest of this file takes that rule apart, so that a claim can spare some signs from it.
+
+// What a restoration needs even if every sign is lost.
+pub spec fn is_laid_out(days: [Day], text: Passage, span: Span) -> Bool {
+  days.size == text.dates.size
+    and (every day in days { span.first <= day <= span.last })
+    and every at, distance in text.distances {
+      has_room(distance.places.size, days[at], days[at + 1])
+    }
+}
+
+// Whether the sign is lost, or these days give it one of its readings.
+pub spec fn bears_out(days: [Day], text: Passage, sign: TextSign) -> Bool {
+  could_read(days, sign, text.readings(sign))
+}
+
+pub spec fn could_read(days: [Day], sign: TextSign, readings: [Value]) -> Bool {
+  if readings.size == 0 { return true }
+  match sign {
+    :of_date(at, of_date) => at < days.size and readings.has(of_date.on(days[at]))
+    :direction(at) => at + 1 < days.size and direction_agrees(readings, days[at], days[at + 1])
+    :place(at, place) =>
+      at + 1 < days.size and place_agrees(readings, place, days[at], days[at + 1])
+  }
 }

@@ -1,5 +1,6 @@
 import ./calendar
 import ./diagnosis { Correction }
+import ./passage { Passage }
 import ./search { Matches }
 
 fn answers(exercise: Exercise, span: Preset) -> List<Text> {
@@ -21,8 +22,8 @@ test "the altar has thirteen" {
 }
 
 test "the drawing has one slip" {
-  found = diagnosis.diagnose(exercises[3].inscription(), exercises[3].span.span())
-  expect found?.corrections == [Correction { sign: :month_day, values: [7] }]
+  found = diagnosis.diagnose(Passage.new(exercises[3].inscription()), exercises[3].span.span())
+  expect found?.corrections == [Correction { sign: :of_date(0, :month_day), values: [7] }]
 }
 
 test "the tablet is from before creation" {

@@ -1,6 +1,7 @@
 // Finds the days that each date has in the restorations of a text.
+import ./conflicts
 import ./day_set { DaySet }
-import ./passage { Passage }
+import ./passage { Passage, nothing_fits }
 import ./search { Matches, Span }
 import ./walk { Step, Walk }
 
@@ -20,6 +21,15 @@ pub fn Restorer.days_of(edit self, text: Passage, at: Size) -> DaySet {
   days.keep_shared(@from_last.follow(steps_back(text, at)))
   days.keep_fitting(text.dates[at])
   days
+}
+
+// It's quickest if the text differs from the one before only `near` the date at this position.
+pub fn Restorer.can_restore(edit self, text: Passage, near: Size) -> Bool {
+  require near < text.dates.size
+  claim result == not nothing_fits(text, @span) and @span == old @span
+
+  if text.dates.size == 1 { return conflicts.has_fit(text.dates[0], @span) }
+  not @days_of(text, near).is_empty()
 }
 
 fn steps_forward(text: Passage, to: Size) -> List<Step> {

@@ -12,7 +12,7 @@ pub fn show(edit app: App) {
   ui.panel(title(app.matches().size), height: :fill, padding: (1, 0), () => {
     ui.label(describe_span(app.found.span), style: Style { dim: true })
     if app.diagnosis is some(found) {
-      diagnosis_view.show(found, app.date(), app.found.span)
+      diagnosis_view.show(found, app.found.text, app.found.span)
     } else {
       match_list(edit app)
     }

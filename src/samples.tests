@@ -134,3 +134,5 @@ pub fn restored_days(text: Passage, span: Span) -> List<List<Day>> {
     if lists == before { return lists }
   }
 }
+
+pub fn can_restore(text: Passage, span: Span) -> Bool { restored_days(text, span)[0] != [] }

@@ -68,7 +68,7 @@ fn expect_signs(panel: Panel, headings: [Word], app: App) {
     var cells = if parts.size > 3 { parts[..2] + ["+{parts.size - 2}…"] } else { parts }
     if app.diagnosis is some(found) {
       for at, conflict in found.conflicts {
-        if not conflict.signs.is_lost(sign) { cells.push("✗{at + 1}") }
+        if not conflict.signs.dates[0].is_lost(sign) { cells.push("✗{at + 1}") }
       }
     }
 
@@ -135,7 +135,7 @@ fn explanation(found: Diagnosis, date: Inscription) -> Text {
   var text = ""
   for at, conflict in found.conflicts {
     text.add("✗{at + 1} No day {if conflict.can_never_meet { "ever" } else { "in this span" }} has")
-    signs = Sign.all.filter(sign => not conflict.signs.is_lost(sign))
+    signs = Sign.all.filter(sign => not conflict.signs.dates[0].is_lost(sign))
     for place, sign in signs {
       if place > 0 {
         text.add(if place == signs.size - 1 { " together with" } else { "," })
@@ -148,8 +148,9 @@ fn explanation(found: Diagnosis, date: Inscription) -> Text {
   }
 
   offers = found.corrections.map(offer => {
-    read = notation.write(offer.sign, date.readings(offer.sign))
-    "{offer.sign.title} {read} is really {notation.write(offer.sign, offer.values)}"
+    :of_date(0, sign) = offer.sign else panic("it isn't a sign of the date")
+    read = notation.write(sign, date.readings(sign))
+    "{sign.title} {read} is really {notation.write(sign, offer.values)}"
   })
 
   if offers.is_empty() {
@@ -158,7 +159,7 @@ fn explanation(found: Diagnosis, date: Inscription) -> Text {
     text.add("Misread one? A day fits if {offers.join(", or ")}. ")
   }
 
-  if found.elsewhere is some(day) {
+  if found.elsewhere?.day is some(day) {
     text.add("Or widen the span: {calendar.full_date(day)} ({gregorian.year(day)}) fits.")
   }
 
