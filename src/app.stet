@@ -1,9 +1,11 @@
 // The program's state, and what the student can do to it. It knows nothing about the screen.
 import ./calendar { Day, Sign }
 import ./diagnosis { Diagnosis, diagnose }
+import ./distance { Distance }
+import ./distance_entry { DistanceEntry }
 import ./entry { Entry }
-import ./inscription { Inscription, could_be }
-import ./passage { Passage }
+import ./inscription { Inscription }
+import ./passage { Passage, TextSign, can_have, max_dates }
 import ./practice { exercises }
 import ./restorations { Restorations }
 import ./search { Matches, Span }
@@ -17,54 +19,96 @@ pub type App {
   // The text and the span are kept only in here, so the matches can't fall behind them.
   pub readonly found: Restorations,
   pub readonly diagnosis: Diagnosis?,
+  // The position of the date that's shown, and of the match that's selected in its list.
+  pub readonly shown: Size = 0,
   pub readonly selected: Size = 0,
-  // This is none unless the student is typing signs.
+  // These are none unless the student is typing a date's signs, or a Distance Number.
   pub entry: Entry? = none,
-  // The position of the exercise that the inscription began as, if it did.
+  pub distance_entry: DistanceEntry? = none,
+  // The position of the exercise that the text began as, if it did.
   pub readonly exercise: Size? = none,
   pub shows_help: Bool = false,
+  // Whether the last key asked for more dates than a text can have.
+  pub says_full: Bool = false,
 }
   claim @diagnosis == diagnose(@found.text, @found.span)
-  claim @selected < @found.lists[0].size or @selected == 0
+  claim @shown < @found.text.dates.size
+  claim @selected < @found.lists[@shown].size or @selected == 0
   claim if @exercise is some(position) { position < exercises.size }
 
 // Whether only the strips differ.
 spec fn only_turned(before: App, after: App) -> Bool {
   after.found == before.found
+    and after.shown == before.shown
     and after.selected == before.selected
     and after.exercise == before.exercise
     and after.entry == before.entry
+    and after.distance_entry == before.distance_entry
 }
 
-// Whether `after` lists the days for these signs and this span, with the strips left where they
-// were. A new search selects its first match, and the same search again keeps the student's place.
-spec fn searched(before: App, after: App, date: Inscription, span: Span) -> Bool {
-  is_new = date != before.date() or span != before.found.span
-  after.date() == date
-    and after.found.span == span
-    and after.selected == (if is_new { 0 } else { before.selected })
+// Whether the strips were left where they were, and the right match is selected: the first of a new
+// search or another date, and otherwise the one that the student was at.
+spec fn searched(before: App, after: App) -> Bool {
+  is_new = after.found.text != before.found.text
+    or after.found.span != before.found.span
+    or after.shown != before.shown
+  after.selected == (if is_new { 0 } else { before.selected })
     and after.day == before.day
     and after.passing == before.passing
     and after.entry == before.entry
+    and after.distance_entry == before.distance_entry
+}
+
+// Whether the same span was searched for a text of these dates and Distance Numbers.
+pub spec fn rewritten(
+  before: App,
+  after: App,
+  dates: [Inscription],
+  distances: [Distance],
+) -> Bool {
+  searched(before, after)
+    and after.found.span == before.found.span
+    and after.found.text.dates == dates
+    and after.found.text.distances == distances
+}
+
+// Whether the shown date now has these signs, and the rest of the text is as it was.
+spec fn redated(before: App, after: App, date: Inscription) -> Bool {
+  text = before.found.text
+  after.shown == before.shown
+    and rewritten(before, after, text.dates.with_item_at(before.shown, date), text.distances)
+}
+
+// Whether the same text was searched again, with the same date shown.
+spec fn respanned(before: App, after: App) -> Bool {
+  searched(before, after)
+    and after.found.text == before.found.text
+    and after.shown == before.shown
+    and after.exercise == before.exercise
 }
 
 pub fn App.new() -> App {
   claim result.day == 0 and result.passing == 0 and result.selected == 0
   claim result.found.span.first == 0 and result.found.span.last == 1_872_000
-  claim every sign: Sign { result.date().is_lost(sign) }
+  claim result.found.text.dates.size == 1 and every sign: Sign { result.date().is_lost(sign) }
 
-  date = Inscription.new()
+  text = Passage.new(Inscription.new())
   span = Preset.creation_to_2012.span()
-  App {
-    found: Restorations.new(Passage.new(date), span),
-    diagnosis: diagnose(Passage.new(date), span),
-  }
+  App { found: Restorations.new(text, span), diagnosis: diagnose(text, span) }
 }
 
 // The date that's shown, and its matches.
-pub fn App.date(self) -> read Inscription { @found.text.dates[0] }
+pub fn App.date(self) -> read Inscription { @found.text.dates[@shown] }
 
-pub fn App.matches(self) -> read Matches { @found.lists[0] }
+pub fn App.matches(self) -> read Matches { @found.lists[@shown] }
+
+// Returns the position of the conflict that this sign is in.
+pub fn App.conflict_with(self, sign: TextSign) -> Size? {
+  found = try @diagnosis
+  found.conflicts.find_where(conflict => not conflict.signs.is_lost(sign))
+}
+
+pub fn App.is_typing(self) -> Bool { @entry is not none or @distance_entry is not none }
 
 // Turns every strip forward, or backward if `days` is negative.
 pub fn App.turn(edit self, days: Int) {
@@ -90,27 +134,59 @@ pub fn App.roll(edit self) {
   @passing = @day - (@day - @passing) / 2
 }
 
-pub fn App.search(edit self, date: Inscription, span: Span) {
-  claim searched(old self, self, date, span) and @exercise == old @exercise
+fn App.search(edit self, text: Passage, span: Span, shown: Size) {
+  require shown < text.dates.size
+  claim @found.text == text and @found.span == span and @shown == shown
+  claim searched(old self, self) and @exercise == old @exercise
 
-  if date == @date() and span == @found.span { return }
-  @selected = 0
-  @found = Restorations.new(Passage.new(date), span)
-  @diagnosis = diagnose(Passage.new(date), span)
+  is_new = text != @found.text or span != @found.span
+  if is_new or shown != @shown { @selected = 0 }
+  @shown = shown
+  if is_new {
+    @found = Restorations.new(text, span)
+    @diagnosis = diagnose(text, span)
+  }
+}
+
+pub fn App.show_date(edit self, position: Size) {
+  require position < @found.text.dates.size
+  claim self == App { ..old self, shown: position, selected: @selected }
+  claim searched(old self, self)
+
+  @search(@found.text, @found.span, position)
 }
 
 pub fn App.set_inscription(edit self, date: Inscription) {
-  claim searched(old self, self, date, old @found.span) and @exercise == old @exercise
+  claim redated(old self, self, date) and @exercise == old @exercise
 
-  @search(date, @found.span)
+  var text = copy @found.text
+  text.set_date(@shown, date)
+  @search(text, @found.span, @shown)
 }
 
 // Leaves any exercise behind, which mending its signs doesn't.
 pub fn App.start_afresh(edit self, date: Inscription) {
-  claim searched(old self, self, date, old @found.span) and @exercise is none
+  claim redated(old self, self, date) and @exercise is none
 
   @exercise = none
   @set_inscription(date)
+}
+
+// Adds a last date, with every sign lost, and shows it.
+pub fn App.add_date(edit self, distance: Distance) {
+  require @found.text.dates.size < max_dates
+  claim @shown == old @found.text.dates.size and @exercise == old @exercise
+  claim rewritten(
+    old self,
+    self,
+    old @found.text.dates + [@date()],
+    old @found.text.distances + [distance],
+  )
+  claim every sign: Sign { @date().is_lost(sign) }
+
+  var text = copy @found.text
+  text.add(distance, Inscription.new())
+  @search(text, @found.span, text.dates.size - 1)
 }
 
 pub fn App.next_exercise(edit self) {
@@ -119,27 +195,28 @@ pub fn App.next_exercise(edit self) {
     else => 0
   }
 
-  claim if @exercise is some(shown) {
-    searched(old self, self, exercises[shown].inscription(), exercises[shown].span.span())
+  claim if @exercise is some(taken) {
+    @found.text == exercises[taken].text() and @found.span == exercises[taken].span.span()
   }
+
+  claim searched(old self, self) and @shown == 0
 
   position = if @exercise is some(current) { (current + 1) % exercises.size } else { 0 }
   @exercise = position
-  @search(exercises[position].inscription(), exercises[position].span.span())
+  @search(exercises[position].text(), exercises[position].span.span(), 0)
 }
 
 pub fn App.set_span(edit self, span: Span) {
-  claim searched(old self, self, (old self).date(), span) and @exercise == old @exercise
+  claim @found.span == span and respanned(old self, self)
 
-  @search(@date(), span)
+  @search(@found.text, span, @shown)
 }
 
 // An end that would be on the wrong side of the other takes that one with it.
 pub fn App.start_span_here(edit self) {
   claim @found.span.first == @day
   claim @found.span.last == if @day <= old @found.span.last { old @found.span.last } else { @day }
-  claim searched(old self, self, (old self).date(), @found.span)
-  claim @exercise == old @exercise
+  claim respanned(old self, self)
 
   @set_span(Span { first: @day, last: max(@day, @found.span.last) })
 }
@@ -148,8 +225,7 @@ pub fn App.end_span_here(edit self) {
   claim @found.span.last == @day
   claim @found.span.first
     == if @day >= old @found.span.first { old @found.span.first } else { @day }
-  claim searched(old self, self, (old self).date(), @found.span)
-  claim @exercise == old @exercise
+  claim respanned(old self, self)
 
   @set_span(Span { first: min(@day, @found.span.first), last: @day })
 }
@@ -172,9 +248,7 @@ pub fn App.pick(edit self) {
     @day == (old self).matches().at(old @selected)
   }
 
-  claim if @matches().size > 0 {
-    could_be(@date(), @day) and @found.span.first <= @day <= @found.span.last
-  }
+  claim if @matches().size > 0 { can_have(@found.text, @found.span, @shown, @day) }
 
   if @matches().size > 0 { @turn_to(@matches().at(@selected)) }
 }

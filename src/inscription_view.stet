@@ -6,23 +6,32 @@ import ./calendar { Sign }
 import ./diagnosis_view
 import ./entry { Entry, changes_only, has_moved, is_readable, is_stored, space_moves }
 import ./inscription { Inscription }
-import ./notation
+import ./notation { Mistake }
 import ./practice { exercises }
 import ./strips
+import ./text_view
 
 // A sign's readings are stacked, in at most this many rows.
 const max_rows = 3
 
-pub fn show(edit app: App) {
+// The columns that a panel's border takes from its title.
+const title_margin = 6
+
+pub fn show(edit app: App, columns: Size) {
   date = app.date()
-  border = if app.entry is none { Style {} } else { ui.theme().focus }
-  ui.panel(title(app), border_style: border, () => {
+  border = if app.is_typing() { ui.theme().focus } else { Style {} }
+  ui.panel(title(app, columns), border_style: border, () => {
     most = Sign.all.map(sign => cell_rows(date, sign).size).max() else panic("there are no signs")
     height = most + if app.diagnosis is none { 0 } else { 1 }
     ui.canvas(height: :fixed(height), (edit frame) => draw_readings(edit frame, app))
     ui.column(padding: (1, 0), () => {
+      if text_view.distance_row(app) is some(runs) { ui.styled_text(runs, wraps: false) }
       if app.entry is some(current) {
-        prompt(current, date)
+        ui.styled_text(prompt(current, date))
+        advice(current.mistake, hint(current.sign))
+      } else if app.distance_entry is some(open) {
+        ui.styled_text(text_view.prompt(open, app))
+        advice(open.mistake, text_view.hint)
       } else if app.exercise is some(position) {
         ui.text(exercises[position].story, style: Style { italic: true })
       }
@@ -36,17 +45,21 @@ pub fn show(edit app: App) {
   if ui.is_pressed(:char('x')) { app.start_afresh(Inscription.new()) }
 }
 
-fn title(app: App) -> Text {
-  name = if app.exercise is some(position) {
+fn title(app: App, columns: Size) -> Text {
+  source = if app.exercise is some(position) {
     "Practice {position + 1} of {exercises.size}, {exercises[position].title}"
   } else {
     "Inscription"
   }
 
+  name = "{source}, date {app.shown + 1} of {app.found.text.dates.size}"
   date = app.date()
-  if app.entry is not none { return name }
+  if app.is_typing() { return name }
   if date.surviving().is_empty() { return "{name}: press e to enter one, or p to practice" }
-  if date.fits(app.day) { "{name}: fits the day on the strips" } else { name }
+  if not date.fits(app.day) { return name }
+
+  full = "{name}: fits the day on the strips"
+  if full.char_count() <= columns - title_margin { full } else { "{name}: fits the strips" }
 }
 
 fn cell_rows(date: Inscription, sign: Sign) -> List<Text> {
@@ -63,7 +76,7 @@ fn draw_readings(edit frame: Frame, app: App) {
   for sign in Sign.all {
     is_lost = date.is_lost(sign)
     var rows = cell_rows(date, sign), style = Style { bold: not is_lost, dim: is_lost }
-    if conflict_with(app, sign) is some(position) {
+    if app.conflict_with(:of_date(app.shown, sign)) is some(position) {
       rows.push(diagnosis_view.mark(position))
       style = diagnosis_view.conflict_style
     }
@@ -73,12 +86,7 @@ fn draw_readings(edit frame: Frame, app: App) {
   }
 }
 
-fn conflict_with(app: App, sign: Sign) -> Size? {
-  found = try app.diagnosis
-  found.conflicts.find_where(conflict => not conflict.signs.is_lost(:of_date(0, sign)))
-}
-
-fn prompt(current: Entry, date: Inscription) {
+fn prompt(current: Entry, date: Inscription) -> List<Run> {
   sign = current.sign
   var runs: List<Run> = [Run { text: "{sign.title}: ", style: Style { bold: true } }]
   if current.draft is some(text) {
@@ -87,12 +95,15 @@ fn prompt(current: Entry, date: Inscription) {
     runs.push(Run { text: notation.write(sign, date.readings(sign)), style: Style { dim: true } })
   }
 
-  ui.styled_text(runs)
+  runs
+}
+
+fn advice(mistake: Mistake?, help: Str) {
   ui.column(height: :fixed(2), () => {
-    if current.mistake is some(mistake) {
-      ui.text(mistake.message(), style: ui.theme().error)
+    if mistake is some(made) {
+      ui.text(made.message(), style: ui.theme().error)
     } else {
-      ui.text(hint(sign), style: Style { dim: true })
+      ui.text(help, style: Style { dim: true })
     }
   })
 }
@@ -108,6 +119,10 @@ fn hint(sign: Sign) -> Text {
 // While an entry is open it takes every plain key, so that typing a name doesn't turn the strips.
 fn handle_entry_event(edit app: App, event: Event) -> Bool {
   claim app.day == old app.day and app.found.span == old app.found.span
+
+  // Nothing lands in another date, or in a Distance Number.
+  claim app.shown == old app.shown and app.found.text.distances == old app.found.text.distances
+  claim app.found.text.dates == (old app.found.text.dates).with_item_at(app.shown, app.date())
   claim if old app.entry is some(open) {
     is_obeyed(event, open, (old app).date(), app)
   } else {

@@ -30,6 +30,13 @@ pub fn Passage.add(edit self, take distance: Distance, take date: Inscription) {
   @dates.push(date)
 }
 
+pub fn Passage.set_date(edit self, at: Size, take date: Inscription) {
+  require at < @dates.size
+  claim @dates == (old @dates).with_item_at(at, date) and @distances == old @distances
+
+  @dates[at] = date
+}
+
 // One sign of a text, with the position of the date or the Distance Number that it's in.
 pub type TextSign = of_date(Size, Sign) | direction(Size) | place(Size, Place)
 

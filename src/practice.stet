@@ -1,6 +1,6 @@
 // Invented inscriptions to practice on.
-import ./inscription { Inscription }
 import ./notation
+import ./passage { Passage }
 import ./spans { Preset }
 
 pub data Exercise { title: Str, signs: Str, span: Preset, story: Str }
@@ -38,6 +38,6 @@ pub const exercises: [Exercise] = [
   },
 ]
 
-pub fn Exercise.inscription(self) -> Inscription {
-  notation.parse_date(@signs) catch mistake { panic("{@title}: {mistake.message()}") }
+pub fn Exercise.text(self) -> Passage {
+  notation.parse_text(@signs) catch mistake { panic("{@title}: {mistake.message()}") }
 }

@@ -1,10 +1,9 @@
 import ./calendar
 import ./diagnosis { Correction }
-import ./passage { Passage }
-import ./search { Matches }
+import ./restorations { Restorations }
 
 fn answers(exercise: Exercise, span: Preset) -> List<Text> {
-  matches = Matches.new(:alone(exercise.inscription()), span.span())
+  matches = Restorations.new(exercise.text(), span.span()).lists[0]
   List.filled_by(matches.size, position => calendar.long_count(matches.at(position)))
 }
 
@@ -22,7 +21,7 @@ test "the altar has thirteen" {
 }
 
 test "the drawing has one slip" {
-  found = diagnosis.diagnose(Passage.new(exercises[3].inscription()), exercises[3].span.span())
+  found = diagnosis.diagnose(exercises[3].text(), exercises[3].span.span())
   expect found?.corrections == [Correction { sign: :of_date(0, :month_day), values: [7] }]
 }
 

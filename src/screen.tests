@@ -6,10 +6,12 @@ import extra/term_ui as ui
 import extra/tui { Frame }
 import ./app { App }
 import ./calendar { Day, Sign, Value }
-import ./diagnosis { Diagnosis }
+import ./diagnosis { Conflict, Diagnosis }
+import ./distance { Place, forward }
 import ./gregorian
 import ./inscription { Inscription }
 import ./notation
+import ./passage { Passage, TextSign }
 import ./samples
 import ./spans { Preset }
 
@@ -68,7 +70,7 @@ fn expect_signs(panel: Panel, headings: [Word], app: App) {
     var cells = if parts.size > 3 { parts[..2] + ["+{parts.size - 2}…"] } else { parts }
     if app.diagnosis is some(found) {
       for at, conflict in found.conflicts {
-        if not conflict.signs.dates[0].is_lost(sign) { cells.push("✗{at + 1}") }
+        if not conflict.signs.dates[app.shown].is_lost(sign) { cells.push("✗{at + 1}") }
       }
     }
 
@@ -77,11 +79,26 @@ fn expect_signs(panel: Panel, headings: [Word], app: App) {
 
   height = wanted.map(cells => cells.size).max() else panic("there are no signs")
   expect Sign.all.map(sign => column(panel.rows[..height], headings, sign)) == wanted
-  expect not panel.rows[height..].any(row => row.contains("✗"))
 
+  // Every date but the first has its Distance Number next, below the row that's kept for marks.
+  var rest = panel.rows[height..].map(row => squeezed(row)).filter(row => row != "")
+  if app.shown > 0 {
+    row = rest.remove(0)
+    expect row == distance_row(app)
+      or row.ends_with("…") and distance_row(app).starts_with(row.trim_suffix("…"))
+  }
+
+  expect not rest.any(
+    row => row.contains("✗") or row.contains("Distance Number from date {app.shown}:")
+  )
+
+  count = app.found.text.dates.size
   fits = samples.fitting_days(date, Sign.all, app.day, app.day) != []
-  expect panel.title.ends_with(": fits the day on the strips")
-    == (fits and app.entry is none and date != Inscription.new())
+  (_, remark) = panel.title.cut_text(", date {app.shown + 1} of {count}")
+  expect remark is not none
+  expect (remark == ": fits the day on the strips"
+      or app.exercise is not none and remark == ": fits the strips")
+    == (fits and not app.is_typing() and date != Inscription.new())
   if app.entry is some(open) {
     shown = if open.draft is some(draft) {
       "{draft}▏"
@@ -89,9 +106,28 @@ fn expect_signs(panel: Panel, headings: [Word], app: App) {
       notation.write(open.sign, date.readings(open.sign))
     }
 
-    expect unspaced(panel.rows[height..].join(""))
-      .starts_with(unspaced("{open.sign.title}:{shown}"))
+    expect unspaced(rest.join("")).starts_with(unspaced("{open.sign.title}:{shown}"))
   }
+
+  if app.distance_entry is some(open) {
+    expect unspaced(rest.join(""))
+      .starts_with(unspaced("Distance Number from date {count} to date {count + 1}: {open.draft}▏"))
+  }
+}
+
+fn distance_row(app: App) -> Text {
+  var row = ""
+  if app.diagnosis is some(found) {
+    for at, conflict in found.conflicts {
+      blamed = conflict.signs.distances[app.shown - 1]
+      if blamed.direction != [] or blamed.places.any(readings => readings != []) {
+        row.add("✗{at + 1} ")
+      }
+    }
+  }
+
+  written = notation.write_distance(app.found.text.distances[app.shown - 1])
+  "{row}Distance Number from date {app.shown}: {written}"
 }
 
 fn expect_results(panel: Panel, app: App) {
@@ -111,7 +147,7 @@ fn expect_results(panel: Panel, app: App) {
   if app.diagnosis is some(found) {
     // A long word may be broken at the end of a row, so spaces don't count.
     shown = unspaced(rows.join(""))
-    wanted = unspaced(explanation(found, app.date()))
+    wanted = unspaced(explanation(found, app.found.text))
     expect shown != "" and if has_scrollbar { wanted.contains(shown) } else { shown == wanted }
     return
   }
@@ -131,39 +167,105 @@ fn match_row(app: App, position: Int) -> Text {
   "{mark}{calendar.full_date(day)} {gregorian.date(day)} #{(position + 1).with_commas()}"
 }
 
-fn explanation(found: Diagnosis, date: Inscription) -> Text {
-  var text = ""
-  for at, conflict in found.conflicts {
-    text.add("✗{at + 1} No day {if conflict.can_never_meet { "ever" } else { "in this span" }} has")
-    signs = Sign.all.filter(sign => not conflict.signs.dates[0].is_lost(sign))
-    for place, sign in signs {
-      if place > 0 {
-        text.add(if place == signs.size - 1 { " together with" } else { "," })
-      }
+// The signs of one date or Distance Number, and the words that say where they are.
+data Part { signs: List<TextSign>, whereabouts: Text }
 
-      text.add(" {sign.title} {notation.write(sign, date.readings(sign))}")
+fn parts_of(text: Passage) -> List<Part> {
+  var parts = List<Part>()
+  for at in 0..text.dates.size {
+    if at > 0 {
+      places = Place.all.reversed().map(place => TextSign.place(at - 1, place))
+      parts.push(Part {
+        signs: [TextSign.direction(at - 1)] + places,
+        whereabouts: " in the Distance Number to date {at + 1}",
+      })
     }
 
-    text.add(". ")
+    parts.push(Part {
+      signs: Sign.all.map(sign => TextSign.of_date(at, sign)),
+      whereabouts: if text.dates.size == 1 { "" } else { " in date {at + 1}" },
+    })
   }
 
+  parts
+}
+
+// Returns the sign's title, and these values as it would have them.
+fn words_for(sign: TextSign, values: [Value]) -> (Text, Text) {
+  match sign {
+    :of_date(_, of_date) => (of_date.title, notation.write(of_date, values))
+    :direction(_) => ("direction", if values == [forward] { "forward" } else { "back" })
+    :place(_, place) => (place.sign.title, notation.write(:kin, values))
+  }
+}
+
+fn as_read(text: Passage, sign: TextSign) -> Text {
+  (title, values) = words_for(sign, text.readings(sign))
+  "{title} {values}"
+}
+
+fn conflict_words(conflict: Conflict, text: Passage) -> Text {
+  parts = parts_of(text)
+    .map(part => Part {
+      ..part,
+      signs: part.signs.filter(sign => not conflict.signs.is_lost(sign)),
+    })
+    .filter(part => not part.signs.is_empty())
+  is_one_date = parts.size == 1 and parts[0].signs[0] is :of_date(_, _)
+  expect is_one_date or not conflict.can_never_meet
+
+  var words = if conflict.can_never_meet {
+    "No day ever has"
+  } else if is_one_date {
+    "No day in this span has"
+  } else {
+    "No restoration in this span has"
+  }
+
+  for at, part in parts {
+    if at > 0 {
+      words.add(if at == parts.size - 1 { " together with" } else { ";" })
+    }
+
+    for place, sign in part.signs {
+      is_last = parts.size == 1 and place == part.signs.size - 1
+      if place > 0 {
+        words.add(if is_last { " together with" } else { "," })
+      }
+
+      words.add(" {as_read(text, sign)}")
+    }
+
+    words.add(part.whereabouts)
+  }
+
+  words
+}
+
+fn explanation(found: Diagnosis, text: Passage) -> Text {
+  var words = ""
+  for at, conflict in found.conflicts { words.add("✗{at + 1} {conflict_words(conflict, text)}. ") }
+
+  parts = parts_of(text)
   offers = found.corrections.map(offer => {
-    :of_date(0, sign) = offer.sign else panic("it isn't a sign of the date")
-    read = notation.write(sign, date.readings(sign))
-    "{sign.title} {read} is really {notation.write(sign, offer.values)}"
+    part = parts.first_where(part => part.signs.has(offer.sign)) else panic("it isn't in the text")
+    "{as_read(text, offer.sign)}{part.whereabouts} is really {words_for(offer.sign, offer.values).1}"
   })
 
   if offers.is_empty() {
-    text.add("No one change of reading makes a day in this span fit. ")
+    words.add("No one change of reading makes a day in this span fit. ")
   } else {
-    text.add("Misread one? A day fits if {offers.join(", or ")}. ")
+    words.add("Misread one? A day fits if {offers.join(", or ")}. ")
   }
 
-  if found.elsewhere?.day is some(day) {
-    text.add("Or widen the span: {calendar.full_date(day)} ({gregorian.year(day)}) fits.")
+  if found.elsewhere is some(named) {
+    words.add(
+      "Or widen the span: {calendar.full_date(named.day)} ({gregorian.year(named.day)}) fits"
+    )
+    words.add(if text.dates.size == 1 { "." } else { " date {named.date + 1}." })
   }
 
-  text
+  words
 }
 
 fn sign_values(day: Day) -> List<Text> { Sign.all.map(sign => sign.spell(sign.on(day))) }

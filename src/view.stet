@@ -9,6 +9,7 @@ import ./inscription_view
 import ./results_view
 import ./spans
 import ./strips
+import ./text_view
 
 const roll_interval = 25ms
 
@@ -38,6 +39,7 @@ const turning_help: [(Str, Str)] = [
 
 const searching_help: [(Str, Str)] = [
   ("e", "signs"),
+  ("a", "link"),
   ("p", "practice"),
   ("s [ ]", "span"),
   ("↑↓", "browse"),
@@ -60,8 +62,19 @@ const mending_help: [(Str, Str)] = [
 
 const finishing_help: [(Str, Str)] = [("Enter", "done"), ("Esc", "leave this sign as it was")]
 
+const linking_help: [(Str, Str)] = [
+  ("Enter", "done"),
+  ("Backspace", "mend"),
+  ("Esc", "change nothing"),
+]
+
 // This runs again after every key or timer, so it changes the state only inside a handler.
 pub fn show(edit app: App) {
+  ui.intercept_keys(event => {
+    if event is :key(_, _) { app.says_full = false }
+    false
+  })
+
   ui.with_size((columns, rows) => {
     heading(app)
     ui.column(padding: (1, 0), () => {
@@ -71,11 +84,16 @@ pub fn show(edit app: App) {
       )
     })
 
-    inscription_view.show(edit app)
+    inscription_view.show(edit app, columns)
     results_view.show(edit app)
     if app.entry is some(open) {
       key_line(if open.mistake is none { typing_help } else { mending_help })
       key_line(finishing_help)
+    } else if app.distance_entry is not none {
+      key_line(linking_help)
+    } else if app.says_full {
+      ui.label(" The text can't have another date: six is the most.", style: ui.theme().error)
+      key_line(searching_help)
     } else if columns < 80 or rows < 24 {
       key_line([("?", "help"), ("q", "quit"), ("80×24", "or more shows it all")])
     } else {
@@ -86,6 +104,7 @@ pub fn show(edit app: App) {
 
   turning_keys(edit app)
   span_keys(edit app)
+  text_view.keys(edit app)
   help_view.show(edit app)
   if ui.is_pressed(:char('q')) { ui.quit() }
   if app.is_rolling() and ui.every("roll", roll_interval) { app.roll() }

@@ -496,7 +496,7 @@ fn Model.take_step(edit self, step: Step, count: Int) -> Text {
     }
     :practice => {
       @exercise = (@exercise + 1) % exercises.size
-      (@date, @span) = (exercises[@exercise].inscription(), exercises[@exercise].span.span())
+      (@date, @span) = (exercises[@exercise].text().dates[0], exercises[@exercise].span.span())
       "p"
     }
     :browse(direction) => {
@@ -539,4 +539,94 @@ test "each key does what it says, and the screen shows it" (
     expect_true_to(student.frame(), student.app)
     if is_new_search and app.matches().size == 0 { expect shown.contains("✗1 No day") }
   }
+}
+
+// Returns what's on the screen as one line of words, once it has been checked against the state.
+fn Student.reads(edit self, keys: Str) -> Text {
+  screen = @press(keys)
+  expect_true_to(@frame(), @app)
+  screen.replace("│", " ").words().list().join(" ")
+}
+
+fn Student.counts(self) -> List<Int> { @app.found.lists.map(matches => Int(matches.size)) }
+
+test "a Distance Number adds a lost date, which e and x act on alone" {
+  var student = Student.new()
+  expect student.reads("e9.8.9.13.0\r").contains("date 1 of 1")
+  screen = student.reads("a+12.?.8\r")
+  expect screen.contains("date 2 of 2") and screen.contains("Distance Number from date 1: +12.?.8")
+  expect screen.contains("18 days fit") and screen.contains("9.9.1.13.8 7 Lamat 6 K'ayab")
+  expect calendar.long_count(student.app.matches().at(0)) == "9.9.1.13.8"
+
+  linked = copy student.app.found.text
+  expect student.reads("e.....5 lamat\r").contains("9.9.2.4.8 5 Lamat 1 Mol")
+  expect student.counts() == [1, 1]
+  expect student.reads("x").contains("18 days fit") and student.app.found.text == linked
+}
+
+test "either direction gives days on both sides, and each is listed once" {
+  var student = Student.new()
+  screen = student.reads("e9.12.11.5.18\ra+/-0-1\r")
+  expect ["9.12.11.5.17", "9.12.11.5.18", "9.12.11.5.19"].all(day => screen.contains(day))
+  expect student.counts() == [1, 3] and student.reads("1").contains("1 day fits")
+}
+
+test "showing another date selects its first match, and leaves the strips alone" {
+  var student = Student.new()
+  _ = student.reads("w]a+1\r{down}{down}\r2")
+  expect student.app.selected == 2 and student.app.day == 3
+  expect student.reads("13").contains("date 1 of 2")
+  expect student.app.selected == 0 and student.app.day == 3
+}
+
+test "a Distance Number that's refused says why, and Esc leaves the text as it was" {
+  (typed, reason) = each(
+    ("12.9.8", "Begin with +"),
+    ("+", "Give at least the k'ins"),
+    ("+1.18.0", "The winal is a number from 0 to 17."),
+    ("+20", "The k'in is a number from 0 to 19."),
+    ("+1..2", "A place is empty."),
+    ("+1.0.0.0.0.0", "five places at most"),
+  )
+
+  var student = Student.new()
+  before = student.reads("")
+  expect student.reads("a{typed}\r").contains(reason)
+  expect student.reads(escape) == before
+}
+
+test "a refused Distance Number can be mended, and its keys do nothing else" {
+  var student = Student.new()
+  _ = student.reads("w]oa+1\ra+q1dxe{left}{right}{right}\r")
+  expect student.app.day == 0 and student.app.shown == 1 and not student.session.has_quit()
+  expect not student.reads("{"\x7f".repeat(5)}2").contains("The k'in is")
+  expect student.reads("\r").contains("Distance Number from date 2: +2")
+}
+
+test "a pasted Distance Number waits for Enter" {
+  var student = Student.new()
+  expect student.reads("w]a\x1b[200~+0.8\r\n\x1b[201~").contains("date 1 of 1")
+  expect student.reads("\r").contains("Distance Number from date 1: +0.8")
+}
+
+test "six dates is the most" {
+  var student = Student.new()
+  full = student.reads("w]{"a+1\r".repeat(5)}")
+  expect student.reads("a").contains("six is the most") and not student.app.is_typing()
+  expect student.reads("6") == full and full.contains("date 6 of 6")
+}
+
+test "a conflict across dates says where each sign is, and marks its Distance Number" {
+  var student = Student.new()
+  screen = student.reads("t]e....0\ra+3.9\re....8\r")
+  expect screen.contains("✗1 Distance Number from date 1: +3.9")
+  expect screen.contains(
+    "✗1 No restoration in this span has k'in 0 in date 1; k'in 9 in the Distance Number to date 2 "
+      + "together with k'in 8 in date 2."
+  )
+
+  red = student.frame().runs()[12].filter(run => run.style.color == :red)
+  expect red.map(run => run.text.trim().text()) == ["✗1", "9"]
+  expect student.reads("e......ajaw\r")
+    .contains("✗1 No day ever has k'in 8 together with day name Ajaw in date 2.")
 }

@@ -1,0 +1,81 @@
+// The Distance Number that leads to the shown date, and the keys that link dates into a text.
+import extra/term_ui as ui
+import extra/tui { Event, Run, Style }
+import ./app { App }
+import ./diagnosis_view
+import ./distance_entry { DistanceEntry }
+import ./notation
+import ./passage { TextSign, max_dates }
+
+pub const hint = "+ forward, - back or +/- either, then up to five places with the k'ins last, as in +12.?.8/9. A place is a number, ? if it's lost, 6/8 or 6-8."
+
+// Returns a row with the Distance Number that leads to the shown date, unless that's the first.
+pub fn distance_row(app: App) -> List<Run>? {
+  at = try Size.of(app.shown - 1)
+  distance = app.found.text.distances[at]
+  var signs: List<(TextSign, Text)> = [(:direction(at), notation.write_direction(distance))]
+  for place in distance.written() {
+    signs.push((:place(at, place), notation.write(place.sign, distance.places[Int(place)])))
+  }
+
+  // The marks come first, since long readings are cut short at the end of the row.
+  var marks = signs.filter_map(((sign, _)) => app.conflict_with(sign)).sorted()
+  marks.dedup()
+  var runs = marks.map(position => Run {
+    text: "{diagnosis_view.mark(position)} ",
+    style: diagnosis_view.conflict_style,
+  })
+
+  runs.push(Run { text: "Distance Number from date {app.shown}: " })
+  for position, (sign, text) in signs {
+    if position > 1 { runs.push(Run { text: "." }) }
+    is_blamed = app.conflict_with(sign) is not none
+    runs.push(Run {
+      text,
+      style: if is_blamed { diagnosis_view.conflict_style } else { Style { bold: true } },
+    })
+  }
+
+  runs
+}
+
+pub fn prompt(open: DistanceEntry, app: App) -> List<Run> {
+  to = app.found.text.dates.size + 1
+  [
+    Run { text: "Distance Number from date {to - 1} to date {to}: ", style: Style { bold: true } },
+    Run { text: "{open.draft}▏" },
+  ]
+}
+
+pub fn keys(edit app: App) {
+  ui.intercept_keys(event => handle_distance_event(edit app, event))
+  if ui.is_pressed(:char('a')) {
+    app.says_full = app.found.text.dates.size == max_dates
+    if not app.says_full { app.distance_entry = DistanceEntry.new() }
+  }
+
+  for date in 0..app.found.text.dates.size {
+    if ui.is_pressed(:char(Char(u8('1' + date)))) { app.show_date(date) }
+  }
+}
+
+// While the line is open it takes every plain key, so that a digit doesn't show another date.
+fn handle_distance_event(edit app: App, event: Event) -> Bool {
+  var open = app.distance_entry else return false
+  var is_done = false
+  match event {
+    :paste(text) => open.paste(text)
+    :key(:char(char), :plain) => open.type_char(char)
+    :key(:backspace, _) => open.backspace()
+    :key(:left | :right, _) => {}
+    :key(:enter, _) => if open.accept() is some(distance) {
+      app.add_date(distance)
+      is_done = true
+    }
+    :key(:escape, _) => is_done = true
+    else => return false
+  }
+
+  app.distance_entry = if is_done { none } else { open }
+  true
+}
