@@ -189,6 +189,43 @@ pub fn App.add_date(edit self, distance: Distance) {
   @search(text, @found.span, text.dates.size - 1)
 }
 
+// Replaces the Distance Number that leads to the date at this position.
+pub fn App.set_distance(edit self, leads_to: Size, distance: Distance) {
+  require 1 <= leads_to < @found.text.dates.size
+  claim @shown == old @shown and @exercise == old @exercise
+  claim rewritten(
+    old self,
+    self,
+    old @found.text.dates,
+    (old @found.text.distances).with_item_at(leads_to - 1, distance),
+  )
+
+  var text = copy @found.text
+  text.set_distance(leads_to - 1, distance)
+  @search(text, @found.span, @shown)
+}
+
+// Removes the last date and its Distance Number, unless it's the only date.
+pub fn App.remove_date(edit self) {
+  spec before = old @found.text
+  spec kept = max(before.dates.size - 1, 1)
+  claim rewritten(old self, self, before.dates[..kept], before.distances[..kept - 1])
+  claim @shown == min(old @shown, kept - 1) and @exercise == old @exercise
+
+  if @found.text.dates.size == 1 { return }
+  var text = copy @found.text
+  text.remove_last()
+  @search(text, @found.span, min(@shown, text.dates.size - 1))
+}
+
+pub fn App.clear_text(edit self) {
+  claim rewritten(old self, self, [@date()], []) and @exercise is none
+  claim every sign: Sign { @date().is_lost(sign) }
+
+  @exercise = none
+  @search(Passage.new(Inscription.new()), @found.span, 0)
+}
+
 pub fn App.next_exercise(edit self) {
   claim @exercise == match old @exercise {
     some(current) if current < exercises.size - 1 => current + 1

@@ -3,12 +3,14 @@ import ./distance { Distance }
 import ./notation { Mistake }
 
 pub type DistanceEntry {
+  // The position of the date that it leads to, which is past the last if it's to add one.
+  pub readonly leads_to: Size,
   pub readonly draft: Text = "",
   // Why the draft was refused, until it's changed.
   pub readonly mistake: Mistake? = none,
 }
 
-pub fn DistanceEntry.new() -> DistanceEntry { DistanceEntry {} }
+pub fn DistanceEntry.new(leads_to: Size) -> DistanceEntry { DistanceEntry { leads_to } }
 
 // A line break in a paste is only a space.
 pub fn DistanceEntry.type_char(edit self, char: Char) {
@@ -27,7 +29,7 @@ pub fn DistanceEntry.backspace(edit self) {
 
 // Returns what was typed, or none and says what's wrong with it.
 pub fn DistanceEntry.accept(edit self) -> Distance? {
-  claim @draft == old @draft
+  claim @draft == old @draft and @leads_to == old @leads_to
   claim if notation.parse_distance(@draft) returns typed {
     result == typed
   } else {

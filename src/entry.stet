@@ -50,10 +50,10 @@ pub spec fn has_moved(before: Entry, after: Entry, step: Int) -> Bool {
 
 pub spec fn space_moves(entry: Entry) -> Bool { entry.draft is not none or not entry.is_padding }
 
-pub fn Entry.new() -> Entry {
-  claim result.sign is :baktun and result.draft is none and space_moves(result)
+pub fn Entry.new(sign: Sign = :baktun) -> Entry {
+  claim result.sign == sign and result.draft is none and space_moves(result)
 
-  Entry {}
+  Entry { sign }
 }
 
 pub fn Entry.type_char(edit self, char: Char, edit date: Inscription) {

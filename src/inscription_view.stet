@@ -30,7 +30,7 @@ pub fn show(edit app: App, columns: Size) {
         ui.styled_text(prompt(current, date))
         advice(current.mistake, hint(current.sign))
       } else if app.distance_entry is some(open) {
-        ui.styled_text(text_view.prompt(open, app))
+        ui.styled_text(text_view.prompt(open))
         advice(open.mistake, text_view.hint)
       } else if app.exercise is some(position) {
         ui.text(exercises[position].story, style: Style { italic: true })
@@ -40,6 +40,7 @@ pub fn show(edit app: App, columns: Size) {
 
   ui.intercept_keys(event => handle_entry_event(edit app, event))
   if ui.is_pressed(:char('e')) { app.entry = Entry.new() }
+  if ui.is_pressed(:char('E')) { app.entry = Entry.new(:day_number) }
   if ui.is_pressed(:char('p')) { app.next_exercise() }
   if ui.is_pressed(:char('c')) { app.start_afresh(Inscription.of_day(app.day)) }
   if ui.is_pressed(:char('x')) { app.start_afresh(Inscription.new()) }

@@ -37,6 +37,22 @@ pub fn Passage.set_date(edit self, at: Size, take date: Inscription) {
   @dates[at] = date
 }
 
+pub fn Passage.set_distance(edit self, at: Size, take distance: Distance) {
+  require at < @distances.size
+  claim @distances == (old @distances).with_item_at(at, distance) and @dates == old @dates
+
+  @distances[at] = distance
+}
+
+pub fn Passage.remove_last(edit self) {
+  require @dates.size > 1
+  claim @dates == (old @dates)[..old @dates.size - 1]
+  claim @distances == (old @distances)[..old @distances.size - 1]
+
+  _ = @dates.pop()
+  _ = @distances.pop()
+}
+
 // One sign of a text, with the position of the date or the Distance Number that it's in.
 pub type TextSign = of_date(Size, Sign) | direction(Size) | place(Size, Place)
 

@@ -110,8 +110,11 @@ fn expect_signs(panel: Panel, headings: [Word], app: App) {
   }
 
   if app.distance_entry is some(open) {
-    expect unspaced(rest.join(""))
-      .starts_with(unspaced("Distance Number from date {count} to date {count + 1}: {open.draft}▏"))
+    expect unspaced(rest.join("")).starts_with(
+      unspaced(
+        "Distance Number from date {open.leads_to} to date {open.leads_to + 1}: {open.draft}▏"
+      )
+    )
   }
 }
 

@@ -39,21 +39,28 @@ pub fn distance_row(app: App) -> List<Run>? {
   runs
 }
 
-pub fn prompt(open: DistanceEntry, app: App) -> List<Run> {
-  to = app.found.text.dates.size + 1
-  [
-    Run { text: "Distance Number from date {to - 1} to date {to}: ", style: Style { bold: true } },
-    Run { text: "{open.draft}▏" },
-  ]
+pub fn prompt(open: DistanceEntry) -> List<Run> {
+  label = "Distance Number from date {open.leads_to} to date {open.leads_to + 1}: "
+  [Run { text: label, style: Style { bold: true } }, Run { text: "{open.draft}▏" }]
 }
 
 pub fn keys(edit app: App) {
   ui.intercept_keys(event => handle_distance_event(edit app, event))
   if ui.is_pressed(:char('a')) {
-    app.says_full = app.found.text.dates.size == max_dates
-    if not app.says_full { app.distance_entry = DistanceEntry.new() }
+    count = app.found.text.dates.size
+    if count == max_dates {
+      app.says_full = true
+    } else {
+      app.distance_entry = DistanceEntry.new(count)
+    }
   }
 
+  if ui.is_pressed(:char('n')) and app.shown > 0 {
+    app.distance_entry = DistanceEntry.new(app.shown)
+  }
+
+  if ui.is_pressed(:char('A')) { app.remove_date() }
+  if ui.is_pressed(:char('X')) { app.clear_text() }
   for date in 0..app.found.text.dates.size {
     if ui.is_pressed(:char(Char(u8('1' + date)))) { app.show_date(date) }
   }
@@ -69,7 +76,12 @@ fn handle_distance_event(edit app: App, event: Event) -> Bool {
     :key(:backspace, _) => open.backspace()
     :key(:left | :right, _) => {}
     :key(:enter, _) => if open.accept() is some(distance) {
-      app.add_date(distance)
+      if open.leads_to == app.found.text.dates.size {
+        app.add_date(distance)
+      } else {
+        app.set_distance(open.leads_to, distance)
+      }
+
       is_done = true
     }
     :key(:escape, _) => is_done = true

@@ -1,10 +1,11 @@
 // These tests type at the view, which a Session runs with no terminal.
 import ./calendar { Day, Sign, Value }
+import ./distance { Distance }
 import ./inscription { Inscription }
 import ./notation
 import ./practice { exercises }
 import ./samples { NearbyDay, Wear }
-import ./search { Span }
+import ./search { Matches, Span }
 import ./screen { expect_true_to }
 import ./spans { Preset }
 
@@ -382,6 +383,15 @@ const key_groups: [Str] = [
   "?",
   "e",
   "ce",
+  "E",
+  "a",
+  "a+1\r",
+  "a+/-?.0-9\r",
+  "n-3\r",
+  "A",
+  "X",
+  "1",
+  "2",
   "4.",
   "13.",
   "0-9.",
@@ -414,9 +424,10 @@ test "whatever is typed, the screen is true to the signs and the span" (choices:
     expect_true_to(student.frame(), student.app)
 
     // A preset is too long to try day by day after every key, and its matches are proved.
-    if span.last - span.first > 8000 { continue }
+    text = copy student.app.found.text
+    if span.last - span.first > if text.dates.size == 1 { 8000 } else { 800 } { continue }
 
-    days = samples.fitting_days(student.app.date(), Sign.all, span.first, span.last)
+    days = samples.restored_days(text, span)[student.app.shown]
     expect matches.size == days.size and screen.contains("✗1") == days.is_empty()
     expect student.strips() == calendar.full_date(student.app.day).replace(".", " ")
     if days.get(student.app.selected) is some(day) {
@@ -435,6 +446,12 @@ type Step =
   | end_here
   | enter_date([Wear; 9])
   | enter_sign(Sign, Wear)
+  | enter_round([Wear; 9])
+  | link(days: i8, [Wear; 6])
+  | relink(days: i8, [Wear; 6])
+  | unlink
+  | show_date(u8)
+  | clear_text
   | copy_day
   | clear
   | practice
@@ -444,7 +461,15 @@ type Step =
 type Direction = previous | next | first | last
 
 // Where the steps should have left the student, going by README.md and NOTES.md.
-type Model { day: Day, date: Inscription, span: Span, selected: Int = 0, exercise: Int = -1 }
+type Model {
+  day: Day,
+  dates: List<Inscription>,
+  distances: List<Distance> = [],
+  shown: Int = 0,
+  span: Span,
+  selected: Int = 0,
+  exercise: Int = -1,
+}
 
 // The readings are in order and each is there once, as they are after being typed.
 fn worn_sign(day: Day, sign: Sign, wear: Wear) -> List<Value> {
@@ -478,25 +503,63 @@ fn Model.take_step(edit self, step: Step, count: Int) -> Text {
       "]"
     }
     :enter_date(wear) => {
-      for sign in Sign.all { @date.read_as(sign, worn_sign(@day, sign, wear[Int(sign)])) }
-      "e{Sign.all.map(sign => notation.write(sign, @date.readings(sign))).join(" ")}\r"
+      for sign in Sign.all {
+        @dates[@shown].read_as(sign, worn_sign(@day, sign, wear[Int(sign)]))
+      }
+
+      "e{Sign.all.map(sign => notation.write(sign, @dates[@shown].readings(sign))).join(" ")}\r"
     }
     :enter_sign(sign, wear) => {
       readings = worn_sign(@day, sign, wear)
-      @date.read_as(sign, readings)
+      @dates[@shown].read_as(sign, readings)
       "e{right.repeat(Int(sign))}{notation.write(sign, readings)}\r"
     }
+    :enter_round(wear) => {
+      signs = Sign.all[5..]
+      for sign in signs {
+        @dates[@shown].read_as(sign, worn_sign(@day, sign, wear[Int(sign)]))
+      }
+
+      "E{signs.map(sign => notation.write(sign, @dates[@shown].readings(sign))).join(" ")}\r"
+    }
+    :link(days, wear) => {
+      if @dates.size == 6 { return "a" }
+      @distances.push(samples.worn_distance(0, days, wear, false))
+      @dates.push(Inscription.new())
+      @shown = @dates.size - 1
+      "a{notation.write_distance(@distances[@shown - 1])}\r"
+    }
+    :relink(days, wear) => {
+      if @shown == 0 { return "n" }
+      @distances[@shown - 1] = samples.worn_distance(0, days, wear, true)
+      "n{notation.write_distance(@distances[@shown - 1])}\r"
+    }
+    :unlink => {
+      if @distances.pop() is not none { _ = @dates.pop() }
+      if @shown == @dates.size { @shown -= 1 }
+      "A"
+    }
+    :show_date(choice) => {
+      if choice % 7 < @dates.size { @shown = choice % 7 }
+      "{choice % 7 + 1}"
+    }
+    :clear_text => {
+      (@dates, @distances, @shown, @exercise) = ([Inscription.new()], [], 0, -1)
+      "X"
+    }
     :copy_day => {
-      (@date, @exercise) = (samples.worn(@day, [Wear.clear; 9]), -1)
+      (@dates[@shown], @exercise) = (samples.worn(@day, [Wear.clear; 9]), -1)
       "c"
     }
     :clear => {
-      (@date, @exercise) = (Inscription.new(), -1)
+      (@dates[@shown], @exercise) = (Inscription.new(), -1)
       "x"
     }
     :practice => {
       @exercise = (@exercise + 1) % exercises.size
-      (@date, @span) = (exercises[@exercise].text().dates[0], exercises[@exercise].span.span())
+      text = exercises[@exercise].text()
+      (@dates, @distances, @shown) = (text.dates, text.distances, 0)
+      @span = exercises[@exercise].span.span()
       "p"
     }
     :browse(direction) => {
@@ -519,7 +582,7 @@ test "each key does what it says, and the screen shows it" (
   _ = student.press("T[tt]T")
   var model = Model {
     day: start,
-    date: Inscription.new(),
+    dates: [Inscription.new()],
     span: Span { first: start - 360, last: start + 360 },
   }
 
@@ -529,15 +592,17 @@ test "each key does what it says, and the screen shows it" (
     shown = student.press(model.take_step(step, listed.size))
     if step is :pick and listed.size > 0 { model.day = listed.at(model.selected) }
 
-    is_new_search = model.date != before.date or model.span != before.span
-    if is_new_search { model.selected = 0 }
+    is_new_search =
+      (model.dates, model.distances, model.span) != (before.dates, before.distances, before.span)
+    if is_new_search or model.shown != before.shown { model.selected = 0 }
 
     app = student.app
-    expect app.day == model.day and app.selected == model.selected and app.entry is none
-    expect app.date() == model.date and app.found.span == model.span
+    expect app.day == model.day and app.selected == model.selected and not app.is_typing()
+    expect app.found.text.dates == model.dates and app.found.text.distances == model.distances
+    expect app.found.span == model.span and app.shown == model.shown
     expect shown.contains("Practice {model.exercise + 1} of") == (model.exercise >= 0)
     expect_true_to(student.frame(), student.app)
-    if is_new_search and app.matches().size == 0 { expect shown.contains("✗1 No day") }
+    if is_new_search and app.matches().size == 0 { expect shown.contains("✗1 No ") }
   }
 }
 
@@ -629,4 +694,78 @@ test "a conflict across dates says where each sign is, and marks its Distance Nu
   expect red.map(run => run.text.trim().text()) == ["✗1", "9"]
   expect student.reads("e......ajaw\r")
     .contains("✗1 No day ever has k'in 8 together with day name Ajaw in date 2.")
+}
+
+test "four Calendar Rounds narrow each other, and a fifth date settles them all" {
+  var student = Student.new()
+  _ = student.reads("E5 Kib 14 Yaxk'in\ra+12.10.0\rE1 Kib 14 K'ank'in\r")
+  _ = student.reads("a+1.1.11.10\rE4 Kimi 14 Wo\ra+3.8.15\rE11 Imix 14 Yax\r")
+  expect student.counts() == [98, 98, 98, 98]
+  expect student.app.found.text.dates.map(
+    date => Matches.new(:alone(date), student.app.found.span).size
+  ) == [98, 99, 99, 99]
+
+  _ = student.reads("a+4.19\re?.?.0.0.0\r")
+  expect student.counts() == [1, 1, 1, 1, 1]
+
+  screen = student.reads("A")
+  expect screen.contains("date 4 of 4") and screen.contains("98 days fit")
+}
+
+test "copying a picked day into the last date settles the earlier ones" {
+  var student = Student.new()
+  _ = student.reads("ssE8 Ajaw 13 Pop\ra+?.9.8\rE5 Lamat ? Mol\ra+3.9.1.10\rE6 Etz'nab\r")
+  expect student.counts() == [5, 5, 5]
+  expect student.app.found.text.dates.map(
+    date => Matches.new(:alone(date), student.app.found.span).size
+  ) == [6, 24, 443]
+
+  expect student.reads("3\rc").starts_with("9.12.11.5.18 ") and student.counts() == [1, 1, 1]
+  expect student.reads("1").contains(" 9.8.9.13.0 ") and student.reads("2").contains(" 9.9.2.4.8 ")
+}
+
+test "a misread Distance Number is pointed out from either date, and n retypes it" {
+  var student = Student.new()
+  _ = student.reads("e9.8.9.13.0 8 Ajaw 13 Pop\ra+12.9.9\rE5 Lamat 1 Mol\r")
+  for date in ["1", "2"] {
+    screen = student.reads(date)
+    expect screen.contains("No day fits") and screen.contains("✗1") and not screen.contains("✗2")
+    expect student.app.conflict_with(:place(0, :kin)) == 0
+    expect screen.contains("A day fits if k'in 9 in the Distance Number to date 2 is really 8.")
+  }
+
+  expect student.reads("n-12.9.8\r")
+    .contains("A day fits if direction back in the Distance Number to date 2 is really forward.")
+  _ = student.reads("n+/-12.9.8\r")
+  expect student.counts() == [1, 1]
+}
+
+test "a text that counts back past creation is offered a wider span" {
+  var student = Student.new()
+  screen = student.reads("e13.0.0.0.0 4 Ajaw 8 Kumk'u\ra-6.14.0\rE8 Ajaw 18 Sek\r")
+  expect screen.contains("No day fits") and screen.contains("No one change of reading")
+  expect not screen.contains("ever")
+  expect screen.contains("Or widen the span: 12.19.13.4.0 8 Ajaw 18 Sek (3121 BCE) fits date 2.")
+  expect student.reads("sss").contains("Both eras") and student.counts() == [1, 1]
+}
+
+test "n changes only its own Distance Number, and Esc changes nothing" {
+  var student = Student.new()
+  before = student.reads("w]a+1\ra+2\r2{down}")
+  expect student.reads("n+5{escape}") == before and student.reads("n+1\r") == before
+  _ = student.reads("n-3\r")
+  expect student.app.found.text.distances.map(notation.write_distance) == ["-3", "+2"]
+}
+
+test "with one date, A, n and 2 change nothing" {
+  var student = Student.new()
+  before = student.reads("e9\r{down}")
+  expect student.reads(each("A", "n", "2")) == before
+}
+
+test "X leaves one lost date" {
+  var student = Student.new()
+  screen = student.reads("c{"a+1\r".repeat(5)}aX")
+  expect screen.contains("date 1 of 1") and screen.contains("1,872,001 days fit")
+  expect student.app.date() == Inscription.new()
 }
