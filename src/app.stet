@@ -28,6 +28,7 @@ pub type App {
   // The position of the exercise that the text began as, if it did.
   pub readonly exercise: Size? = none,
   pub shows_help: Bool = false,
+  pub shows_text: Bool = false,
   // Whether the last key asked for more dates than a text can have.
   pub says_full: Bool = false,
 }

@@ -9,7 +9,7 @@ import ./search { Span }
 import ./spans
 
 pub fn show(edit app: App) {
-  ui.panel(title(app.matches().size), height: :fill, padding: (1, 0), () => {
+  ui.panel(how_many_fit(app.matches().size), height: :fill, padding: (1, 0), () => {
     ui.label(describe_span(app.found.span), style: Style { dim: true })
     if app.diagnosis is some(found) {
       diagnosis_view.show(found, app.found.text, app.found.span)
@@ -19,7 +19,7 @@ pub fn show(edit app: App) {
   })
 }
 
-fn title(count: Size) -> Text {
+pub fn how_many_fit(count: Size) -> Text {
   match count {
     0 => "No day fits"
     1 => "1 day fits"

@@ -20,7 +20,7 @@ data Panel { title: Text, rows: List<Text> }
 // A word, and twice the column of its middle.
 data Word { text: Text, middle: Int }
 
-// The strips have to be at rest, and the help closed.
+// The strips have to be at rest, and the dialogs closed.
 pub fn expect_true_to(frame: Frame, app: App) {
   lines = frame.text().lines().map(line => line.text())
   [signs, results] = panels(lines) else panic("there should be two panels")

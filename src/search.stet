@@ -162,6 +162,10 @@ pub fn Matches.at(self, position: Size) -> Day {
   }
 }
 
+pub fn Matches.only(self) -> Day? {
+  if @size == 1 { @at(0) } else { none }
+}
+
 // Every day of the span that fits has its place in the list.
 pub proof fn no_fitting_day_is_left_out(matches: Matches, day: Day) {
   require matches.span.first <= day <= matches.span.last, is_match(matches.source, day)

@@ -6,6 +6,7 @@ import ./calendar
 import ./gregorian
 import ./help_view
 import ./inscription_view
+import ./overview
 import ./results_view
 import ./spans
 import ./strips
@@ -106,6 +107,7 @@ pub fn show(edit app: App) {
   span_keys(edit app)
   text_view.keys(edit app)
   help_view.show(edit app)
+  overview.show(edit app)
   if ui.is_pressed(:char('q')) { ui.quit() }
   if app.is_rolling() and ui.every("roll", roll_interval) { app.roll() }
 }

@@ -361,7 +361,7 @@ test "a small screen says what size it needs" {
 
 test "a screen of any size can be drawn" (columns: u8, rows: u8, state: u8) {
   var student = Student.new((Int(columns), Int(rows)))
-  states = ["d", "ppp\r", "pppp", "ppppe25\r", "?"]
+  states = ["d", "ppp\r", "pppp", "ppppe25\r", "?", "ppa+1\rv", "ppa+1\rn"]
   _ = student.press(states[state % states.size])
 }
 
@@ -613,6 +613,21 @@ fn Student.reads(edit self, keys: Str) -> Text {
   screen.replace("│", " ").words().list().join(" ")
 }
 
+// Opens the whole text, returns its rows, and closes it again.
+fn Student.overview(edit self) -> List<Text> {
+  lines = @press("v").lines().map(line => line.pad_end(200))
+  top = lines.find_where(line => line.contains("The whole text")) else panic("it didn't open")
+  corner =
+    lines[top].char_list().find_last_where(char => char == '╭') else panic("it has no border")
+  rows = lines[top + 1..].map(line => {
+    inside = line.char_list()[corner..corner + 77].map(char => "{char}").join("")
+    inside.replace("│", " ").words().list().join(" ")
+  })
+
+  _ = @reads(escape)
+  rows[..rows.find_where(row => row.contains("╰")) else panic("its end is out of sight")]
+}
+
 fn Student.counts(self) -> List<Int> { @app.found.lists.map(matches => Int(matches.size)) }
 
 test "a Distance Number adds a lost date, which e and x act on alone" {
@@ -625,7 +640,7 @@ test "a Distance Number adds a lost date, which e and x act on alone" {
 
   linked = copy student.app.found.text
   expect student.reads("e.....5 lamat\r").contains("9.9.2.4.8 5 Lamat 1 Mol")
-  expect student.counts() == [1, 1]
+  expect student.counts() == [1, 1] and student.overview()[1] == "+12.?.8, restored as +12.9.8"
   expect student.reads("x").contains("18 days fit") and student.app.found.text == linked
 }
 
@@ -707,6 +722,17 @@ test "four Calendar Rounds narrow each other, and a fifth date settles them all"
 
   _ = student.reads("a+4.19\re?.?.0.0.0\r")
   expect student.counts() == [1, 1, 1, 1, 1]
+  expect student.overview() == [
+    "date 1 9.12.2.0.16 5 Kib 14 Yaxk'in · 5 Jul 674 CE",
+    "+12.10.0, restored as +12.10.0",
+    "date 2 9.12.14.10.16 1 Kib 14 K'ank'in · 19 Nov 686 CE",
+    "+1.1.11.10, restored as +1.1.11.10",
+    "date 3 9.13.16.4.6 4 Kimi 14 Wo · 19 Mar 708 CE",
+    "+3.8.15, restored as +3.8.15",
+    "date 4 9.13.19.13.1 11 Imix 14 Yax · 26 Aug 711 CE",
+    "+4.19, restored as +4.19",
+    "date 5 9.14.0.0.0 6 Ajaw 13 Muwan · 3 Dec 711 CE",
+  ]
 
   screen = student.reads("A")
   expect screen.contains("date 4 of 4") and screen.contains("98 days fit")
@@ -768,4 +794,51 @@ test "X leaves one lost date" {
   screen = student.reads("c{"a+1\r".repeat(5)}aX")
   expect screen.contains("date 1 of 1") and screen.contains("1,872,001 days fit")
   expect student.app.date() == Inscription.new()
+}
+
+test "the whole text counts the days of a date that isn't settled, and restores nothing from it" {
+  var student = Student.new()
+  _ = student.reads("e9.8.9.13.0\ra+12.?.8\r")
+  expect student.overview()[1..] == ["+12.?.8", "date 2 18 days fit"]
+  _ = student.reads("e8\r")
+  expect student.overview() == ["date 1 No day fits", "+12.?.8", "date 2 No day fits"]
+}
+
+test "the whole text takes the keys until Esc" {
+  var student = Student.new()
+  before = student.reads("w]a+1\r")
+  expect student.press("vd1aeXAvq?{down}\r").contains("The whole text")
+  expect student.reads(escape) == before and not student.session.has_quit()
+}
+
+test "the whole text shows what trying every day finds" (sample: samples.Sample) {
+  (text, span) = (sample.text(), sample.span())
+  var student = Student.new((120, 40))
+  student.app.set_span(span)
+  for at, date in text.dates {
+    if at > 0 { student.app.add_date(text.distances[at - 1]) }
+    student.app.set_inscription(date)
+  }
+
+  lists = samples.restored_days(text, span)
+  rows = student.overview()
+  expect rows.size == 2 * lists.size - 1
+  for at, days in lists {
+    expect rows[2 * at] == match days {
+      [] => "date {at + 1} No day fits"
+      [day] => "date {at + 1} {calendar.full_date(day)} · {gregorian.date(day)}"
+      else => "date {at + 1} {days.size} days fit"
+    }
+  }
+
+  for at, distance in text.distances {
+    (readings, rest) = rows[2 * at + 1].cut_text(", restored as ")
+    expect readings == notation.write_distance(distance)
+    expect (rest is not none) == (lists[at].size == 1 and lists[at + 1].size == 1)
+    if rest is some(line) {
+      restored = notation.parse_distance(line)
+      expect samples.can_lead(restored, lists[at][0], lists[at + 1][0])
+      expect restored.direction.size == 1 and restored.places.all(values => values.size == 1)
+    }
+  }
 }
