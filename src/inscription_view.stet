@@ -17,20 +17,32 @@ const max_rows = 3
 // The columns that a panel's border takes from its title.
 const title_margin = 6
 
+// What's being typed takes at most this many rows, and the hint or the mistake below it takes
+// these.
+const max_prompt_rows = 3
+const advice_rows = 2
+
+// Returns how many rows `show` takes, so that the strips can leave room for it.
+pub fn height(app: App, columns: Size) -> Int {
+  below = if app.is_typing() {
+    prompt_rows(app, columns).size + advice_rows
+  } else {
+    Int(app.exercise is not none)
+  }
+
+  2 + readings_height(app) + Int(app.shown > 0) + below
+}
+
 pub fn show(edit app: App, columns: Size) {
-  date = app.date()
   border = if app.is_typing() { ui.theme().focus } else { Style {} }
   ui.panel(title(app, columns), border_style: border, () => {
-    most = Sign.all.map(sign => cell_rows(date, sign).size).max() else panic("there are no signs")
-    height = most + if app.diagnosis is none { 0 } else { 1 }
-    ui.canvas(height: :fixed(height), (edit frame) => draw_readings(edit frame, app))
+    ui.canvas(height: :fixed(readings_height(app)), (edit frame) => draw_readings(edit frame, app))
     ui.column(padding: (1, 0), () => {
       if text_view.distance_row(app) is some(runs) { ui.styled_text(runs, wraps: false) }
+      for runs in prompt_rows(app, columns) { ui.styled_text(runs, wraps: false) }
       if app.entry is some(current) {
-        ui.styled_text(prompt(current, date))
         advice(current.mistake, hint(current.sign))
       } else if app.distance_entry is some(open) {
-        ui.styled_text(text_view.prompt(open))
         advice(open.mistake, text_view.hint)
       } else if app.exercise is some(position) {
         ui.text(exercises[position].story, style: Style { italic: true })
@@ -72,6 +84,12 @@ fn cell_rows(date: Inscription, sign: Sign) -> List<Text> {
   rows
 }
 
+fn readings_height(app: App) -> Size {
+  most =
+    Sign.all.map(sign => cell_rows(app.date(), sign).size).max() else panic("there are no signs")
+  most + if app.diagnosis is none { 0 } else { 1 }
+}
+
 fn draw_readings(edit frame: Frame, app: App) {
   date = app.date()
   for sign in Sign.all {
@@ -87,6 +105,19 @@ fn draw_readings(edit frame: Frame, app: App) {
   }
 }
 
+// If there's too much to show, it's the end that's kept, since that's where the typing goes on.
+fn prompt_rows(app: App, columns: Size) -> List<List<Run>> {
+  runs = if app.entry is some(current) {
+    prompt(current, app.date())
+  } else {
+    text_view.prompt(app.distance_entry else return [])
+  }
+
+  var rows = copy tui.wrap(runs, max(columns - 4, 1)).last_items(max_prompt_rows)
+  for edit row in rows { tui.trim_row_end(edit row) }
+  rows
+}
+
 fn prompt(current: Entry, date: Inscription) -> List<Run> {
   sign = current.sign
   var runs: List<Run> = [Run { text: "{sign.title}: ", style: Style { bold: true } }]
@@ -100,7 +131,7 @@ fn prompt(current: Entry, date: Inscription) -> List<Run> {
 }
 
 fn advice(mistake: Mistake?, help: Str) {
-  ui.column(height: :fixed(2), () => {
+  ui.column(height: :fixed(advice_rows), () => {
     if mistake is some(made) {
       ui.text(made.message(), style: ui.theme().error)
     } else {

@@ -134,6 +134,9 @@ fn distance_row(app: App) -> Text {
 }
 
 fn expect_results(panel: Panel, app: App) {
+  // Below the span, there are always two rows for the matches or the conflicts.
+  expect panel.rows.size >= 3
+
   count = app.matches().size
   expect panel.title == match count {
     0 => "No day fits"

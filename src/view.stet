@@ -14,6 +14,10 @@ import ./text_view
 
 const roll_interval = 25ms
 
+// The rows that the strips can't have: the heading, two lines of keys, and the panel of results
+// with its border, the span and two matches.
+const reserved_rows = 1 + 2 + 5
+
 // A period's letter turns the strips forward, and its capital turns them back.
 table Period | forward: Char | back: Char | days: Int {
   day        | 'd'           | 'D'        | 1
@@ -80,7 +84,7 @@ pub fn show(edit app: App) {
     heading(app)
     ui.column(padding: (1, 0), () => {
       ui.canvas(
-        height: :fixed(strips_height(rows)),
+        height: :fixed(strips_height(rows, inscription_view.height(app, columns))),
         (edit frame) => strips.draw(edit frame, app.passing),
       )
     })
@@ -113,7 +117,12 @@ pub fn show(edit app: App) {
 }
 
 // A taller terminal shows more of each strip, always with as many rows above the middle as below.
-fn strips_height(rows: Size) -> Size { strips.fixed_rows + 2 * (rows / 6 - 2).clamp(1, 6) + 1 }
+// They shrink, as far as the middle row alone, when the inscription's panel needs the room.
+fn strips_height(rows: Size, panel_rows: Int) -> Size {
+  spare = rows - reserved_rows - panel_rows - strips.fixed_rows - 1
+  reach = min((rows / 6 - 2).clamp(1, 6), max(spare / 2, 0))
+  strips.fixed_rows + 2 * reach + 1
+}
 
 fn heading(app: App) {
   ui.row(gap: 2, padding: (1, 0), () => {
