@@ -12,8 +12,12 @@ const topics: [(Str, Str)] = [
   ("", ""),
   ("e", "Enter signs, as in 9.12.?.5/6.10-19 6 etz ? yax"),
   ("", "? is a lost sign, 5/6 is either, and 10-19 is a range"),
-  ("c x", "Copy the day on the strips as the inscription, or clear it"),
-  ("p", "Take the next practice inscription"),
+  ("E", "Enter signs from the day number, for a bare Calendar Round"),
+  ("c x", "Copy the day on the strips as the shown date, or clear it"),
+  ("a A", "Add a date by a Distance Number like +12.?.8, or remove one"),
+  ("n", "Retype the Distance Number that leads to the shown date"),
+  ("1-6 v", "Show that date of the text, or the whole text"),
+  ("X p", "Clear the whole text, or take the next one to practice on"),
   ("", ""),
   ("s", "Search the next preset span"),
   ("[ ]", "Start or end the span at the day on the strips"),

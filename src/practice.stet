@@ -36,6 +36,12 @@ pub const exercises: [Exercise] = [
     span: :creation_to_2012,
     story: "Every sign is read rightly, but it tells of a time before this world.",
   },
+  Exercise {
+    title: "the Jaguar Stair",
+    signs: "?.?.?.?.? 10 Muluk 2 Sotz', +1.?.6.4, ?.?.?.?.? ? Ben ? Sotz', +10.8.7, ?.?.0.0.0 ? ? ? ?",
+    span: :classic,
+    story: "No date here can be read alone. Press 2 and 3 for the others, and v for all.",
+  },
 ]
 
 pub fn Exercise.text(self) -> Passage {

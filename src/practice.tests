@@ -1,6 +1,7 @@
 import ./calendar
 import ./diagnosis { Correction }
 import ./restorations { Restorations }
+import ./search { Matches }
 
 fn answers(exercise: Exercise, span: Preset) -> List<Text> {
   matches = Restorations.new(exercise.text(), span.span()).lists[0]
@@ -28,6 +29,13 @@ test "the drawing has one slip" {
 test "the tablet is from before creation" {
   expect answers(exercises[4], exercises[4].span) == []
   expect answers(exercises[4], :both_eras) == ["12.17.4.9.3"]
+}
+
+test "the stair's dates settle each other, though none can be read alone" {
+  (text, span) = (exercises[5].text(), exercises[5].span.span())
+  expect Restorations.new(text, span).lists.map(matches => matches.only().map(calendar.long_count))
+    == ["9.13.7.3.9", "9.14.9.9.13", "9.15.0.0.0"]
+  expect text.dates.all(date => Matches.new(:alone(date), span).size > 1)
 }
 
 test "each story takes one row of a small screen" {

@@ -296,14 +296,15 @@ test "two misreadings are both pointed out" {
 
 test "p goes around the exercises, each with its own span" {
   var student = Student.new()
-  expect student.press("p").contains("Practice 1 of 5, the Heron Stela")
+  expect student.press("p").contains("Practice 1 of 6, the Heron Stela")
   expect student.press("\r").contains("9.14.7.11.6 9 Kimi 19 Xul")
   expect student.press("ppp").contains("month day 8 is really 7")
 
   mended = student.press("e{left}{left}7\r")
   expect mended.contains("a Hasty Field Drawing") and mended.contains("1 day fits")
   expect student.press("p").contains("Or widen the span: 12.17.4.9.3")
-  expect student.press("p").contains("Practice 1 of 5")
+  expect student.press("p").contains("Practice 6 of 6, the Jaguar Stair, date 1 of 3")
+  expect student.press("3p").contains("Practice 1 of 6, the Heron Stela, date 1 of 1")
   expect not student.press("x").contains("Practice")
 }
 
@@ -352,6 +353,20 @@ test "help takes the keys until it's closed" {
   expect student.press("?de").contains("Return to day zero")
   expect not student.press(each(escape, "?", "q", "\r")).contains("Return to day zero")
   expect student.app.day == 0 and student.app.entry is none and not student.session.has_quit()
+}
+
+test "the help gives the keys for linked dates, and all of it fits a small screen" {
+  var student = Student.new()
+  screen = student.press("?").words().list().join(" ")
+  expect ["E Enter", "a A Add", "n Retype", "1-6 v Show", "X p Clear", "a shell is 0"].all(
+    topic => screen.contains(topic)
+  )
+}
+
+test "a title that would be cut short says less" {
+  var student = Student.new()
+  expect student.reads("p\r").contains("date 1 of 1: fits the day on the strips")
+  expect student.reads("pp\r").contains("the Altar of Worn Dots, date 1 of 1: fits the strips")
 }
 
 test "a small screen says what size it needs" {
