@@ -41,6 +41,17 @@ fn main() {
   // This is the slowest kind of conflict, since no sign lets the search skip ahead.
   terminal.add("e0-19.0-19.0-19.0-17.1-10.1-13.chuwen-ajaw\r".bytes)
   wait_for(terminal, edit screen, "No day ever has k'in 1-10 together with day name")
+
+  // Six dates in the Classic span, with a conflict that runs through them all. Every other place of
+  // each Distance Number has every reading, so none can be skipped.
+  terminal.add("Xsse....0\r".bytes)
+  for date in 2..=6 {
+    terminal.add("a+/-0-19.0-19.0-19.0-17.0-1\r".bytes)
+    wait_for(terminal, edit screen, "date {date} of {date}")
+  }
+
+  terminal.add("e....10\r".bytes)
+  wait_for(terminal, edit screen, "No restoration in this span has k'in 0 in date 1")
   terminal.add("q".bytes)
 
   // Read to the end, since it can't end while the terminal's buffer is full.
