@@ -111,3 +111,45 @@ pub spec fn numeral(place: Place, days: Int) -> Value {
     :baktun => days.floor_div(144_000).floor_mod(20)
   }
 }
+
+// The rest of this file builds that rule up a place at a time, as a search follows it.
+
+// Whether the lowest `count` places can be read as this many days.
+pub spec fn spells(places: [Readings], count: Int, days: Int) -> Bool {
+  opaque
+
+  if count == 0 { return days == 0 }
+  days >= 0 and every place: Place {
+    Int(place) >= min(count, places.size)
+      or (allows(places[Int(place)], numeral(place, days))
+        and (Int(place) != count - 1 or days < place.limit))
+  }
+}
+
+pub spec fn allows(readings: [Value], value: Value) -> Bool {
+  readings.size == 0 or readings.has(value)
+}
+
+pub spec fn worth(place: Place, value: Int) -> Int { value * place.days }
+
+pub proof fn add_a_place(places: [Readings], place: Place, lower: Int, value: Value) {
+  require Int(place) < places.size, spells(places, Int(place), lower)
+  require value <= place.sign.highest, allows(places[Int(place)], value)
+  claim spells(places, Int(place) + 1, lower + worth(place, value)) by { cases place }
+}
+
+pub proof fn drop_a_place(places: [Readings], place: Place, days: Int) {
+  require Int(place) < places.size, spells(places, Int(place) + 1, days)
+
+  spec value = numeral(place, days)
+  claim value <= place.sign.highest and allows(places[Int(place)], value)
+  claim 0 <= worth(place, value) <= days by { cases place }
+  claim spells(places, Int(place), days - worth(place, value)) by { cases place }
+}
+
+pub proof fn leads_one_way_or_the_other(distance: Distance, from: Day, to: Day) {
+  spec places = distance.places
+  claim leads(distance, from, to)
+    == ((distance.may_go(forward) and spells(places, places.size, to - from))
+      or (distance.may_go(back) and spells(places, places.size, from - to)))
+}
