@@ -55,11 +55,15 @@ pub fn Distance.read_as(edit self, place: Place, take readings: Readings) {
   @places[Int(place)] = readings
 }
 
+pub spec fn are_opposite(one: Distance, other: Distance) -> Bool {
+  every from: Day {
+    every to: Day { leads(one, from, to) == leads(other, to, from) }
+  }
+}
+
 // Returns the Distance Number that leads the other way.
 pub fn Distance.reversed(self) -> Distance {
-  claim every from: Day {
-    every to: Day { leads(result, from, to) == leads(self, to, from) }
-  }
+  claim are_opposite(result, self)
 
   Distance.new(@direction.map(way => if way == forward { back } else { forward }), @places)
 }
@@ -79,6 +83,8 @@ pub fn Distance.restored(self, from: Day, to: Day) -> Distance {
 // day to the other: it must need no more places than are written, and each sign must be either
 // lost, or have what was written out among its readings.
 pub spec fn leads(distance: Distance, from: Day, to: Day) -> Bool {
+  opaque
+
   has_room(distance.places.size, from, to)
     and direction_agrees(distance.direction, from, to)
     and every place: Place {

@@ -164,11 +164,46 @@ pub spec fn is_restoration(days: [Day], text: Passage, span: Span) -> Bool {
 
 // Whether the date at this position has this day in some restoration.
 pub spec fn can_have(text: Passage, span: Span, at: Int, day: Day) -> Bool {
+  opaque
+
   any days: List<Day> { is_restoration(days, text, span) and days.get(at) == day }
 }
 
 pub spec fn nothing_fits(text: Passage, span: Span) -> Bool {
+  opaque
+
   every days: List<Day> { not is_restoration(days, text, span) }
+}
+
+pub proof fn a_restoration_gives_each_date_a_day(
+  days: List<Day>,
+  text: Passage,
+  span: Span,
+  at: Size,
+) {
+  require is_restoration(days, text, span), at < days.size
+  claim can_have(text, span, at, days[at]) and not nothing_fits(text, span)
+}
+
+pub proof fn each_date_has_a_day_or_none_has(text: Passage, span: Span, at: Size) {
+  require at < text.dates.size
+  claim nothing_fits(text, span) == every day: Day { not can_have(text, span, at, day) }
+
+  prove every days: List<Day> {
+    if is_restoration(days, text, span) { can_have(text, span, at, days[at]) }
+  }
+}
+
+pub proof fn a_lone_date_has_the_days_that_fit(text: Passage, span: Span) {
+  require text.dates.size == 1
+  claim every day: Day {
+    can_have(text, span, 0, day)
+      == (span.first <= day <= span.last and could_be(text.dates[0], day))
+  } by {
+    if span.first <= day <= span.last and could_be(text.dates[0], day) {
+      a_restoration_gives_each_date_a_day([day], text, span, 0)
+    }
+  }
 }
 
 // The rest of this file takes that rule apart, so that a claim can spare some signs from it.

@@ -1,14 +1,20 @@
 // Finds the days that each date has in the restorations of a text.
+import ./calendar { Day }
 import ./conflicts
 import ./day_set { DaySet }
-import ./passage { Passage, nothing_fits }
-import ./search { Matches, Span }
-import ./walk { Step, Walk }
+import ./distance { are_opposite, leads }
+import ./inscription { could_be }
+import ./passage { Passage, can_have, is_restoration, nothing_fits }
+import ./search { Matches, Span, is_match }
+import ./walk { Step, Walk, is_path, reaches }
 
 // Searches one span, for one text after another.
 pub type Restorer { pub readonly span: Span, from_first: Walk, from_last: Walk }
+  claim @from_first.span == @span and @from_last.span == @span
 
 pub fn Restorer.new(span: Span) -> Restorer {
+  claim result.span == span
+
   Restorer { span, from_first: Walk.new(span), from_last: Walk.new(span) }
 }
 
@@ -16,10 +22,17 @@ pub fn Restorer.new(span: Span) -> Restorer {
 // text.
 pub fn Restorer.days_of(edit self, text: Passage, at: Size) -> DaySet {
   require at < text.dates.size
+  claim @span == old @span and result.span == @span
+  claim every day: Day { result.has(day) == can_have(text, @span, at, day) }
 
-  var days = @from_first.follow(steps_forward(text, at))
-  days.keep_shared(@from_last.follow(steps_back(text, at)))
+  (ahead, behind) = (steps_forward(text, at), steps_back(text, at))
+  var days = @from_first.follow(ahead)
+  days.keep_shared(@from_last.follow(behind))
   days.keep_fitting(text.dates[at])
+  prove every day: Day { days.has(day) == can_have(text, @span, at, day) } by {
+    a_restoration_is_two_paths(text, @span, at, ahead, behind, day)
+  }
+
   days
 }
 
@@ -28,15 +41,40 @@ pub fn Restorer.can_restore(edit self, text: Passage, near: Size) -> Bool {
   require near < text.dates.size
   claim result == not nothing_fits(text, @span) and @span == old @span
 
-  if text.dates.size == 1 { return conflicts.has_fit(text.dates[0], @span) }
+  proof passage.each_date_has_a_day_or_none_has(text, @span, near)
+  if text.dates.size == 1 {
+    proof passage.a_lone_date_has_the_days_that_fit(text, @span)
+    return conflicts.has_fit(text.dates[0], @span)
+  }
+
   not @days_of(text, near).is_empty()
 }
 
+spec fn go_forward(steps: [Step], text: Passage, to: Size) -> Bool {
+  steps.size == to and to < text.dates.size and every at, step in steps {
+    step.date == text.dates[at] and step.distance == text.distances[at]
+  }
+}
+
+spec fn go_back(steps: [Step], text: Passage, to: Size) -> Bool {
+  last = text.dates.size - 1
+  steps.size == last - to and every taken, step in steps {
+    step.date == text.dates[last - taken]
+      and are_opposite(step.distance, text.distances[last - taken - 1])
+  }
+}
+
 fn steps_forward(text: Passage, to: Size) -> List<Step> {
+  require to < text.dates.size
+  claim go_forward(result, text, to)
+
   List.filled_by(to, at => Step { date: text.dates[at], distance: text.distances[at] })
 }
 
 fn steps_back(text: Passage, to: Size) -> List<Step> {
+  require to < text.dates.size
+  claim go_back(result, text, to)
+
   last = text.dates.size - 1
   List.filled_by(last - to, taken => Step {
     date: text.dates[last - taken],
@@ -50,17 +88,151 @@ pub type Restorations {
   pub readonly span: Span,
   pub readonly lists: List<Matches>,
 }
+  claim @lists.size == @text.dates.size
+  claim every at, matches in @lists { is_list_for(matches, @text, @span, at) }
+
+// Whether these are exactly the days that the date at this position has in some restoration.
+pub spec fn is_list_for(matches: Matches, text: Passage, span: Span, at: Int) -> Bool {
+  matches.span == span and every day: Day {
+    (span.first <= day <= span.last and is_match(matches.source, day))
+      == can_have(text, span, at, day)
+  }
+}
 
 pub fn Restorations.new(take text: Passage, span: Span) -> Restorations {
+  claim result.text == text and result.span == span
+  claim terminates
+
   var lists = List<Matches>()
   if text.dates.size == 1 {
+    proof passage.a_lone_date_has_the_days_that_fit(text, span)
     lists.push(Matches.new(:alone(text.dates[0]), span))
   } else {
     var restorer = Restorer.new(span)
     for at in 0..text.dates.size {
+      invariant restorer.span == span and lists.size == at
+      invariant every done, matches in lists { is_list_for(matches, text, span, done) }
+
       lists.push(Matches.new(:linked(restorer.days_of(text, at)), span))
     }
   }
 
   Restorations { text, span, lists }
+}
+
+// Every day that's listed for a date is one that it has in some restoration.
+pub proof fn listed_days_can_be_restored(found: Restorations, at: Size, position: Size) {
+  require at < found.lists.size, position < found.lists[at].size
+  claim can_have(found.text, found.span, at, found.lists[at].at(position))
+}
+
+// Whatever the restoration, each of its days is in its date's list.
+pub proof fn restored_days_are_listed(found: Restorations, days: List<Day>, at: Size) {
+  require is_restoration(days, found.text, found.span), at < days.size
+
+  spec matches = found.lists[at]
+  spec position = search.fit_count(matches.source, found.span.first, days[at])
+  claim position < matches.size
+  claim matches.at(position) == days[at]
+
+  passage.a_restoration_gives_each_date_a_day(days, found.text, found.span, at)
+  search.no_fitting_day_is_left_out(matches, days[at])
+}
+
+// A restoration can be cut at any date into a path from each end, and two such paths join into one.
+proof fn a_restoration_is_two_paths(
+  text: Passage,
+  span: Span,
+  at: Size,
+  ahead: [Step],
+  behind: [Step],
+  day: Day,
+) {
+  require go_forward(ahead, text, at), go_back(behind, text, at)
+  claim can_have(text, span, at, day)
+    == (could_be(text.dates[at], day)
+      and reaches(ahead, ahead.size, span, day)
+      and reaches(behind, behind.size, span, day))
+
+  prove every days: List<Day> {
+    if is_restoration(days, text, span) and days[at] == day {
+      could_be(text.dates[at], day)
+        and reaches(ahead, ahead.size, span, day)
+        and reaches(behind, behind.size, span, day)
+    }
+  } by {
+    walk.a_path_reaches_its_end(days[..at + 1], ahead, ahead.size, span)
+    the_end_is_a_path_back(text, span, at, behind, days)
+  }
+
+  prove every start: List<Day> {
+    if is_path(start, ahead, ahead.size, span)
+        and start[at] == day
+        and could_be(text.dates[at], day)
+        and reaches(behind, behind.size, span, day) {
+      can_have(text, span, at, day)
+    }
+  } by {
+    prove every end: List<Day> {
+      if is_path(end, behind, behind.size, span) and end[behind.size] == day {
+        can_have(text, span, at, day)
+      }
+    } by {
+      paths_join(text, span, at, ahead, behind, start, end)
+    }
+  }
+}
+
+proof fn the_end_is_a_path_back(text: Passage, span: Span, at: Size, behind: [Step], days: [Day]) {
+  require go_back(behind, text, at), is_restoration(days, text, span)
+  claim reaches(behind, behind.size, span, days[at])
+
+  spec last = days.size - 1
+  spec end = days[at..].reversed()
+  prove every taken in 0..end.size { end[taken] == days[last - taken] }
+  prove every taken in 0..behind.size { behind[taken].goes(end[taken], end[taken + 1]) } by {
+    prove leads(text.distances[last - taken - 1], days[last - taken - 1], days[last - taken])
+    prove could_be(text.dates[last - taken], days[last - taken])
+  }
+
+  walk.a_path_reaches_its_end(end, behind, behind.size, span)
+}
+
+proof fn paths_join(
+  text: Passage,
+  span: Span,
+  at: Size,
+  ahead: [Step],
+  behind: [Step],
+  start: [Day],
+  end: [Day],
+) {
+  require go_forward(ahead, text, at), go_back(behind, text, at)
+  require is_path(start, ahead, ahead.size, span), is_path(end, behind, behind.size, span)
+  require start[at] == end[behind.size], could_be(text.dates[at], start[at])
+  claim can_have(text, span, at, start[at])
+
+  spec last = text.dates.size - 1
+  spec days = start[..at] + end.reversed()
+  prove every date in 0..at + 1 { days[date] == start[date] }
+  prove every date in at..days.size { days[date] == end[last - date] }
+  prove every date in 0..days.size {
+    span.first <= days[date] <= span.last and could_be(text.dates[date], days[date])
+  } by {
+    if date < at {
+      prove ahead[date].goes(start[date], start[date + 1])
+    } else if date > at {
+      prove behind[last - date].goes(end[last - date], end[last - date + 1])
+    }
+  }
+
+  prove every date in 0..last { leads(text.distances[date], days[date], days[date + 1]) } by {
+    if date < at {
+      prove ahead[date].goes(days[date], days[date + 1])
+    } else {
+      prove behind[last - date - 1].goes(days[date + 1], days[date])
+    }
+  }
+
+  passage.a_restoration_gives_each_date_a_day(days, text, span, at)
 }
