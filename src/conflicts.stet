@@ -1,7 +1,9 @@
 // Finds which signs conflict when a text has no restoration.
 import ./calendar { Day, Sign, round_days }
 import ./inscription { Inscription, agrees, could_be }
-import ./passage { Passage, TextSign, bears_out, is_laid_out, nothing_fits, same_shape }
+import ./passage {
+  Passage, TextSign, bears_out, bears_out_all, is_laid_out, nothing_fits, same_shape,
+}
 import ./restorations { Restorer }
 import ./search { Span }
 
@@ -18,6 +20,8 @@ pub spec fn is_part_of(part: Passage, whole: Passage) -> Bool {
 }
 
 spec fn is_needed(signs: Passage, sign: TextSign, span: Span) -> Bool {
+  opaque
+
   any days: List<Day> { fits_apart_from(signs, sign, span, days) }
 }
 
@@ -48,6 +52,126 @@ pub spec fn the_rest_fit(found: [Passage], text: Passage, span: Span) -> Bool {
   }
 }
 
+spec fn signs_left(text: Passage, signs: [TextSign]) -> Int {
+  signs.count(sign => not text.is_lost(sign))
+}
+
+proof fn fewer_are_left(before: Passage, after: Passage, signs: [TextSign]) {
+  require every sign: TextSign { after.is_lost(sign) or not before.is_lost(sign) }
+  claim 0 <= signs_left(after, signs) <= signs_left(before, signs)
+  claim if any sign in signs { after.is_lost(sign) and not before.is_lost(sign) } {
+    signs_left(after, signs) < signs_left(before, signs)
+  }
+
+  if signs.size > 0 { fewer_are_left(before, after, signs[..signs.size - 1]) }
+}
+
+proof fn a_conflict_has_a_sign(signs: Passage, span: Span) {
+  require nothing_fits(signs, span)
+  claim any sign: TextSign { signs.has(sign) and not signs.is_lost(sign) }
+
+  passage.restorations_bear_out_every_sign(signs, span)
+  passage.a_lost_text_is_laid_out(signs, span)
+}
+
+proof fn a_conflict_takes_a_sign(
+  conflict: Passage,
+  span: Span,
+  before: Passage,
+  after: Passage,
+  signs: [TextSign],
+) {
+  require nothing_fits(conflict, span), is_part_of(conflict, before)
+  require every sign: TextSign { before.is_lost(sign) or signs.has(sign) }
+  require every sign: TextSign {
+    after.is_lost(sign) == (before.is_lost(sign) or not conflict.is_lost(sign))
+  }
+
+  claim 0 <= signs_left(after, signs) < signs_left(before, signs)
+
+  a_conflict_has_a_sign(conflict, span)
+  prove any sign in signs { after.is_lost(sign) and not before.is_lost(sign) }
+  fewer_are_left(before, after, signs)
+}
+
+pub spec fn is_within_one_date(signs: Passage) -> Bool {
+  any at in 0..signs.dates.size {
+    every sign: TextSign {
+      signs.is_lost(sign) or (sign is :of_date(date, _) and date == at)
+    }
+  }
+}
+
+// If one date's signs never meet, any other sign would be a bystander.
+pub proof fn signs_that_never_meet_stand_alone(signs: Passage, span: Span) {
+  require is_conflict(signs, span)
+  claim every at in 0..signs.dates.size {
+    if every day: Day { not could_be(signs.dates[at], day) } { is_within_one_date(signs) }
+  } by {
+    prove every spared: TextSign {
+      if is_needed(signs, spared, span) { spared is :of_date(date, _) and date == at }
+    } by {
+      prove every days: List<Day> {
+        if fits_apart_from(signs, spared, span, days) { spared is :of_date(date, _) and date == at }
+      } by {
+        prove not could_be(signs.dates[at], days[at])
+        prove every sign: Sign {
+          spared == :of_date(at, sign) or agrees(signs.dates[at], sign, days[at])
+        } by {
+          prove spared == :of_date(at, sign) or bears_out(days, signs, :of_date(at, sign))
+        }
+      }
+    }
+  }
+}
+
+proof fn what_is_left_fits(found: [Passage], rest: Passage, text: Passage, span: Span) {
+  require is_part_of(rest, text), not nothing_fits(rest, span)
+  require every sign: TextSign {
+    rest.is_lost(sign) == (text.is_lost(sign) or is_blamed(found, sign))
+  }
+
+  claim the_rest_fit(found, text, span)
+
+  passage.restorations_bear_out_every_sign(rest, span)
+  prove every days: List<Day> {
+    if bears_out_all(days, rest, span) {
+      is_laid_out(days, text, span)
+        and every sign: TextSign { is_blamed(found, sign) or bears_out(days, text, sign) }
+    }
+  }
+}
+
+pub spec fn differs_only_in(sign: TextSign, changed: Passage, text: Passage) -> Bool {
+  same_shape(changed, text) and every other: TextSign {
+    other == sign or changed.readings(other) == text.readings(other)
+  }
+}
+
+pub proof fn changing_one_sign(text: Passage, changed: Passage, sign: TextSign, span: Span) {
+  require differs_only_in(sign, changed, text)
+  claim nothing_fits(changed, span) == every days: List<Day> {
+    not (fits_apart_from(text, sign, span, days) and bears_out(days, changed, sign))
+  }
+
+  passage.restorations_bear_out_every_sign(changed, span)
+  prove every days: List<Day> {
+    bears_out_all(days, changed, span)
+      == (fits_apart_from(text, sign, span, days) and bears_out(days, changed, sign))
+  }
+}
+
+proof fn needed_signs_stay_needed(part: Passage, whole: Passage, span: Span) {
+  require is_part_of(part, whole)
+  claim every sign: TextSign {
+    if is_needed(whole, sign, span) { is_needed(part, sign, span) }
+  } by {
+    prove every days: List<Day> {
+      if fits_apart_from(whole, sign, span, days) { fits_apart_from(part, sign, span, days) }
+    }
+  }
+}
+
 // Whether some day of the span fits a date that's taken alone.
 pub fn has_fit(date: Inscription, span: Span) -> Bool {
   claim result == any day in span.first..=span.last { could_be(date, day) }
@@ -66,13 +190,30 @@ pub fn find(text: Passage, span: Span) -> List<Passage> {
   claim the_rest_fit(result, text, span)
   claim terminates
 
+  spec signs = text.signs()
   var restorer = Restorer.new(span), found = List<Passage>(), rest = text
   while not restorer.can_restore(rest, 0) {
+    invariant restorer.span == span and is_part_of(rest, text)
+    invariant if found.is_empty() { rest == text } else { nothing_fits(text, span) }
+    invariant every conflict in found { is_part_of(conflict, text) and is_conflict(conflict, span) }
+    invariant share_no_sign(found)
+    invariant every sign: TextSign {
+      rest.is_lost(sign) == (text.is_lost(sign) or is_blamed(found, sign))
+    }
+
+    decreases signs_left(rest, signs)
+
     conflict = plainest_conflict(edit restorer, narrowed(rest, span))
+    prove is_part_of(conflict, rest)
+
+    // Each conflict takes at least one sign with it, so the loop ends.
+    spec before = rest
     rest = rest.without(conflict.surviving())
+    proof a_conflict_takes_a_sign(conflict, span, before, rest, signs)
     found.push(conflict)
   }
 
+  proof what_is_left_fits(found, rest, text, span)
   found
 }
 
@@ -82,7 +223,18 @@ fn narrowed(text: Passage, span: Span) -> Passage {
   claim is_part_of(result, text) and nothing_fits(result, span)
 
   at = text.dates.find_where(date => not has_fit(date, span)) else return text
-  text.without(text.signs().filter(sign => not (sign is :of_date(date, _) and date == at)))
+  alone = text.without(text.signs().filter(sign => not (sign is :of_date(date, _) and date == at)))
+  prove every sign: Sign {
+    alone.dates[at].readings(sign) == text.dates[at].readings(sign)
+  } by {
+    prove alone.readings(:of_date(at, sign)) == text.readings(:of_date(at, sign))
+  }
+
+  prove every day: Day {
+    could_be(alone.dates[at], day) == could_be(text.dates[at], day)
+  }
+
+  alone
 }
 
 // Which conflict is left depends on the order in which signs are dropped. Dropping the Long Count
@@ -105,10 +257,16 @@ fn drop_bystanders(edit restorer: Restorer, text: Passage, order: [TextSign]) ->
   claim is_part_of(result, text) and is_conflict(result, restorer.span)
   claim restorer.span == old restorer.span
 
+  spec span = restorer.span
   var kept = text
-  for sign in order {
+  for at, sign in order {
+    invariant restorer.span == span and is_part_of(kept, text) and nothing_fits(kept, span)
+    invariant every tried in order[..at] { kept.is_lost(tried) or is_needed(kept, tried, span) }
+
     if not kept.is_lost(sign) {
       fewer = kept.without([sign])
+      proof changing_one_sign(kept, fewer, sign, span)
+      proof needed_signs_stay_needed(fewer, kept, span)
       if not restorer.can_restore(fewer, sign.date()) { kept = fewer }
     }
   }

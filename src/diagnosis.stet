@@ -1,9 +1,11 @@
 // Works out what to tell the student when a text has no restoration.
 import ./calendar { Day, Value }
-import ./conflicts { fits_apart_from, is_conflict, is_part_of, share_no_sign, the_rest_fit }
+import ./conflicts {
+  fits_apart_from, is_conflict, is_part_of, is_within_one_date, share_no_sign, the_rest_fit,
+}
 import ./day_set { DaySet }
 import ./inscription { Inscription, could_be }
-import ./passage { Passage, TextSign, can_have, could_read, nothing_fits }
+import ./passage { Passage, TextSign, can_have, could_read, is_restoration, nothing_fits }
 import ./restorations { Restorer }
 import ./search { Span }
 import ./spans { Preset }
@@ -45,6 +47,12 @@ pub fn diagnose(text: Passage, span: Span) -> Diagnosis? {
   }
 
   claim if result is some(found) {
+    every conflict in found.conflicts {
+      if conflict.can_never_meet { is_within_one_date(conflict.signs) }
+    }
+  }
+
+  claim if result is some(found) {
     every sign: TextSign {
       every value: Value {
         is_offered(found.corrections, sign, value) == would_fit(text, span, sign, value)
@@ -66,6 +74,16 @@ pub fn diagnose(text: Passage, span: Span) -> Diagnosis? {
   found = conflicts.find(text, span)
   if found.is_empty() { return none }
 
+  prove every signs in found {
+    if any date in signs.dates {
+      every day: Day { not could_be(date, day) }
+    } {
+      is_within_one_date(signs)
+    }
+  } by {
+    conflicts.signs_that_never_meet_stand_alone(signs, span)
+  }
+
   described = found.map(signs => Conflict {
     signs,
     can_never_meet: signs.dates.any(conflicts.can_never_meet),
@@ -80,6 +98,10 @@ pub fn diagnose(text: Passage, span: Span) -> Diagnosis? {
 
 // Whether some restoration has this value for this sign, and fits all the other signs.
 spec fn would_fit(text: Passage, span: Span, sign: TextSign, value: Value) -> Bool {
+  opaque
+
+  claim text.has(sign) or not result
+
   text.has(sign) and any days: List<Day> {
     fits_apart_from(text, sign, span, days) and could_read(days, sign, [value])
   }
@@ -97,7 +119,16 @@ fn corrections(text: Passage, span: Span) -> List<Correction> {
   }
 
   var restorer = Restorer.new(span), offers = List<Correction>()
-  for sign in text.signs() {
+  signs = text.signs()
+  for at, sign in signs {
+    invariant restorer.span == span
+    invariant every tried: TextSign {
+      every value: Value {
+        is_offered(offers, tried, value)
+          == (signs[..at].has(tried) and would_fit(text, span, tried, value))
+      }
+    }
+
     values = values_that_fit(edit restorer, text, sign)
     if not values.is_empty() { offers.push(Correction { sign, values }) }
   }
@@ -113,10 +144,14 @@ fn values_that_fit(edit restorer: Restorer, text: Passage, sign: TextSign) -> Li
 
   claim restorer.span == old restorer.span
 
-  if not restorer.can_restore(text.without([sign]), sign.date()) { return [] }
+  spared = text.without([sign])
+  proof conflicts.changing_one_sign(text, spared, sign, restorer.span)
+  if not restorer.can_restore(spared, sign.date()) { return [] }
 
+  proof only_possible_values_fit(text, restorer.span, sign)
   var values = List<Value>()
   for tried in sign.lowest()..sign.highest() + 1 {
+    invariant restorer.span == old restorer.span
     invariant every value: Value {
       values.has(value) == (value < tried and would_fit(text, restorer.span, sign, value))
     }
@@ -134,7 +169,36 @@ fn fits_if_read_as(edit restorer: Restorer, text: Passage, sign: TextSign, value
 
   var mended = copy text
   mended.read_as(sign, [value])
+  proof conflicts.changing_one_sign(text, mended, sign, restorer.span)
   restorer.can_restore(mended, sign.date())
+}
+
+proof fn only_possible_values_fit(text: Passage, span: Span, sign: TextSign) {
+  claim every value: Value {
+    if would_fit(text, span, sign, value) { sign.lowest() <= value <= sign.highest() }
+  }
+}
+
+spec fn stays_inside(text: Passage, wide: Span, date: Int, span: Span) -> Bool {
+  every day: Day {
+    if can_have(text, wide, date, day) { span.first <= day <= span.last }
+  }
+}
+
+// A restoration in a wider span must have a day outside a span that has none.
+proof fn some_date_is_outside(text: Passage, span: Span, wide: Span) {
+  require nothing_fits(text, span),
+    every date in 0..text.dates.size { stays_inside(text, wide, date, span) }
+  claim nothing_fits(text, wide)
+
+  prove every days: List<Day> {
+    if is_restoration(days, text, wide) { is_restoration(days, text, span) }
+  } by {
+    prove every date in 0..days.size { span.first <= days[date] <= span.last } by {
+      passage.a_restoration_gives_each_date_a_day(days, text, wide, date)
+      prove stays_inside(text, wide, date, span)
+    }
+  }
 }
 
 // Looks through the widest preset, beginning with the days since creation.
@@ -148,13 +212,25 @@ fn fit_in_either_era(text: Passage, span: Span) -> Elsewhere? {
   claim (result is none) == nothing_fits(text, Preset.both_eras.span())
 
   if text.dates.any(conflicts.can_never_meet) { return none }
+  spec wide = Preset.both_eras.span()
   if text.dates.size == 1 {
+    proof passage.a_lone_date_has_the_days_that_fit(text, span)
+    proof passage.a_lone_date_has_the_days_that_fit(text, wide)
+    proof passage.each_date_has_a_day_or_none_has(text, span, 0)
+    proof passage.each_date_has_a_day_or_none_has(text, wide, 0)
     return Elsewhere { date: 0, day: try lone_fit(text.dates[0]) }
   }
 
   // A date that has no day in the span shows best why the span is too narrow.
   var restorer = Restorer.new(Preset.both_eras.span()), named: Elsewhere? = none
   for date in 0..text.dates.size {
+    invariant restorer.span == wide
+    invariant if named is some(first) {
+      can_have(text, wide, first.date, first.day) and not span.first <= first.day <= span.last
+    } else {
+      every earlier in 0..date { stays_inside(text, wide, earlier, span) }
+    }
+
     days = restorer.days_of(text, date)
     outside = first_outside(days, span, 0) else first_outside(days, span, days.span.first)
     if outside is some(day) {
@@ -163,14 +239,30 @@ fn fit_in_either_era(text: Passage, span: Span) -> Elsewhere? {
     }
   }
 
+  proof if named is none { some_date_is_outside(text, span, wide) }
   named
 }
 
 fn lone_fit(date: Inscription) -> Day? {
+  spec wide = Preset.both_eras.span()
+  claim if result is some(day) {
+    could_be(date, day) and wide.first <= day <= wide.last
+  } else {
+    every day in wide.first..=wide.last { not could_be(date, day) }
+  }
+
   widest = Preset.both_eras
   search.first_fit(date, 0, widest.last + 1) else search.first_fit(date, widest.first, 0)
 }
 
 fn first_outside(days: DaySet, span: Span, start: Day) -> Day? {
+  claim if result is some(found) {
+    days.has(found) and not span.first <= found <= span.last
+  } else {
+    every day: Day {
+      if days.has(day) and day >= start { span.first <= day <= span.last }
+    }
+  }
+
   days.first_in(start, span.first) else days.first_in(max(start, span.last + 1), days.span.last + 1)
 }

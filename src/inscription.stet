@@ -54,16 +54,6 @@ pub fn Inscription.without(self, sign: Sign) -> Inscription {
   rest
 }
 
-pub fn Inscription.lose_signs_of(edit self, part: Inscription) {
-  claim every sign: Sign {
-    if part.is_lost(sign) { @readings(sign) == (old self).readings(sign) } else { @is_lost(sign) }
-  }
-
-  for sign in Sign.all {
-    if not part.is_lost(sign) { @read_as(sign, []) }
-  }
-}
-
 // The rule that the claims about searching are stated in: a day fits if each sign is either lost,
 // or has that day's value among its readings.
 pub spec fn could_be(inscription: Inscription, day: Day) -> Bool {

@@ -4,7 +4,7 @@ import ./calendar { Day, Sign, Value }
 import ./distance {
   Distance, Place, back, direction_agrees, forward, has_room, leads, numeral, place_agrees,
 }
-import ./inscription { Inscription, Readings, could_be }
+import ./inscription { Inscription, Readings, agrees, could_be }
 import ./search { Span }
 
 pub const max_dates = 6
@@ -91,13 +91,34 @@ pub fn Passage.signs(self) -> List<TextSign> {
 
   var signs = List<TextSign>()
   for at in 0..@dates.size {
-    for sign in Sign.all { signs.push(:of_date(at, sign)) }
-    if @distances.get(at) is some(distance) {
-      signs.push(:direction(at))
-      for place in distance.written() { signs.push(:place(at, place)) }
+    invariant every sign: TextSign { signs.has(sign) == (@has(sign) and sign.date() < at) }
+
+    if at > 0 { signs.append(distance_signs(@distances[at - 1], at - 1)) }
+    signs.append(date_signs(at))
+  }
+
+  signs
+}
+
+fn date_signs(at: Size) -> List<TextSign> {
+  claim every sign: TextSign {
+    result.has(sign) == (sign is :of_date(date, _) and date == at)
+  }
+
+  Sign.all.map(sign => TextSign.of_date(at, sign))
+}
+
+fn distance_signs(distance: Distance, at: Size) -> List<TextSign> {
+  claim every sign: TextSign {
+    result.has(sign) == match sign {
+      :of_date(_, _) => false
+      :direction(own) => own == at
+      :place(own, place) => own == at and Int(place) < distance.places.size
     }
   }
 
+  var signs: List<TextSign> = [:direction(at)]
+  signs.append(distance.written().map(place => TextSign.place(at, place)))
   signs
 }
 
@@ -114,7 +135,11 @@ pub fn Passage.readings(self, sign: TextSign) -> [Value] {
 
 pub fn Passage.is_lost(self, sign: TextSign) -> Bool { @readings(sign).is_empty() }
 
-pub fn Passage.surviving(self) -> List<TextSign> { @signs().filter(sign => not @is_lost(sign)) }
+pub fn Passage.surviving(self) -> List<TextSign> {
+  claim every sign: TextSign { result.has(sign) == not @is_lost(sign) }
+
+  @signs().filter(sign => not @is_lost(sign))
+}
 
 pub fn Passage.read_as(edit self, sign: TextSign, take readings: Readings) {
   proved require @has(sign), every value in readings { sign.lowest() <= value <= sign.highest() }
@@ -145,7 +170,16 @@ pub fn Passage.without(self, signs: [TextSign]) -> Passage {
   }
 
   var rest = copy self
-  for sign in signs {
+  for at, sign in signs {
+    invariant same_shape(rest, self)
+    invariant every other: TextSign {
+      if signs[..at].has(other) {
+        rest.is_lost(other)
+      } else {
+        rest.readings(other) == @readings(other)
+      }
+    }
+
     if not rest.is_lost(sign) { rest.read_as(sign, []) }
   }
 
@@ -223,6 +257,10 @@ pub spec fn bears_out(days: [Day], text: Passage, sign: TextSign) -> Bool {
 }
 
 pub spec fn could_read(days: [Day], sign: TextSign, readings: [Value]) -> Bool {
+  opaque
+
+  claim result or readings.size > 0
+
   if readings.size == 0 { return true }
   match sign {
     :of_date(at, of_date) => at < days.size and readings.has(of_date.on(days[at]))
@@ -230,4 +268,54 @@ pub spec fn could_read(days: [Day], sign: TextSign, readings: [Value]) -> Bool {
     :place(at, place) =>
       at + 1 < days.size and place_agrees(readings, place, days[at], days[at + 1])
   }
+}
+
+pub spec fn bears_out_all(days: [Day], text: Passage, span: Span) -> Bool {
+  is_laid_out(days, text, span) and every sign: TextSign { bears_out(days, text, sign) }
+}
+
+pub proof fn restorations_bear_out_every_sign(text: Passage, span: Span) {
+  claim nothing_fits(text, span) == every days: List<Day> { not bears_out_all(days, text, span) }
+
+  prove every days: List<Day> {
+    is_restoration(days, text, span) == bears_out_all(days, text, span)
+  } by {
+    if is_restoration(days, text, span) { taken_apart(days, text, span) }
+    if bears_out_all(days, text, span) { put_together(days, text, span) }
+  }
+}
+
+proof fn taken_apart(days: [Day], text: Passage, span: Span) {
+  require is_restoration(days, text, span)
+  claim bears_out_all(days, text, span)
+}
+
+proof fn put_together(days: [Day], text: Passage, span: Span) {
+  require bears_out_all(days, text, span)
+  claim is_restoration(days, text, span)
+
+  prove every at in 0..days.size { could_be(text.dates[at], days[at]) } by {
+    prove every sign: Sign { agrees(text.dates[at], sign, days[at]) } by {
+      prove bears_out(days, text, :of_date(at, sign))
+    }
+  }
+
+  prove every at in 0..text.distances.size {
+    leads(text.distances[at], days[at], days[at + 1])
+  } by {
+    spec places = text.distances[at].places
+    prove bears_out(days, text, :direction(at))
+    prove every place: Place {
+      Int(place) >= places.size or place_agrees(places[Int(place)], place, days[at], days[at + 1])
+    } by {
+      prove bears_out(days, text, :place(at, place))
+    }
+  }
+}
+
+// With every sign lost, all the dates can be the span's first day.
+pub proof fn a_lost_text_is_laid_out(text: Passage, span: Span) {
+  claim any days: List<Day> { is_laid_out(days, text, span) }
+
+  prove is_laid_out(List.filled(text.dates.size, span.first), text, span)
 }
