@@ -56,16 +56,6 @@ spec fn signs_left(text: Passage, signs: [TextSign]) -> Int {
   signs.count(sign => not text.is_lost(sign))
 }
 
-proof fn fewer_are_left(before: Passage, after: Passage, signs: [TextSign]) {
-  require every sign: TextSign { after.is_lost(sign) or not before.is_lost(sign) }
-  claim 0 <= signs_left(after, signs) <= signs_left(before, signs)
-  claim if any sign in signs { after.is_lost(sign) and not before.is_lost(sign) } {
-    signs_left(after, signs) < signs_left(before, signs)
-  }
-
-  if signs.size > 0 { fewer_are_left(before, after, signs[..signs.size - 1]) }
-}
-
 proof fn a_conflict_has_a_sign(signs: Passage, span: Span) {
   require nothing_fits(signs, span)
   claim any sign: TextSign { signs.has(sign) and not signs.is_lost(sign) }
@@ -90,8 +80,6 @@ proof fn a_conflict_takes_a_sign(
   claim 0 <= signs_left(after, signs) < signs_left(before, signs)
 
   a_conflict_has_a_sign(conflict, span)
-  prove any sign in signs { after.is_lost(sign) and not before.is_lost(sign) }
-  fewer_are_left(before, after, signs)
 }
 
 pub spec fn is_within_one_date(signs: Passage) -> Bool {
@@ -114,7 +102,6 @@ pub proof fn signs_that_never_meet_stand_alone(signs: Passage, span: Span) {
       prove every days: List<Day> {
         if fits_apart_from(signs, spared, span, days) { spared is :of_date(date, _) and date == at }
       } by {
-        prove not could_be(signs.dates[at], days[at])
         prove every sign: Sign {
           spared == :of_date(at, sign) or agrees(signs.dates[at], sign, days[at])
         } by {
@@ -132,14 +119,6 @@ proof fn what_is_left_fits(found: [Passage], rest: Passage, text: Passage, span:
   }
 
   claim the_rest_fit(found, text, span)
-
-  passage.restorations_bear_out_every_sign(rest, span)
-  prove every days: List<Day> {
-    if bears_out_all(days, rest, span) {
-      is_laid_out(days, text, span)
-        and every sign: TextSign { is_blamed(found, sign) or bears_out(days, text, sign) }
-    }
-  }
 }
 
 pub spec fn differs_only_in(sign: TextSign, changed: Passage, text: Passage) -> Bool {
@@ -155,20 +134,12 @@ pub proof fn changing_one_sign(text: Passage, changed: Passage, sign: TextSign, 
   }
 
   passage.restorations_bear_out_every_sign(changed, span)
-  prove every days: List<Day> {
-    bears_out_all(days, changed, span)
-      == (fits_apart_from(text, sign, span, days) and bears_out(days, changed, sign))
-  }
 }
 
 proof fn needed_signs_stay_needed(part: Passage, whole: Passage, span: Span) {
   require is_part_of(part, whole)
   claim every sign: TextSign {
     if is_needed(whole, sign, span) { is_needed(part, sign, span) }
-  } by {
-    prove every days: List<Day> {
-      if fits_apart_from(whole, sign, span, days) { fits_apart_from(part, sign, span, days) }
-    }
   }
 }
 

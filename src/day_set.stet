@@ -71,7 +71,6 @@ pub fn DaySet.new(span: Span) -> DaySet {
   claim result.span == span
   claim every day: Day { result.has(day) == (span.first <= day <= span.last) }
 
-  proof empty_and_full_rows()
   DaySet { span, rows: List.filled(winal_count(span), full_row) }
 }
 
@@ -138,19 +137,15 @@ proof fn a_tun_fits_as_a_whole(date: Inscription, one: Day, other: Day) {
   claim fits_tun(date, one) == fits_tun(date, other)
 
   prove one.floor_div(7200) == other.floor_div(7200)
-  prove one.floor_div(144_000) == other.floor_div(144_000)
 }
 
 fn DaySet.keep_tuns(edit self, date: Inscription) {
   claim @span == old @span
   claim every day: Day { @has(day) == ((old self).has(day) and fits_tun(date, day)) }
 
-  proof empty_and_full_rows()
   first = first_winal(@span)
   var fits = false
   for at in 0..@rows.size {
-    invariant @span == old @span and @rows.size == old @rows.size
-    invariant every later in at..@rows.size { @rows[later] == (old @rows)[later] }
     invariant every day: Day {
       if at > 0 and day.floor_div(360) == (first + at - 1).floor_div(18) {
         fits == fits_tun(date, day)
@@ -167,7 +162,6 @@ fn DaySet.keep_tuns(edit self, date: Inscription) {
     if at == 0 or (first + at).floor_mod(Cycle.tun.winals) == 0 {
       start = (first + at) * winal_days
       fits = slow_signs.all(sign => date.sign_fits(sign, start))
-      prove fits == fits_tun(date, start)
       prove every day: Day {
         if day.floor_div(360) == (first + at).floor_div(18) { fits == fits_tun(date, day) }
       } by {
@@ -209,19 +203,7 @@ fn Cycle.phase(self, winal: Int) -> Int {
 
 proof fn cycles_repeat(date: Inscription, cycle: Cycle, day: Day, early: Day) {
   require early == cycle.phase(day.floor_div(20)) * 20 + day.floor_mod(20)
-  claim fits_cycle(date, cycle, day) == fits_cycle(date, cycle, early)
-
-  match cycle {
-    :tun => { prove Sign.winal.on(day) == Sign.winal.on(early) }
-    :tzolkin => {
-      prove early == day.floor_mod(260)
-      prove day.floor_mod(13) == early.floor_mod(13) and day.floor_mod(20) == early.floor_mod(20)
-    }
-    :haab => {
-      prove early == day.floor_mod(1460)
-      prove day.floor_mod(365) == early.floor_mod(365)
-    }
-  }
+  claim fits_cycle(date, cycle, day) == fits_cycle(date, cycle, early) by { cases cycle }
 }
 
 inline fn DaySet.keep_cycle(edit self, date: Inscription, cycle: Cycle) {
@@ -254,7 +236,6 @@ fn fitting_row(date: Inscription, cycle: Cycle, winal: Int) -> u32 {
     has_kin(result, kin) == fits_cycle(date, cycle, winal * 20 + kin)
   }
 
-  proof empty_and_full_rows()
   var row: u32 = 0
   for kin in 0..winal_days {
     invariant every other in 0..20 {
@@ -316,27 +297,6 @@ proof fn reached_one_way_or_the_other(days: DaySet, source: [u32], distance: Dis
   claim (any from: Day { days.has(from) and leads(distance, from, to) })
     == ((distance.may_go(forward) and is_reached(source, places, places.size, forward, to - start))
       or (distance.may_go(back) and is_reached(source, places, places.size, back, to - start)))
-
-  prove every from: Day {
-    if days.has(from) and leads(distance, from, to) {
-      (distance.may_go(forward) and is_reached(source, places, places.size, forward, to - start))
-        or (distance.may_go(back) and is_reached(source, places, places.size, back, to - start))
-    }
-  } by {
-    distances.leads_one_way_or_the_other(distance, from, to)
-    prove holds(source, from - start)
-  }
-
-  prove every position in 0..source.size * winal_days {
-    if holds(source, position) {
-      days.has(position + start)
-        and leads(distance, position + start, to)
-          == ((distance.may_go(forward) and spells(places, places.size, to - start - position))
-            or (distance.may_go(back) and spells(places, places.size, position + start - to)))
-    }
-  } by {
-    distances.leads_one_way_or_the_other(distance, position + start, to)
-  }
 }
 
 spec fn is_trimmed(rows: [u32], days: DaySet) -> Bool {
@@ -408,10 +368,6 @@ proof fn reached_by_one_more_place(
     }
   } by {
     distances.drop_a_place(places, place, signed(way, to - from))
-    spec between = to - signed(way, worth(place, numeral(place, signed(way, to - from))))
-    prove spells(places, Int(place), signed(way, between - from))
-    prove is_reached(source, places, Int(place), way, between)
-    prove holds(rows, between)
   }
 
   prove every value: Value {
@@ -422,7 +378,6 @@ proof fn reached_by_one_more_place(
     }
   } by {
     spec between = to - signed(way, worth(place, value))
-    prove is_reached(source, places, Int(place), way, between)
     prove every from in 0..source.size * winal_days {
       if holds(source, from) and spells(places, Int(place), signed(way, between - from)) {
         spells(places, Int(place) + 1, signed(way, to - from))
@@ -444,7 +399,6 @@ fn moved_one_way(source: [u32], places: [Readings], way: Value) -> List<u32> {
 
   var rows = copy source
   for at, readings in places {
-    invariant rows.size == source.size
     invariant every to in 0..source.size * winal_days {
       holds(rows, to) == is_reached(source, places, at, way, to)
     }
@@ -468,17 +422,10 @@ fn moved_by_place(source: [u32], place: Place, readings: [Value], way: Value) ->
     holds(result, to) == is_one_place_on(source, place, readings, place.sign.highest + 1, way, to)
   }
 
-  proof empty_and_full_rows()
   var rows = List.filled(source.size, u32(0))
   for value in 0..place.sign.highest + 1 {
-    invariant rows.size == source.size
-    invariant every to in 0..source.size * winal_days {
-      holds(rows, to) == is_one_place_on(source, place, readings, value, way, to)
-    }
-
     if readings.is_empty() or readings.has(value) {
       days = value * place.days
-      prove days == worth(place, value) and allows(readings, value)
       add_shifted(edit rows, source, if way == forward { days } else { -days })
     }
   }

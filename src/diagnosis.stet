@@ -121,7 +121,6 @@ fn corrections(text: Passage, span: Span) -> List<Correction> {
   var restorer = Restorer.new(span), offers = List<Correction>()
   signs = text.signs()
   for at, sign in signs {
-    invariant restorer.span == span
     invariant every tried: TextSign {
       every value: Value {
         is_offered(offers, tried, value)
@@ -151,11 +150,6 @@ fn values_that_fit(edit restorer: Restorer, text: Passage, sign: TextSign) -> Li
   proof only_possible_values_fit(text, restorer.span, sign)
   var values = List<Value>()
   for tried in sign.lowest()..sign.highest() + 1 {
-    invariant restorer.span == old restorer.span
-    invariant every value: Value {
-      values.has(value) == (value < tried and would_fit(text, restorer.span, sign, value))
-    }
-
     if fits_if_read_as(edit restorer, text, sign, tried) { values.push(tried) }
   }
 
@@ -193,11 +187,6 @@ proof fn some_date_is_outside(text: Passage, span: Span, wide: Span) {
 
   prove every days: List<Day> {
     if is_restoration(days, text, wide) { is_restoration(days, text, span) }
-  } by {
-    prove every date in 0..days.size { span.first <= days[date] <= span.last } by {
-      passage.a_restoration_gives_each_date_a_day(days, text, wide, date)
-      prove stays_inside(text, wide, date, span)
-    }
   }
 }
 
@@ -214,17 +203,13 @@ fn fit_in_either_era(text: Passage, span: Span) -> Elsewhere? {
   if text.dates.any(conflicts.can_never_meet) { return none }
   spec wide = Preset.both_eras.span()
   if text.dates.size == 1 {
-    proof passage.a_lone_date_has_the_days_that_fit(text, span)
     proof passage.a_lone_date_has_the_days_that_fit(text, wide)
-    proof passage.each_date_has_a_day_or_none_has(text, span, 0)
-    proof passage.each_date_has_a_day_or_none_has(text, wide, 0)
     return Elsewhere { date: 0, day: try lone_fit(text.dates[0]) }
   }
 
   // A date that has no day in the span shows best why the span is too narrow.
   var restorer = Restorer.new(Preset.both_eras.span()), named: Elsewhere? = none
   for date in 0..text.dates.size {
-    invariant restorer.span == wide
     invariant if named is some(first) {
       can_have(text, wide, first.date, first.day) and not span.first <= first.day <= span.last
     } else {

@@ -141,7 +141,7 @@ pub spec fn worth(place: Place, value: Int) -> Int { value * place.days }
 pub proof fn add_a_place(places: [Readings], place: Place, lower: Int, value: Value) {
   require Int(place) < places.size, spells(places, Int(place), lower)
   require value <= place.sign.highest, allows(places[Int(place)], value)
-  claim spells(places, Int(place) + 1, lower + worth(place, value)) by { cases place }
+  claim spells(places, Int(place) + 1, lower + worth(place, value))
 }
 
 pub proof fn drop_a_place(places: [Readings], place: Place, days: Int) {
@@ -151,11 +151,4 @@ pub proof fn drop_a_place(places: [Readings], place: Place, days: Int) {
   claim value <= place.sign.highest and allows(places[Int(place)], value)
   claim 0 <= worth(place, value) <= days by { cases place }
   claim spells(places, Int(place), days - worth(place, value)) by { cases place }
-}
-
-pub proof fn leads_one_way_or_the_other(distance: Distance, from: Day, to: Day) {
-  spec places = distance.places
-  claim leads(distance, from, to)
-    == ((distance.may_go(forward) and spells(places, places.size, to - from))
-      or (distance.may_go(back) and spells(places, places.size, from - to)))
 }

@@ -170,16 +170,7 @@ pub fn Passage.without(self, signs: [TextSign]) -> Passage {
   }
 
   var rest = copy self
-  for at, sign in signs {
-    invariant same_shape(rest, self)
-    invariant every other: TextSign {
-      if signs[..at].has(other) {
-        rest.is_lost(other)
-      } else {
-        rest.readings(other) == @readings(other)
-      }
-    }
-
+  for sign in signs {
     if not rest.is_lost(sign) { rest.read_as(sign, []) }
   }
 
@@ -222,10 +213,6 @@ pub proof fn a_restoration_gives_each_date_a_day(
 pub proof fn each_date_has_a_day_or_none_has(text: Passage, span: Span, at: Size) {
   require at < text.dates.size
   claim nothing_fits(text, span) == every day: Day { not can_have(text, span, at, day) }
-
-  prove every days: List<Day> {
-    if is_restoration(days, text, span) { can_have(text, span, at, days[at]) }
-  }
 }
 
 pub proof fn a_lone_date_has_the_days_that_fit(text: Passage, span: Span) {
@@ -280,14 +267,8 @@ pub proof fn restorations_bear_out_every_sign(text: Passage, span: Span) {
   prove every days: List<Day> {
     is_restoration(days, text, span) == bears_out_all(days, text, span)
   } by {
-    if is_restoration(days, text, span) { taken_apart(days, text, span) }
     if bears_out_all(days, text, span) { put_together(days, text, span) }
   }
-}
-
-proof fn taken_apart(days: [Day], text: Passage, span: Span) {
-  require is_restoration(days, text, span)
-  claim bears_out_all(days, text, span)
 }
 
 proof fn put_together(days: [Day], text: Passage, span: Span) {

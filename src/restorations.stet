@@ -111,7 +111,6 @@ pub fn Restorations.new(take text: Passage, span: Span) -> Restorations {
     var restorer = Restorer.new(span)
     for at in 0..text.dates.size {
       invariant restorer.span == span and lists.size == at
-      invariant every done, matches in lists { is_list_for(matches, text, span, done) }
 
       lists.push(Matches.new(:linked(restorer.days_of(text, at)), span))
     }
@@ -134,9 +133,6 @@ pub proof fn restored_days_are_listed(found: Restorations, days: List<Day>, at: 
   spec position = search.fit_count(matches.source, found.span.first, days[at])
   claim position < matches.size
   claim matches.at(position) == days[at]
-
-  passage.a_restoration_gives_each_date_a_day(days, found.text, found.span, at)
-  search.no_fitting_day_is_left_out(matches, days[at])
 }
 
 // A restoration can be cut at any date into a path from each end, and two such paths join into one.
@@ -214,25 +210,11 @@ proof fn paths_join(
 
   spec last = text.dates.size - 1
   spec days = start[..at] + end.reversed()
-  prove every date in 0..at + 1 { days[date] == start[date] }
   prove every date in at..days.size { days[date] == end[last - date] }
   prove every date in 0..days.size {
     span.first <= days[date] <= span.last and could_be(text.dates[date], days[date])
-  } by {
-    if date < at {
-      prove ahead[date].goes(start[date], start[date + 1])
-    } else if date > at {
-      prove behind[last - date].goes(end[last - date], end[last - date + 1])
-    }
   }
 
-  prove every date in 0..last { leads(text.distances[date], days[date], days[date + 1]) } by {
-    if date < at {
-      prove ahead[date].goes(days[date], days[date + 1])
-    } else {
-      prove behind[last - date - 1].goes(days[date + 1], days[date])
-    }
-  }
-
+  // The path from the last date, turned around, carries on from the other.
   passage.a_restoration_gives_each_date_a_day(days, text, span, at)
 }

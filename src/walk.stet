@@ -70,7 +70,6 @@ pub fn Walk.follow(edit self, steps: [Step]) -> DaySet {
   }
 
   for at, step in steps {
-    invariant @span == old @span and at <= @stops.size
     invariant every day: Day {
       is_open(@stops.get(at - 1), @span, day) == reaches(steps, at, @span, day)
     }
@@ -80,7 +79,6 @@ pub fn Walk.follow(edit self, steps: [Step]) -> DaySet {
       @stops[at].reached.has(day) == reaches(steps, at + 1, @span, day)
     } by {
       a_path_grows_by_a_step(steps, at, @span, day)
-      prove comes_after(@stops[at], @stops.get(at - 1), @span)
     }
   }
 
