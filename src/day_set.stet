@@ -1,11 +1,11 @@
 // Sets of days, for following Distance Numbers from millions of days at once. A set has a row of 20
 // bits for each winal, so one operation on a row deals with 20 days.
 import ./calendar { Day, Sign, Value, winal_days }
-import ./distance as distances {
-  Distance, Place, allows, back, forward, leads, numeral, spells, worth,
-}
+import ./distance as distances { Distance, Place, allows, back, forward, leads, spells, worth }
 import ./inscription { Inscription, Readings, agrees, could_be }
 import ./search { Span }
+
+part proofs/day_set
 
 const full_row: u32 = 0xF_FFFF
 
@@ -40,10 +40,6 @@ spec fn has_kin(row: u32, kin: Int) -> Bool {
   opaque
 
   0 <= kin < winal_days and has_bit32(row, kin)
-}
-
-proof fn empty_and_full_rows() {
-  claim every kin in 0..20 { not has_kin(0, kin) and has_kin(full_row, kin) }
 }
 
 inline fn either(one: u32, other: u32) -> u32 {
@@ -132,13 +128,6 @@ spec fn fits_tun(date: Inscription, day: Day) -> Bool {
   agrees(date, :baktun, day) and agrees(date, :katun, day) and agrees(date, :tun, day)
 }
 
-proof fn a_tun_fits_as_a_whole(date: Inscription, one: Day, other: Day) {
-  require one.floor_div(360) == other.floor_div(360)
-  claim fits_tun(date, one) == fits_tun(date, other)
-
-  prove one.floor_div(7200) == other.floor_div(7200)
-}
-
 fn DaySet.keep_tuns(edit self, date: Inscription) {
   claim @span == old @span
   claim every day: Day { @has(day) == ((old self).has(day) and fits_tun(date, day)) }
@@ -199,11 +188,6 @@ fn Cycle.phase(self, winal: Int) -> Int {
   claim 0 <= result < @winals
 
   winal.floor_mod(@winals)
-}
-
-proof fn cycles_repeat(date: Inscription, cycle: Cycle, day: Day, early: Day) {
-  require early == cycle.phase(day.floor_div(20)) * 20 + day.floor_mod(20)
-  claim fits_cycle(date, cycle, day) == fits_cycle(date, cycle, early) by { cases cycle }
 }
 
 inline fn DaySet.keep_cycle(edit self, date: Inscription, cycle: Cycle) {
@@ -289,16 +273,6 @@ pub fn DaySet.moved(self, distance: Distance) -> DaySet {
   DaySet { span: @span, rows }
 }
 
-proof fn reached_one_way_or_the_other(days: DaySet, source: [u32], distance: Distance, to: Day) {
-  require is_trimmed(source, days)
-
-  spec start = first_winal(days.span) * winal_days
-  spec places = distance.places
-  claim (any from: Day { days.has(from) and leads(distance, from, to) })
-    == ((distance.may_go(forward) and is_reached(source, places, places.size, forward, to - start))
-      or (distance.may_go(back) and is_reached(source, places, places.size, back, to - start)))
-}
-
 spec fn is_trimmed(rows: [u32], days: DaySet) -> Bool {
   start = first_winal(days.span) * winal_days
   rows.size == days.rows.size and every position in 0..rows.size * winal_days {
@@ -343,48 +317,6 @@ spec fn is_one_place_on(
     value < limit
       and allows(readings, value)
       and holds(source, to - signed(way, worth(place, value)))
-  }
-}
-
-proof fn reached_by_one_more_place(
-  source: [u32],
-  rows: [u32],
-  places: [Readings],
-  place: Place,
-  way: Value,
-  to: Int,
-) {
-  require Int(place) < places.size, rows.size == source.size, 0 <= to < rows.size * winal_days
-  require every position in 0..rows.size * winal_days {
-    holds(rows, position) == is_reached(source, places, Int(place), way, position)
-  }
-
-  claim is_reached(source, places, Int(place) + 1, way, to)
-    == is_one_place_on(rows, place, places[Int(place)], place.sign.highest + 1, way, to)
-
-  prove every from in 0..source.size * winal_days {
-    if holds(source, from) and spells(places, Int(place) + 1, signed(way, to - from)) {
-      is_one_place_on(rows, place, places[Int(place)], place.sign.highest + 1, way, to)
-    }
-  } by {
-    distances.drop_a_place(places, place, signed(way, to - from))
-  }
-
-  prove every value: Value {
-    if value <= place.sign.highest
-        and allows(places[Int(place)], value)
-        and holds(rows, to - signed(way, worth(place, value))) {
-      is_reached(source, places, Int(place) + 1, way, to)
-    }
-  } by {
-    spec between = to - signed(way, worth(place, value))
-    prove every from in 0..source.size * winal_days {
-      if holds(source, from) and spells(places, Int(place), signed(way, between - from)) {
-        spells(places, Int(place) + 1, signed(way, to - from))
-      }
-    } by {
-      distances.add_a_place(places, place, signed(way, between - from), value)
-    }
   }
 }
 
