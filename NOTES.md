@@ -25,6 +25,8 @@
   span, and the screen waits for it. A lone date takes about a second at most in a preset, and so do six
   dates in the Classic span. For a lone date, 1,000 bak'tuns take a second or two, or up to half a minute
   if most signs have wide ranges. Each sign entered is a new search.
+- Linked dates also take memory in proportion to the span. Six lost dates take half a second in Both eras,
+  and half a minute and 1 GB in 1,000 bak'tuns. Their conflicts can take 20 seconds in Both eras.
 - Only the five usual places of the Long Count can be entered. Higher ones are shown, and match anything.
   Entered, `1.0.0.0.0.8` is a Long Count of five places and the day number 8.
 - A span includes both its ends. It starts as day zero to 13.0.0.0.0 in 2012. Setting one end past the
@@ -49,6 +51,7 @@
   says "in this span".
 - In a text of several dates, conflicts and corrections say where each sign is, and are the same
   whichever date is shown. A Distance Number is named by the date that it leads to.
+- If the whole text is too tall for the screen, PgUp and PgDn scroll it.
 - A long diagnosis scrolls, and a new one always opens at its first conflict.
 - When nothing in the span fits, but the whole text fits the "Both eras" preset, a date is named with a
   day outside the span that it has there. A date that has no day inside the span is preferred.

@@ -1,7 +1,8 @@
 # Restore a Maya Date
 
 Turn the interlocking Maya calendar cycles, enter what survives of a damaged date, and see every day
-it could have been. If nothing fits, it shows which signs conflict and how one might be misread.
+it could have been. Link up to six dates by Distance Numbers, and each narrows the others. If nothing
+fits, it shows which signs conflict and how one might be misread.
 
     stet build
     tmp/main
@@ -12,7 +13,11 @@ It needs a UTF-8 terminal of 80×24 or more. Press `?` for the keys, and `q` to 
 Press `e`, type `9.10-15.?.?.? 6 etz 11 yax` and press Enter. Two days fit. Press Enter again, and
 every strip rolls to the first, 9.12.11.5.18 6 Etz'nab 11 Yax. Now enter
 `9.12.11.5.18 6 etz 12 yax`, and the day name and the month day are marked as a conflict, with 11
-offered in place of 12. Press `p` for five invented inscriptions to practice on.
+offered in place of 12.
+
+To link dates, press `X` and enter `9.8.9.13.0`. Press `a`, type `+12.?.8` and press Enter. Date 2 has
+18 days. Press `E` and enter `5 lamat`, and it has one. Now `v` shows that the Distance Number was
++12.9.8. Press `p` for six invented inscriptions to practice on.
 
 | Keys | What they do |
 |-|-|
@@ -20,7 +25,13 @@ offered in place of 12. Press `p` for five invented inscriptions to practice on.
 | `z` `h` `r` | The same for 260 days, 365 days or a Calendar Round |
 | `o` | Return to day zero, 13.0.0.0.0 4 Ajaw 8 Kumk'u |
 | `e` | Enter signs. `.`, Space, Tab or → goes to the next, Enter finishes, and Esc drops what was typed for this sign |
-| `c` `x` | Copy the day on the strips as the inscription, or clear the inscription |
+| `E` | Enter signs from the day number, for a bare Calendar Round |
+| `c` `x` | Copy the day on the strips as the shown date, or clear that date |
+| `a` `A` | Add a last date by a Distance Number, or remove the last date |
+| `n` | Retype the Distance Number that leads to the shown date |
+| `1` to `6` | Show that date |
+| `v` | Show the whole text, until Esc |
+| `X` `p` | Clear the text to one lost date, or replace it with the next exercise |
 | `s` | Search the next preset span |
 | `[` `]` | Start or end the span at the day on the strips |
 | ↑ ↓ Enter | Browse the days that fit, and turn the strips to one |
@@ -29,62 +40,80 @@ A sign is a value (`12`), lost (`?`), one of several (`11/13`, `ajaw/imix`) or a
 The start of a name is enough, with no capital or apostrophe. A sign that you pass over keeps its
 readings, so press `x` before you enter a different date. While the entry is open, you can paste one.
 
+A Distance Number is `+` (forward), `-` (back) or `+/-` (either), and then one to five places parted by
+dots, k'ins last, as in `+12.?.8/9`. Each place is typed like a sign.
+
 ## What's proved
-These hold for every inscription and span. A search always ends, but it isn't proved to end without
+A *restoration* gives each date a day in the span that fits its signs, such that each Distance Number can
+lead from one day to the next.
+
+These hold for every text and span. A search always ends, but it isn't proved to end without
 an overflow or a bad index. Those are caught at run time, and the proofs are about the calls that return.
 
 **The calendar** (src/calendar.stet). Day zero has the signs of the creation date. From any day to the
 next, the day number, the day name and the Haab each take one step, and the Long Count adds one and
 carries. The proof knows a name only by its position, and stops at the bak'tun.
 
-**The matches** (src/search.stet). The list has every day of the span that fits, once and in order,
-and no other day.
+**The matches** (src/restorations.stet, src/search.stet). A date's list has every day that it has in some
+restoration of the whole text, once and in order, and no other day.
 
-**The conflicts** (src/conflicts.stet, src/diagnosis.stet).
-- A conflict is found exactly when nothing fits. No day in the span has all of a conflict's signs,
-  and leaving out any one of them lets a day have the rest.
-- Conflicts that are found together share no sign, and a day in the span fits the signs left over.
-- A conflict's signs are said never to meet exactly when no day at all has them.
-- The corrections are exactly the changes to one sign that make a day in the span fit.
-- When nothing in the span fits, a day of "Both eras" that does fit is named whenever there is one.
+**The conflicts** (src/conflicts.stet, src/diagnosis.stet), over the signs of all the dates and Distance
+Numbers.
+- A conflict is found exactly when there's no restoration. None has all of a conflict's signs, and
+  leaving out any one of them lets a restoration have the rest.
+- Conflicts that are found together share no sign, and the signs left over have a restoration.
+- A conflict's signs are said never to meet exactly when they're in one date, and no day at all has them.
+- The corrections are exactly the changes to one sign that allow a restoration.
+- When the text has no restoration in the span but has one in "Both eras", a date is named with a day
+  outside the span that it has there. Otherwise none is named.
 
-Which conflict is chosen, when there are several to choose from, is only tested.
+Which conflict or which date is chosen, when there are several to choose from, is only tested.
 
 **The student's actions** (src/app.stet).
-- The list and the conflicts always belong to the current signs and span.
-- Changing the signs or the span selects the first match, and leaves the strips where they are.
+- The lists and the conflicts always belong to the current text and span, whichever date is shown.
+- Changing the text or the span, or showing another date, selects the first match, and leaves the
+  strips where they are.
+- Copying or clearing a date, adding or removing the last, or replacing a Distance Number leaves the rest
+  of the text as it was. A text always has one to six dates.
 - Starting or ending the span here puts that end on the strips' day, and moves the other end only if
   it would be on the wrong side.
-- The exercises come in order, each with its own signs and span, and copying or clearing the
-  inscription ends the practice.
+- The exercises come in order, each with its own text and span, and copying a day or clearing a date or
+  the text ends the practice.
 - Browsing changes only the selection. Picking a match sets the strips' day to it, and neither that
   nor turning changes the list.
 
 Which key takes which of these actions is only tested.
 
-**Entry** (src/entry.stet, src/inscription_view.stet).
+**Entry** (src/entry.stet, src/inscription_view.stet, src/text_view.stet).
 - When you leave a sign by `.`, Space, Tab, ←, → or Enter, the readings of what you typed become that
   sign's, and the other eight stay as they were. If it can't be read, nothing changes, the sign
   stays open, and it takes no more characters until it's mended.
 - No key in an entry changes any sign but the open one, turns the strips or changes the span. Esc
   changes no sign, and Delete marks the open one as lost.
+- Nothing that's typed or pasted for a date changes another date or a Distance Number.
+- Typing a Distance Number changes nothing until Enter accepts it. It then leads to the date that it was
+  typed for, and the rest of the text stays as it was. If it can't be read, it stays open with a reason.
 - No sign ever holds a value that it can't have, and text is read as lost only if it's blank or `?`.
 
-These are only tested: that the entry gets each key before the shortcuts do, gathering keys into text,
-which spaces skip nothing, Backspace, which texts can be read and what values they stand for, and
-where the signs of a paste land.
+These are only tested: that an entry gets each key before the shortcuts do, gathering keys into text,
+which spaces skip nothing, Backspace, which texts can be read and what values they stand for,
+where in its date the signs of a paste land, and which Distance Number `a` and `n` open.
 
 ## What's only tested
 The proofs stop at the state, so everything that's drawn is only tested.
 - **The screen** is read back after generated keys and compared with the state, in the presets as
   well as in short spans (src/screen.tests). That covers the heading, every row of the strips, the
   readings and their marks, the count, every row of the list, and the words of the conflicts and
-  corrections. The help, the hints, the colors and the rolling have only examples, and a terminal
+  corrections. For linked dates, the count is checked there only in spans of up to 800 days.
+  The help, the hints, the colors and the rolling have only examples, and a terminal
   smaller than 80×24 is only checked to draw without a panic.
+- **The whole text** that `v` shows, with its restored Distance Numbers, is compared with a search that
+  tries every day (src/view.tests).
 - **The keys** are compared with a small model of what each should do (src/view.tests).
 - **Spelling.** Names, the places above the bak'tun, Gregorian dates, and readings as they're typed
   and shown have tests of their own, and the calendar is compared with dates from real monuments. The
   ends of the presets and the answers to the exercises are checked by examples.
-- **The built program** is run on the longest list and the slowest conflict of a preset (test/run.stet).
+- **The built program** is run on the longest list and the slowest conflict of a lone date in a preset,
+  and on a conflict through six dates of the Classic span (test/run.stet).
 
 The searches are also compared with one that tries every day, on short spans.
