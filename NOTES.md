@@ -1,8 +1,10 @@
 # Notes
 
 ## Open questions about the spec
-- **Should a Distance Number be able to gain a place?** Its higher places aren't signs, so a k'atun
-  that has broken off is never offered as a correction. The student has to type it as `?`.
+- **Should a date that looks Puuc be pointed out when the usual count doesn't fit either?** The ticket
+  offers the count whenever nothing fits, but its line says "A day fits if", and rule 5 has to hold. So
+  there's no line, and `u` does nothing, if another sign or the span is wrong too, or for 4 Wayeb. That
+  includes a text with two Puuc dates, since `u` changes only one. A hint there would need other words.
 
 ## Rules that must always hold
 1. Day zero is 13.0.0.0.0 4 Ajaw 8 Kumk'u, and from any day to the next, every cycle takes one step.
@@ -14,6 +16,8 @@
 7. What I see was worked out from the text and the span that I have now.
 8. What I type lands only in the date or Distance Number that I typed it for. A reading lands in the
    sign that I typed it for, and the date's other eight stay as they were.
+9. Until I press `u`, my date is searched just as I typed it.
+10. `u` changes that one month day, and no other sign, nor the span or the strips.
 
 ## Other rules
 - Names are in the modern Yucatec spelling. A month's days run from 0, its seating, to 19, or to 4 in
@@ -51,13 +55,16 @@
   says "in this span".
 - In a text of several dates, conflicts and corrections say where each sign is, and are the same
   whichever date is shown. A Distance Number is named by the date that it leads to.
+- A correction never adds a place to a Distance Number.
+- The usual count of a date that looks Puuc is a correction like any other under rule 5: it's offered only
+  if the whole text then has a restoration in the span.
 - If the whole text is too tall for the screen, PgUp and PgDn scroll it.
 - A long diagnosis scrolls, and a new one always opens at its first conflict.
 - When nothing in the span fits, but the whole text fits the "Both eras" preset, a date is named with a
   day outside the span that it has there. A date that has no day inside the span is preferred.
 - Changing the text or the span, or showing another date, selects the first match, and leaves the strips
   where they are. An exercise sets its own span, and opens at its first date.
-- `c`, `x` and `X` end an exercise. Mending it by `e`, `E`, `a`, `A` or `n` doesn't.
+- `c`, `x` and `X` end an exercise. Mending it by `e`, `E`, `a`, `A`, `n` or `u` doesn't.
 - `A` keeps the date that's shown, unless that's the one that it removes.
 - "Fits the day on the strips" goes by the shown date's own signs, and not by the span or other dates.
 - At 80×24 the matches or the conflicts always keep two rows, and the strips shrink if they have to.
