@@ -6,6 +6,7 @@ import ./conflicts {
 import ./day_set { DaySet }
 import ./inscription { Inscription, could_be }
 import ./passage { Passage, TextSign, can_have, could_read, is_restoration, nothing_fits }
+import ./puuc
 import ./restorations { Restorer }
 import ./search { Span }
 import ./spans { Preset }
@@ -15,11 +16,17 @@ pub data Conflict { signs: Passage, can_never_meet: Bool }
 // There would be a restoration if this sign alone were read as any one of these values.
 pub data Correction { sign: TextSign, values: List<Value> }
 
+// The date at this position looks Puuc, and there would be a restoration with its usual month day.
+pub data PuucOffer { date: Size, usual: Value }
+
+pub fn PuucOffer.sign(self) -> TextSign { :of_date(@date, :month_day) }
+
 // A day outside the span that the date at this position has, in case the span is the mistake.
 pub data Elsewhere { date: Size, day: Day }
 
 pub data Diagnosis {
   conflicts: List<Conflict>,
+  puuc: PuucOffer?,
   corrections: List<Correction>,
   elsewhere: Elsewhere?,
 }
@@ -89,9 +96,11 @@ pub fn diagnose(text: Passage, span: Span) -> Diagnosis? {
     can_never_meet: signs.dates.any(conflicts.can_never_meet),
   })
 
+  offers = corrections(text, span)
   Diagnosis {
     conflicts: described,
-    corrections: corrections(text, span),
+    puuc: puuc_offer(text, offers),
+    corrections: offers,
     elsewhere: fit_in_either_era(text, span),
   }
 }
@@ -171,6 +180,20 @@ proof fn only_possible_values_fit(text: Passage, span: Span, sign: TextSign) {
   claim every value: Value {
     if would_fit(text, span, sign, value) { sign.lowest() <= value <= sign.highest() }
   }
+}
+
+// Looking Puuc isn't enough, since something else may be wrong too. The offer promises that a day
+// fits, so it has to be one of the corrections.
+fn puuc_offer(text: Passage, offers: [Correction]) -> PuucOffer? {
+  for at, date in text.dates {
+    usual = puuc.usual_month_day(date) else continue
+    wanted = PuucOffer { date: at, usual }
+    if offers.any(offer => offer.sign == wanted.sign() and offer.values.has(usual)) {
+      return wanted
+    }
+  }
+
+  none
 }
 
 spec fn stays_inside(text: Passage, wide: Span, date: Int, span: Span) -> Bool {

@@ -110,3 +110,27 @@ test "the corrections of a whole text are those found by trying every change" (s
 
   expect corrections(text, span) == expected
 }
+
+test "a date that looks Puuc is offered its usual count, wherever it is in the text" {
+  expect diagnosis_of("?.?.?.?.? 9 Ajaw 17 Mol").puuc == PuucOffer { date: 0, usual: 18 }
+  expect diagnosis_of("9.18.10.0.0 ? ? ? ?, +10.?.0, ?.?.?.?.? 9 Ajaw 17 Mol").puuc
+    == PuucOffer { date: 1, usual: 18 }
+}
+
+test "the usual count isn't offered if no day would fit it" {
+  text = each(
+    "9.12.0.0.0 10 Ajaw 12 Yaxk'in",                          // It's really 8.
+    "9.12.0.0.0 11 Ajaw 7 Yaxk'in",                           // The day number is wrong too.
+    "7.16.3.2.13 6 Ben 15 Xul",                               // It's outside the span.
+    "?.?.?.?.? ? Ik' 4 Wayeb",                                // There's no 5 Wayeb.
+    "?.?.?.?.? 9 Ajaw 17 Mol, +1, ?.?.?.?.? 10 Imix 18 Mol",  // Both would have to change.
+  )
+
+  expect diagnosis_of(text).puuc is none
+}
+
+test "a month day that's one too low doesn't look Puuc without its day name" {
+  found = diagnosis_of("9.12.0.0.0 10 ? 7 Yaxk'in")
+  expect found.corrections.has(Correction { sign: :of_date(0, :month_day), values: [8] })
+  expect found.puuc is none
+}
