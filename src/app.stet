@@ -1,12 +1,14 @@
 // The program's state, and what the student can do to it. It knows nothing about the screen.
 import ./calendar { Day, Sign }
+import ./conflicts { differs_only_in }
 import ./diagnosis { Diagnosis, diagnose }
 import ./distance { Distance }
 import ./distance_entry { DistanceEntry }
 import ./entry { Entry }
 import ./inscription { Inscription }
-import ./passage { Passage, TextSign, can_have, max_dates }
+import ./passage { Passage, TextSign, can_have, max_dates, nothing_fits }
 import ./practice { exercises }
+import ./puuc { looks_puuc }
 import ./restorations { Restorations }
 import ./search { Matches, Span }
 import ./spans { Preset }
@@ -171,6 +173,30 @@ pub fn App.start_afresh(edit self, date: Inscription) {
 
   @exercise = none
   @set_inscription(date)
+}
+
+// Takes the offer of a Puuc date's usual month day, if there is one, whichever date is shown.
+pub fn App.take_puuc_offer(edit self) {
+  spec before = old @found.text
+  claim if old @diagnosis?.puuc is some(taken) {
+    differs_only_in(:of_date(taken.date, :month_day), @found.text, before)
+      and @found.text.dates[taken.date].readings(:month_day) == [taken.usual]
+      and looks_puuc(before.dates[taken.date], taken.usual)
+  } else {
+    self == old self
+  }
+
+  claim searched(old self, self) and @found.span == old @found.span
+  claim @shown == old @shown and @exercise == old @exercise
+
+  // A student never gives up what they copied, only to be told again that nothing fits.
+  claim @found.text == before or not nothing_fits(@found.text, @found.span)
+
+  offer = @diagnosis?.puuc else return
+  var text = copy @found.text
+  text.read_as(offer.sign(), [offer.usual])
+  proof conflicts.changing_one_sign(@found.text, text, offer.sign(), @found.span)
+  @search(text, @found.span, @shown)
 }
 
 // Adds a last date, with every sign lost, and shows it.

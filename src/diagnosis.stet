@@ -6,7 +6,7 @@ import ./conflicts {
 import ./day_set { DaySet }
 import ./inscription { Inscription, could_be }
 import ./passage { Passage, TextSign, can_have, could_read, is_restoration, nothing_fits }
-import ./puuc
+import ./puuc { looks_puuc }
 import ./restorations { Restorer }
 import ./search { Span }
 import ./spans { Preset }
@@ -65,6 +65,12 @@ pub fn diagnose(text: Passage, span: Span) -> Diagnosis? {
         is_offered(found.corrections, sign, value) == would_fit(text, span, sign, value)
       }
     }
+  }
+
+  claim if result?.puuc is some(offer) {
+    is_due(offer, text, span)
+  } else {
+    result is none or every offer: PuucOffer { not is_due(offer, text, span) }
   }
 
   claim if result?.elsewhere is some(named) {
@@ -182,8 +188,14 @@ proof fn only_possible_values_fit(text: Passage, span: Span, sign: TextSign) {
   }
 }
 
-// Looking Puuc isn't enough, since something else may be wrong too. The offer promises that a day
-// fits, so it has to be one of the corrections.
+// Looking Puuc isn't enough. The offer promises that a day fits, and something else may be wrong
+// too.
+pub spec fn is_due(offer: PuucOffer, text: Passage, span: Span) -> Bool {
+  would_fit(text, span, offer.sign(), offer.usual)
+    and looks_puuc(text.dates[offer.date], offer.usual)
+}
+
+// Picks out the correction that gives a date that looks Puuc its usual month day.
 fn puuc_offer(text: Passage, offers: [Correction]) -> PuucOffer? {
   for at, date in text.dates {
     usual = puuc.usual_month_day(date) else continue

@@ -2,7 +2,7 @@
 import extra/term_ui as ui
 import extra/tui { Run, Style }
 import ./calendar { Value }
-import ./diagnosis { Conflict, Correction, Diagnosis }
+import ./diagnosis { Conflict, Correction, Diagnosis, PuucOffer }
 import ./distance { forward }
 import ./gregorian
 import ./notation
@@ -10,6 +10,7 @@ import ./passage { Passage, TextSign }
 import ./search { Span }
 
 pub const conflict_style = Style { color: :red, bold: true }
+const offer_style = Style { color: :green, bold: true }
 
 // The same mark is put under each of the conflict's signs, so that it shows without color too.
 pub fn mark(position: Size) -> Text { "✗{position + 1}" }
@@ -24,6 +25,8 @@ pub fn show(found: Diagnosis, text: Passage, span: Span) {
         ui.text(describe(conflict), width: :fill)
       })
     }
+
+    if found.puuc is some(offer) { show_puuc_offer(offer, text) }
 
     if found.corrections.is_empty() {
       ui.text("No one change of reading makes a day in this span fit.")
@@ -87,6 +90,16 @@ fn spelled(sign: TextSign, values: [Value]) -> Text {
   }
 }
 
+fn show_puuc_offer(offer: PuucOffer, text: Passage) {
+  sign = offer.sign()
+  written = "{as_read(text, sign)}{whereabouts(text, sign)}"
+  ui.styled_text([
+    Run { text: "Puuc style? A day fits if {written} counts as " },
+    Run { text: spelled(sign, [offer.usual]), style: offer_style },
+    Run { text: ". Press u." },
+  ])
+}
+
 // They're run together, since there can be more of them than a small terminal has rows left.
 fn show_corrections(corrections: [Correction], text: Passage) {
   var runs: List<Run> = [Run { text: "Misread one? " }]
@@ -94,10 +107,7 @@ fn show_corrections(corrections: [Correction], text: Passage) {
     sign = correction.sign
     lead = if position == 0 { "A day fits if" } else { ", or" }
     runs.push(Run { text: "{lead} {as_read(text, sign)}{whereabouts(text, sign)} is really " })
-    runs.push(Run {
-      text: spelled(sign, correction.values),
-      style: Style { color: :green, bold: true },
-    })
+    runs.push(Run { text: spelled(sign, correction.values), style: offer_style })
   }
 
   runs.push(Run { text: "." })

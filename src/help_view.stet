@@ -13,6 +13,7 @@ const topics: [(Str, Str)] = [
   ("e", "Enter signs, as in 9.12.?.5/6.10-19 6 etz ? yax"),
   ("", "? is a lost sign, 5/6 is either, and 10-19 is a range"),
   ("E", "Enter signs from the day number, for a bare Calendar Round"),
+  ("u", "Count a Puuc-style month day one higher, if that's offered"),
   ("c x", "Copy the day on the strips as the shown date, or clear it"),
   ("a A", "Add a date by a Distance Number like +12.?.8, or remove one"),
   ("n", "Retype the Distance Number that leads to the shown date"),

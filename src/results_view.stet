@@ -17,6 +17,8 @@ pub fn show(edit app: App) {
       match_list(edit app)
     }
   })
+
+  if ui.is_pressed(:char('u')) { app.take_puuc_offer() }
 }
 
 pub fn how_many_fit(count: Size) -> Text {

@@ -252,6 +252,13 @@ fn explanation(found: Diagnosis, text: Passage) -> Text {
   var words = ""
   for at, conflict in found.conflicts { words.add("✗{at + 1} {conflict_words(conflict, text)}. ") }
 
+  if found.puuc is some(offer) {
+    [written] = text.dates[offer.date].readings(:month_day) else panic("it needs one reading")
+    date = if text.dates.size == 1 { "" } else { " in date {offer.date + 1}" }
+    words.add("Puuc style? A day fits if month day {written}{date} counts as {written + 1}. ")
+    words.add("Press u. ")
+  }
+
   parts = parts_of(text)
   offers = found.corrections.map(offer => {
     part = parts.first_where(part => part.signs.has(offer.sign)) else panic("it isn't in the text")

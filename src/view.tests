@@ -3,7 +3,9 @@ import ./calendar { Day, Sign, Value }
 import ./distance { Distance }
 import ./inscription { Inscription }
 import ./notation
+import ./passage { Passage }
 import ./practice { exercises }
+import ./restorations { Restorations }
 import ./samples { NearbyDay, Wear }
 import ./search { Matches, Span }
 import ./screen { expect_true_to }
@@ -399,6 +401,8 @@ const key_groups: [Str] = [
   "e",
   "ce",
   "E",
+  "E4 ajaw 7 kumku\r",
+  "u",
   "a",
   "a+1\r",
   "a+/-?.0-9\r",
@@ -462,6 +466,8 @@ type Step =
   | enter_date([Wear; 9])
   | enter_sign(Sign, Wear)
   | enter_round([Wear; 9])
+  | enter_puuc(takes_offer: Bool)
+  | take_offer
   | link(days: i8, [Wear; 6])
   | relink(days: i8, [Wear; 6])
   | unlink
@@ -490,6 +496,30 @@ type Model {
 fn worn_sign(day: Day, sign: Sign, wear: Wear) -> List<Value> {
   date = samples.worn(day, [wear; 9])
   sign.values().filter(value => date.readings(sign).has(value))
+}
+
+// Goes by the days themselves, since 1,460 of them have every day name and month day that meet.
+fn looks_puuc(date: Inscription) -> Bool {
+  for day in 0..1460 {
+    if date.readings(:day_name) == [Sign.day_name.on(day)]
+        and date.readings(:month_day) is [written]
+        and written + 1 == Sign.month_day.on(day) {
+      return true
+    }
+  }
+
+  false
+}
+
+// The span may be too long to try every day, so this relies on the search, which is proved.
+fn Model.take_offer(edit self) {
+  at = @dates.find_where(looks_puuc) else return
+  var dates = copy @dates
+  dates[at].read_as(:month_day, [@dates[at].readings(:month_day)[0] + 1])
+
+  var text = Passage.new(dates[0])
+  for from, distance in @distances { text.add(distance, dates[from + 1]) }
+  if Restorations.new(text, @span).lists[0].size > 0 { @dates = dates }
 }
 
 // Takes the step, and returns the keys for it. `count` is how many days fit before it.
@@ -536,6 +566,17 @@ fn Model.take_step(edit self, step: Step, count: Int) -> Text {
       }
 
       "E{signs.map(sign => notation.write(sign, @dates[@shown].readings(sign))).join(" ")}\r"
+    }
+    :enter_puuc(takes_offer) => {
+      (name, written) = (Sign.day_name.on(@day), (Sign.month_day.on(@day) + 19) % 20)
+      @dates[@shown].read_as(:day_name, [name])
+      @dates[@shown].read_as(:month_day, [written])
+      if takes_offer { @take_offer() }
+      "E{right}{Sign.day_name.spell(name)} {written}\r{if takes_offer { "u" } else { "" }}"
+    }
+    :take_offer => {
+      @take_offer()
+      "u"
     }
     :link(days, wear) => {
       if @dates.size == 6 { return "a" }
@@ -609,7 +650,9 @@ test "each key does what it says, and the screen shows it" (
 
     is_new_search =
       (model.dates, model.distances, model.span) != (before.dates, before.distances, before.span)
-    if is_new_search or model.shown != before.shown { model.selected = 0 }
+
+    // The text may have changed on the way, even if u then put it back.
+    if is_new_search or step is :enter_puuc(_) or model.shown != before.shown { model.selected = 0 }
 
     app = student.app
     expect app.day == model.day and app.selected == model.selected and not app.is_typing()
@@ -884,4 +927,103 @@ test "the strips shrink only when they have to" {
   expect student.press("pe").lines()[9].starts_with("╭")
   expect student.press("1/3/5.").lines()[7].starts_with("╭")
   expect student.press("\r").lines()[9].starts_with("╭")
+}
+
+test "a Puuc date is offered its usual count between the conflict and the corrections" {
+  var student = Student.new()
+  screen = student.reads("ssE9 Ajaw 17 Mol\r")
+  expect screen.contains("No day fits") and screen.contains("month day 17 is really 3/8/13/18")
+  expect student.app.date() == notation.parse_date("?.?.?.?.? 9 Ajaw 17 Mol")
+
+  rows = student.press("").lines().map(line => line.replace("│", "").trim().text())
+  at = rows.find_where(row => row.starts_with("✗1 No day ever")) else panic("there's no conflict")
+  expect rows[at + 1] == "Puuc style? A day fits if month day 17 counts as 18. Press u."
+  expect rows[at + 2].starts_with("Misread one?")
+
+  expect student.reads("u").contains("6 days fit")
+  expect student.app.date() == notation.parse_date("?.?.?.?.? 9 Ajaw 18 Mol")
+  expect calendar.long_count(student.app.matches().at(0)) == "9.8.9.2.0"
+  expect calendar.long_count(student.app.matches().at(5)) == "10.1.12.13.0"
+}
+
+test "u leaves the strips alone, and a second u changes nothing" {
+  var student = Student.new()
+  expect student.reads("e9.12.0.0.0 10 Ajaw 7 Yaxk'in\r").contains("month day 7 counts as 8.")
+  screen = student.reads("u")
+  expect screen.contains("1 day fits") and screen.contains("9.12.0.0.0 10 Ajaw 8 Yaxk'in")
+  expect student.app.day == 0 and student.reads("u") == screen
+}
+
+test "the offer says which date looks Puuc, and u mends it while another is shown" {
+  var student = Student.new()
+  line = "Puuc style? A day fits if month day 17 in date 2 counts as 18. Press u."
+  expect student.reads("e9.18.10.0.0\ra+10.?.0\rE9 Ajaw 17 Mol\r").contains(line)
+  expect student.reads("1").contains(line)
+  expect student.reads("u").contains("date 1 of 2")
+  expect student.app.found.text
+    == notation.parse_text("9.18.10.0.0 ? ? ? ?, +10.?.0, ?.?.?.?.? 9 Ajaw 18 Mol")
+
+  rows = student.overview()
+  expect rows[1] == "+10.?.0, restored as +10.0.0"
+  expect rows[2].starts_with("date 2 9.19.0.0.0 9 Ajaw 18 Mol")
+}
+
+test "u counts 0 as 1, and a lost month stays lost" {
+  var student = Student.new()
+  expect student.reads("e9.9.2.4.? ? Lamat 0 ?\r").contains("month day 0 counts as 1.")
+  screen = student.reads("u")
+  expect screen.contains("1 day fits") and screen.contains("9.9.2.4.8 5 Lamat 1 Mol")
+  expect student.app.date().is_lost(:month)
+}
+
+fn expect_no_puuc_offer(keys: Str, count: Str) {
+  var student = Student.new((80, 40))
+  before = student.reads(keys)
+  app = copy student.app
+  expect before.contains(count) and not before.contains("Puuc")
+  expect student.reads("u") == before and student.app == app
+}
+
+test "a date that doesn't look Puuc has no offer, and u changes nothing" {
+  typed =
+    each("9 Ajaw 19 Mol", "9 Ajaw 16 Mol", "9 Ajaw 12/17 Mol", "9 Ajaw/Men 17 Mol", "13 Ik' 19 Mol")
+  expect_no_puuc_offer("E{typed}\r", "No day fits")
+}
+
+test "u changes nothing when days fit" { expect_no_puuc_offer("E9 Kawak 17 Mol\r", "99 days fit") }
+
+test "a day isn't promised if the usual count has none either" {
+  keys = each(
+    "e9.12.0.0.0 10 Ajaw 12 Yaxk'in\r",
+    "w]E9 Ajaw 17 Mol\r",
+    "ssE9 Ajaw 17 Mol\ra+1\rE10 Imix 18 Mol\r",
+  )
+  expect_no_puuc_offer(keys, "No day fits")
+}
+
+test "in an entry u is a letter, even with the offer showing" {
+  var student = Student.new()
+  offered = student.reads("ssE9 Ajaw 17 Mol\r")
+  expect student.reads("au").contains("date 2: u▏") and student.reads(escape) == offered
+  _ = student.reads("E9 muluk\r")
+  expect student.app.date() == notation.parse_date("?.?.?.?.? 9 Muluk 17 Mol")
+}
+
+test "u doesn't reach the offer from behind a dialog" {
+  var student = Student.new()
+  offered = student.reads("ssE9 Ajaw 17 Mol\r")
+  _ = student.press(each("?u", "vu"))
+  expect student.reads(escape) == offered
+}
+
+test "an exercise goes on after u" {
+  var student = Student.new()
+  before = student.reads("p")
+  expect student.reads("E9 kimi 18\r").contains("month day 18 counts as 19.")
+  expect student.reads("u") == before and before.contains("Practice 1 of 6")
+}
+
+test "the help gives u" {
+  var student = Student.new()
+  expect student.press("?").contains("u  Count a Puuc-style month day")
 }

@@ -52,6 +52,13 @@ fn main() {
 
   terminal.add("e....10\r".bytes)
   wait_for(terminal, edit screen, "No restoration in this span has k'in 0 in date 1")
+
+  // The last of those dates now looks Puuc, and u mends it.
+  terminal.add("xE9 ajaw 17 mol\r1".bytes)
+  wait_for(terminal, edit screen, "date 1 of 6")
+  wait_for(terminal, edit screen, "month day 17 in date 6 counts as 18")
+  terminal.add("u".bytes)
+  wait_for(terminal, edit screen, "days fit")
   terminal.add("q".bytes)
 
   // Read to the end, since it can't end while the terminal's buffer is full.
