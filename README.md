@@ -26,6 +26,7 @@ To link dates, press `X` and enter `9.8.9.13.0`. Press `a`, type `+12.?.8` and p
 | `o` | Return to day zero, 13.0.0.0.0 4 Ajaw 8 Kumk'u |
 | `e` | Enter signs. `.`, Space, Tab or → goes to the next, Enter finishes, and Esc drops what was typed for this sign |
 | `E` | Enter signs from the day number, for a bare Calendar Round |
+| `u` | Count a Puuc-style month day one higher, if that's offered |
 | `c` `x` | Copy the day on the strips as the shown date, or clear that date |
 | `a` `A` | Add a last date by a Distance Number, or remove the last date |
 | `n` | Retype the Distance Number that leads to the shown date |
@@ -41,7 +42,23 @@ The start of a name is enough, with no capital or apostrophe. A sign that you pa
 readings, so press `x` before you enter a different date. While the entry is open, you can paste one.
 
 A Distance Number is `+` (forward), `-` (back) or `+/-` (either), and then one to five places parted by
-dots, k'ins last, as in `+12.?.8/9`. Each place is typed like a sign.
+dots, k'ins last, as in `+12.?.8/9`. Each place is typed like a sign. Type a place that has broken off as
+`?`, since a correction never adds one.
+
+## Puuc-style dates
+Some scribes, above all in the Puuc hills, wrote the month day one lower than usual: 9 Ajaw 17 Mol for
+9 Ajaw 18 Mol. A date *looks Puuc* when its day name and its month day each have one reading, and the
+month day is one lower than one that the day name falls on. With Ajaw that's 2, 7, 12 or 17. A month day
+of 19 never looks Puuc.
+
+Press `X` and `E`, and enter `9 ajaw 17 mol`. It's searched just as you typed it, so nothing fits, but
+after the conflict comes this line:
+
+    Puuc style? A day fits if month day 17 counts as 18. Press u.
+
+`u` raises that month day by one, whichever date is shown. The line only appears if a day really would
+fit. So there's none if another sign or the span is wrong too, or if two dates of the text look Puuc.
+Mend the rest first, or retype the month day yourself.
 
 ## What's proved
 A *restoration* gives each date a day in the span that fits its signs, such that each Distance Number can
@@ -68,6 +85,13 @@ Numbers.
   outside the span that it has there. Otherwise none is named.
 
 Which conflict or which date is chosen, when there are several to choose from, is only tested.
+
+**Puuc-style dates** (src/puuc.stet, src/diagnosis.stet, src/app.stet).
+- The usual count is offered exactly when a date looks Puuc, and raising its month day by one gives the
+  text a restoration in the span.
+- Taking the offer raises that month day by one, and the text then has a restoration. No other sign
+  changes, and nor do the span, the strips, the exercise or which date is shown. With no offer, nothing
+  changes.
 
 **The student's actions** (src/app.stet).
 - The lists and the conflicts always belong to the current text and span, whichever date is shown.
@@ -103,9 +127,9 @@ where in its date the signs of a paste land, and which Distance Number `a` and `
 The proofs stop at the state, so everything that's drawn is only tested.
 - **The screen** is read back after generated keys and compared with the state, in the presets as
   well as in short spans (src/screen.tests). That covers the heading, every row of the strips, the
-  readings and their marks, the count, every row of the list, and the words of the conflicts and
-  corrections. For linked dates, the count is checked there only in spans of up to 800 days.
-  The help, the hints, the colors and the rolling have only examples, and a terminal
+  readings and their marks, the count, every row of the list, and the words of the conflicts, the
+  Puuc offer and the corrections. For linked dates, the count is checked there only in spans of up to
+  800 days. The help, the hints, the colors and the rolling have only examples, and a terminal
   smaller than 80×24 is only checked to draw without a panic.
 - **The whole text** that `v` shows, with its restored Distance Numbers, is compared with a search that
   tries every day (src/view.tests).
@@ -114,6 +138,6 @@ The proofs stop at the state, so everything that's drawn is only tested.
   and shown have tests of their own, and the calendar is compared with dates from real monuments. The
   ends of the presets and the answers to the exercises are checked by examples.
 - **The built program** is run on the longest list and the slowest conflict of a lone date in a preset,
-  and on a conflict through six dates of the Classic span (test/run.stet).
+  and on a conflict and a Puuc offer in six dates of the Classic span (test/run.stet).
 
 The searches are also compared with one that tries every day, on short spans.
