@@ -61,28 +61,30 @@ fit. So there's none if another sign or the span is wrong too, or if two dates o
 Mend the rest first, or retype the month day yourself.
 
 ## What's proved
-A *restoration* gives each date a day in the span that fits its signs, such that each Distance Number can
-lead from one day to the next.
+A *text* is the dates that you've entered, with the Distance Numbers between them. The *span* is the
+stretch of days that's searched. A *restoration* gives each date a day in the span that fits its signs,
+such that each Distance Number can lead from one day to the next.
 
-These hold for every text and span. A search always ends, but it isn't proved to end without
-an overflow or a bad index. Those are caught at run time, and the proofs are about the calls that return.
+The rules below hold for every text and span. A search always ends. It isn't proved free of an overflow
+or a bad index, but either would stop the program rather than give a wrong answer.
 
 **The calendar** (src/calendar.stet). Day zero has the signs of the creation date. From any day to the
 next, the day number, the day name and the Haab each take one step, and the Long Count adds one and
-carries. The proof knows a name only by its position, and stops at the bak'tun.
+carries. How the names are spelled, and the places above the bak'tun, are only tested.
 
 **The matches** (src/restorations.stet, src/search.stet). A date's list has every day that it has in some
 restoration of the whole text, once and in order, and no other day.
 
 **The conflicts** (src/conflicts.stet, src/diagnosis.stet), over the signs of all the dates and Distance
 Numbers.
-- A conflict is found exactly when there's no restoration. None has all of a conflict's signs, and
-  leaving out any one of them lets a restoration have the rest.
+- A conflict is found exactly when there's no restoration. Its signs can't all be right in this span,
+  but leave out any one, and its other signs can.
 - Conflicts that are found together share no sign, and the signs left over have a restoration.
-- A conflict's signs are said never to meet exactly when they're in one date, and no day at all has them.
+- A conflict counts as "No day ever" exactly when its signs are in one date, and no day in any span has
+  them all.
 - The corrections are exactly the changes to one sign that allow a restoration.
-- When the text has no restoration in the span but has one in "Both eras", a date is named with a day
-  outside the span that it has there. Otherwise none is named.
+- Widening the span is offered exactly when the text has no restoration in your span, but has one in
+  "Both eras", the widest preset. The day that it names is from such a restoration, and outside your span.
 
 Which conflict or which date is chosen, when there are several to choose from, is only tested.
 
@@ -106,7 +108,7 @@ Which conflict or which date is chosen, when there are several to choose from, i
 - Browsing changes only the selection. Picking a match sets the strips' day to it, and neither that
   nor turning changes the list.
 
-Which key takes which of these actions is only tested.
+Which key takes which action, including `u` for the Puuc offer, is only tested.
 
 **Entry** (src/entry.stet, src/inscription_view.stet, src/text_view.stet).
 - When you leave a sign by `.`, Space, Tab, ←, → or Enter, the readings of what you typed become that
@@ -117,11 +119,16 @@ Which key takes which of these actions is only tested.
 - Nothing that's typed or pasted for a date changes another date or a Distance Number.
 - Typing a Distance Number changes nothing until Enter accepts it. It then leads to the date that it was
   typed for, and the rest of the text stays as it was. If it can't be read, it stays open with a reason.
-- No sign ever holds a value that it can't have, and text is read as lost only if it's blank or `?`.
+- No sign ever holds a value that it can't have.
+- What you type for a sign is read as lost only if it's blank or `?`. That's proved for a date's signs,
+  and only tested for a Distance Number's places.
 
-These are only tested: that an entry gets each key before the shortcuts do, gathering keys into text,
-which spaces skip nothing, Backspace, which texts can be read and what values they stand for,
-where in its date the signs of a paste land, and which Distance Number `a` and `n` open.
+So the proofs say where your typing lands, but not that it's read as you meant. These are only tested:
+- What you may type and which values it stands for, including a Distance Number's direction and the
+  order of its places.
+- How keys and Backspace build up what you type, and which spaces are ignored.
+- Which signs of the date a paste fills, and which Distance Number `a` and `n` open.
+- That an open entry gets each key before the shortcuts do.
 
 ## What's only tested
 The proofs stop at the state, so everything that's drawn is only tested.
