@@ -33,3 +33,32 @@ README.md or NOTES.md allows each of these, but each could hurt a student. The l
    doesn't mark it as lost. Typing on past the month, as in `… 11 yax 11 aug`, makes the bak'tun 11.
 5. **A long search can't be stopped.** Six dates with a conflict took 4 seconds to retype one Long Count in
    the opening span, and 8 in Both eras. In 1,000 bak'tuns, Ctrl-C took 67 seconds to end the program.
+
+## 2027-01-06, a second review (f33bb91)
+**No bug found.** This one looked where the one above didn't, again through the built program.
+
+### What was tried
+- 250 random lone dates in the Classic span, against a separate search. In the 183 that nothing fits, each
+  conflict was real, had no bystander and had as many marks as signs. All 62 offers to widen the span
+  fitted the signs, and none was missing.
+- The heading, the Gregorian date, every row of the strips and the bars and dots, on 150 days up to 45
+  bak'tuns either side of creation, against a separate calendar. All agreed.
+- 1,600 random keys, clicks, turns of the wheel, pastes and resizes. There was no panic.
+- The six exercises, the mouse in the list, and scrolling a long diagnosis and a tall whole text.
+- A date pasted in two halves, dashes and commas from a book, control characters and bad UTF-8.
+- Six linked dates with up to six conflicts, in each preset. No change of span took over 2 seconds.
+- Ctrl-Z and `fg` in the middle of a sign, SIGTERM, SIGHUP, SIGINT, and starting with no terminal.
+
+### For the owner to decide
+The five above still stand. These are new, and the likeliest is first.
+
+1. **The offer to widen the span names the first fit since creation, not the nearest.** In Late Classic,
+   `?.?.?.0.0 8 Ajaw 13 Keh` gets "Or widen the span: 1.17.13.0.0 8 Ajaw 13 Keh (2372 BCE) fits". A student
+   would dismiss that and mend a good sign, though 9.0.0.0.0 fits too, in the Classic span.
+2. **A Distance Number that's a place short is never blamed.** `9.12.0.0.0`, `+?.?.?`, `9.13.5.0.0` marks
+   the k'atun and tun of both dates, and offers three misreadings of them. The ticket settles that no
+   correction adds a place, but the conflict doesn't mention the Distance Number either.
+3. **`v` restores a Distance Number only when both its dates have one day.** `9 Ajaw 18 Mol`, `+?.0.0`,
+   `5 Ajaw 13 Mol` still shows `+?.0.0`, though it can only be +1.0.0.
+4. **Backspace does nothing on a terminal that sends it as Ctrl-H,** even after `stty erase ^H`. There,
+   `9.1`, Backspace, `2.11.5.18` enters 9.12.11.5.18, not 9.2.11.5.18. The usual Backspace works.
