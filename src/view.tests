@@ -1027,3 +1027,35 @@ test "the help gives u" {
   var student = Student.new()
   expect student.press("?").contains("u  Count a Puuc-style month day")
 }
+
+fn pasted(text: Str) -> Text { "\x1b[200~{text}\x1b[201~" }
+
+test "a pasted month may have spaces in it" {
+  (round, count, first) = each(
+    ("6 Etz'nab 11 Yax / Sak", "197 days fit", "6 Etz'nab 11"),
+    ("6 Etz'nab 11 Yax - Keh", "296 days fit", "6 Etz'nab 11"),
+    ("10 Ajaw 8 Yax K'in", "98 days fit", "13.2.4.0.0 10 Ajaw 8 Yaxk'in"),
+    ("6 Etz'nab 11 Yax.\n", "99 days fit", "6 Etz'nab 11 Yax"),
+  )
+
+  var student = Student.new()
+  expect not student.reads("E{pasted(round)}").contains("Left out")
+  expect student.reads("\r").contains(count)
+  expect calendar.full_date(student.app.matches().at(0)).contains(first)
+}
+
+test "a paste stays on the month, and says what it left out" {
+  var student = Student.new()
+  screen = student.reads("e{pasted("9.12.11.5.18 6 Etz'nab 11 Yax 29 Aug 683")}")
+  expect screen.contains("Left out: 29 Aug 683") and student.app.entry?.sign == :month
+
+  done = student.reads("\r")
+  expect done.contains("1 day fits") and not done.contains("Left out")
+  expect calendar.long_count(student.app.matches().at(0)) == "9.12.11.5.18"
+}
+
+test "a second month that isn't joined by a slash is left out, and that's said" {
+  var student = Student.new()
+  expect student.reads("E{pasted("6 Etz'nab 11 Yax or Sak")}").contains("Left out: or Sak")
+  expect student.reads("\r").contains("99 days fit")
+}
