@@ -1059,3 +1059,44 @@ test "a second month that isn't joined by a slash is left out, and that's said" 
   expect student.reads("E{pasted("6 Etz'nab 11 Yax or Sak")}").contains("Left out: or Sak")
   expect student.reads("\r").contains("99 days fit")
 }
+
+// Pieces of a month's readings, and of what a book might print after them.
+const month_pieces: [Str] = [
+  "Yax", "K'in", "Sak", "Keh", "Mol", "k", "ya", "x", "/", "/", "-", "/Sak", "Yax/", "?", "or",
+  "29",
+]
+
+const gaps: [Str] = [" ", " ", " ", "  ", "\u{a0}", "\r\n", ".", " . "]
+
+type WordCount = Int where 1 <= it <= 6
+
+test "every word that's pasted from the month on is read as the month, or is said to be left out" (
+  choices: [(u8, u8); 6],
+  count: WordCount,
+) {
+  words = choices[..count].map(choice => month_pieces[choice.0 % month_pieces.size].text())
+  after = choices[..count].map(choice => gaps[choice.1 % gaps.size].text())
+  text = List.filled_by(count, at => words[at] + after[at]).join("")
+
+  // Try every number of words before the first dot. If none can be read, the first is refused.
+  start = if text.starts_with("/") { "Pop" } else { "" }
+  var wanted = notation.parse_date("?.?.?.?.? 4 Ajaw 8 Pop"), taken = 1, is_refused = true
+  for size in 1..=(after.find_where(gap => gap.has('.')) else count - 1) + 1 {
+    months = notation.parse(:month, start + words[..size].join("")) catch _ { continue }
+    wanted.read_as(:month, months)
+    (taken, is_refused) = (size, false)
+  }
+
+  var student = Student.new()
+  screen = student.reads("w]E4 ajaw 8 pop\rE{pasted("4 Ajaw 8 {text}")}")
+  open = student.app.entry else panic("the entry closed")
+  expect student.app.date() == wanted and (open.mistake is not none) == is_refused
+  if is_refused { expect open.draft == start + words[0] }
+
+  expect screen.contains("Left out") == (taken < count)
+  if taken < count {
+    expect screen.replace(" ", "").replace(".", "").contains("Leftout:{words[taken..].join("")}╰")
+  }
+
+  expect open.sign == :month
+}
