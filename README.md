@@ -41,6 +41,11 @@ A sign is a value (`12`), lost (`?`), one of several (`11/13`, `ajaw/imix`) or a
 The start of a name is enough, with no capital or apostrophe. A sign that you pass over keeps its
 readings, so press `x` before you enter a different date. While the entry is open, you can paste one.
 
+A paste goes no further than the month, and the entry stays there. The month is the most words, before
+any dot, that can be read once their spaces are gone, as in `Yax / Sak` or `Yax K'in`. Whatever follows
+is left out. Unless that's only spaces and dots, the entry says so until the next key, on one line that's
+cut short to fit: "Left out: 29 Aug 683".
+
 A Distance Number is `+` (forward), `-` (back) or `+/-` (either), and then one to five places parted by
 dots, k'ins last, as in `+12.?.8/9`. Each place is typed like a sign. Type a place that has broken off as
 `?`, since a correction never adds one.
@@ -127,7 +132,8 @@ So the proofs say where your typing lands, but not that it's read as you meant. 
 - What you may type and which values it stands for, including a Distance Number's direction and the
   order of its places.
 - How keys and Backspace build up what you type, and which spaces are ignored.
-- Which signs of the date a paste fills, and which Distance Number `a` and `n` open.
+- Which signs of the date a paste fills, where its month ends, and what it says was left out.
+- Which Distance Number `a` and `n` open.
 - That an open entry gets each key before the shortcuts do.
 
 ## What's only tested

@@ -33,6 +33,8 @@ pub type App {
   pub shows_text: Bool = false,
   // Whether the last key asked for more dates than a text can have.
   pub says_full: Bool = false,
+  // The words that followed the month in a paste, until the next key.
+  pub left_out: Text? = none,
 }
   claim @diagnosis == diagnose(@found.text, @found.span)
   claim @shown < @found.text.dates.size

@@ -1,4 +1,5 @@
 // Typing an inscription, one sign at a time. A date can be typed straight through as it's written.
+import unicode
 import ./calendar { Sign }
 import ./inscription { Inscription }
 import ./notation { Mistake }
@@ -66,29 +67,63 @@ pub fn Entry.type_char(edit self, char: Char, edit date: Inscription) {
   // What's typed after a refused sign was meant for the signs that follow, so none of it is taken.
   claim if old @mistake is not none { self == old self and date == old date }
 
-  if @mistake is not none { return }
-  if char.is_space() and @is_padding and @draft is none { return }
-  if char == '.' or char.is_space() {
+  if @mistake is not none or @is_only_padding(char) { return }
+  if is_separator(char) {
     is_in_text = char == '.' or @draft is not none
     @move(1, edit date)
     @is_padding = is_in_text
     return
   }
 
-  // A slash adds to the readings that are there, and anything else starts afresh.
-  var text = @draft else if char == '/' { written(date, @sign) } else { "" }
-  text.push_char(char)
-  @draft = text
+  @draft = @draft_with("{char}", date)
 }
 
-// Stops after the month, or whatever follows the date would go around and replace its start.
-pub fn Entry.paste(edit self, text: Str, edit date: Inscription) {
+// A slash adds to the readings that are there, and anything else starts afresh.
+fn Entry.draft_with(self, text: Str, date: Inscription) -> Text {
+  (@draft else if text.starts_with("/") { written(date, @sign) } else { "" }) + text
+}
+
+// Stops on the month, and returns any words that follow it, which are left out.
+pub fn Entry.paste(edit self, text: Str, edit date: Inscription) -> Text? {
   @is_padding = true
-  for char in without_spaces_before_dots(text).chars {
-    was_at_month = @sign is :month
+  tidied = without_spaces_before_dots(text)
+  for (at, char) in unicode.char_indices(tidied) {
+    if @sign is :month and not @is_only_padding(char) {
+      return @paste_month(tidied[at..], edit date)
+    }
+
     @type_char(char, edit date)
-    if was_at_month and @sign is not :month { return }
   }
+
+  none
+}
+
+fn Entry.paste_month(edit self, text: Str, edit date: Inscription) -> Text? {
+  if @mistake is not none { return words_left_out(text) }
+
+  whole = @draft_with(text, date)
+  (before_dot, _) = whole.cut('.')
+  words = unicode.words(before_dot)
+  count = notation.words_in_month(words)
+  if count > 0 { @draft = words[..count].join("") }
+
+  // If the paste ends with the month's last letter, there may be more of the month to come.
+  left_out = words_left_out(words[count..].join(" ") + whole[before_dot.size..])
+  (_, ending) = unicode.split_suffix_where(text, is_separator)
+  if left_out is not none or ending != "" { _ = @accept(edit date) }
+  left_out
+}
+
+// Puts the text on one line, or returns none if it's only spaces and dots.
+fn words_left_out(text: Str) -> Text? {
+  (_, rest) = unicode.split_prefix_where(text, is_separator)
+  if rest == "" { none } else { unicode.words(rest).join(" ") }
+}
+
+fn is_separator(char: Char) -> Bool { char == '.' or char.is_space() }
+
+fn Entry.is_only_padding(self, char: Char) -> Bool {
+  char.is_space() and @is_padding and @draft is none
 }
 
 // In "9 . 12" only the dot ends the sign. Typed as it is, the space would, and the dot skip the

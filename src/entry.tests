@@ -34,8 +34,14 @@ test "a whole date, typed or pasted over another, lands sign for sign" (
   }
 
   var entry = Entry.new(), date = inscription_of(previous)
-  if is_pasted { entry.paste(text, edit date) } else { type_text(edit entry, text, edit date) }
-  expect date == wanted and entry == Entry { is_padding: true }
+  if is_pasted {
+    expect entry.paste(text, edit date) is none
+  } else {
+    type_text(edit entry, text, edit date)
+  }
+
+  expect date == wanted
+  expect entry == Entry { sign: if is_pasted { :month } else { :baktun }, is_padding: true }
 }
 
 test "a slash adds a reading to those that the sign has" (chosen: [List<Value>; 9], sign: Sign) {
@@ -66,7 +72,7 @@ test "a paste changes nothing from its first mistake on" (
   }
 
   var entry = Entry.new(), date = inscription_of(previous)
-  entry.paste(text, edit date)
+  expect entry.paste(text, edit date) is none
   expect date == wanted and entry.sign == spoiled and entry.draft == "1/"
 }
 
@@ -85,11 +91,14 @@ test "a paste fills the signs from the open one to the month, whatever follows t
     wanted.read_as(sign, pasted.readings(sign))
   }
 
+  // The remark is in brackets, or it could be more of the month.
   for numeral in following { text.add("{numeral}.") }
+  text.add("({remark})")
 
   var entry = Entry { sign: open }, date = inscription_of(previous)
-  entry.paste(text + remark, edit date)
-  expect date == wanted and entry == Entry { is_padding: true }
+  left_out = entry.paste(text, edit date) else panic("nothing was left out")
+  expect left_out.starts_with(following.map(numeral => "{numeral}.").join("") + "(")
+  expect date == wanted and entry == Entry { sign: :month, is_padding: true }
 }
 
 type Padding = nothing | space | spaces | no_break
@@ -118,8 +127,28 @@ test "the spaces in a paste move no sign from the place that its dots give it" (
   }
 
   var entry = Entry.new(), date = inscription_of(previous)
-  entry.paste(text, edit date)
-  expect date == wanted and entry == Entry { is_padding: true }
+  expect entry.paste(text, edit date) is none
+  expect date == wanted and entry == Entry { sign: :month, is_padding: true }
+}
+
+test "a pasted month goes on from what was typed or pasted for it" {
+  (first, second, months) = each(
+    ("ya", "x 29 Aug", "Yax"),
+    ("yax", " K'in", "Yaxk'in"),
+    ("yax", " 29 Aug", "Yax"),
+    ("yax\n", "/ Sak", "Yax/Sak"),
+  )
+
+  var entry = Entry.new(:month), date = Inscription.new()
+  if each(true, false) {
+    expect entry.paste(first, edit date) is none
+  } else {
+    type_text(edit entry, first, edit date)
+    if entry.sign is :baktun { entry.move(-1, edit date) }
+  }
+
+  _ = entry.paste(second, edit date)
+  expect entry.accept(edit date) and date == notation.parse_date("?.?.?.?.? ? ? ? {months}")
 }
 
 type Move = space | forward | back | lose | type_two

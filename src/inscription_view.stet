@@ -40,7 +40,9 @@ pub fn show(edit app: App, columns: Size) {
     ui.column(padding: (1, 0), () => {
       if text_view.distance_row(app) is some(runs) { ui.styled_text(runs, wraps: false) }
       for runs in prompt_rows(app, columns) { ui.styled_text(runs, wraps: false) }
-      if app.entry is some(current) {
+      if app.left_out is some(words) {
+        left_out_advice(app.entry?.mistake, words)
+      } else if app.entry is some(current) {
         advice(current.mistake, hint(current.sign))
       } else if app.distance_entry is some(open) {
         advice(open.mistake, text_view.hint)
@@ -140,6 +142,14 @@ fn advice(mistake: Mistake?, help: Str) {
   })
 }
 
+// Each has one row, so that a long mistake can't push the words out of sight.
+fn left_out_advice(mistake: Mistake?, words: Str) {
+  ui.column(height: :fixed(advice_rows), () => {
+    if mistake is some(made) { ui.label(made.message(), style: ui.theme().error) }
+    ui.label("Left out: {words}", style: Style { color: :yellow, bold: true })
+  })
+}
+
 fn hint(sign: Sign) -> Text {
   if sign.has_names() {
     return sign.values().map(value => sign.spell(value)).join(" ")
@@ -170,7 +180,7 @@ fn handle_entry_event(edit app: App, event: Event) -> Bool {
   var current = app.entry else return false
   var date = copy app.date(), is_done = false
   match event {
-    :paste(text) => current.paste(text, edit date)
+    :paste(text) => app.left_out = current.paste(text, edit date)
     :key(:char(char), :plain) => current.type_char(char, edit date)
     :key(:left, _) | :key(:tab, :shift) => current.move(-1, edit date)
     :key(:right, _) | :key(:tab, _) => current.move(1, edit date)

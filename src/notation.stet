@@ -41,10 +41,7 @@ pub fn parse(sign: Sign, text: Str) -> Readings {
   if text == "" or text == "?" { return readings }
 
   for part in text.split('/') {
-    (from, to) = part.cut('-')
-    first = parse_value(sign, from)
-    last = parse_value(sign, to else from)
-    if last < first { fail Mistake.backward_range }
+    (first, last) = parse_part(sign, part)
     for value in first..last + 1 {
       invariant are_possible(sign, readings) and (value == first or not readings.is_empty())
 
@@ -53,6 +50,42 @@ pub fn parse(sign: Sign, text: Str) -> Readings {
   }
 
   readings.sorted()
+}
+
+// Reads what goes between slashes, and returns the ends of its range, which may be one value.
+fn parse_part(sign: Sign, part: Str) -> (Value, Value) {
+  (from, to) = part.cut('-')
+  first = parse_value(sign, from)
+  last = parse_value(sign, to else from)
+  if last < first { fail Mistake.backward_range }
+  (first, last)
+}
+
+// Returns how many of these words make the month: the most that can be read once they're run
+// together, or else just the first.
+pub fn words_in_month(words: [Str]) -> Size {
+  // A paste can be pages long, so what's before a slash is read only once, and the search stops as
+  // soon as no more words could help.
+  var count = min(words.size, 1), part = ""
+  for at, word in words {
+    for char in word.chars {
+      if char == '/' {
+        _ = parse_part(:month, part) catch _ { return count }
+        part.clear()
+      } else {
+        part.push_char(char)
+      }
+    }
+
+    _ = parse_part(:month, part) catch mistake {
+      if mistake is :unknown_name(_, _) { return count }
+      continue
+    }
+
+    count = at + 1
+  }
+
+  count
 }
 
 fn parse_value(sign: Sign, typed: Str) -> Value {

@@ -109,6 +109,14 @@ fn expect_signs(panel: Panel, headings: [Word], app: App) {
     expect unspaced(rest.join("")).starts_with(unspaced("{open.sign.title}:{shown}"))
   }
 
+  said = rest.filter_map(row => row.strip_prefix("Left out: ")?.text())
+  if app.left_out is some(words) {
+    [row] = said else panic("it doesn't say that {words} was left out")
+    expect row == words or row.ends_with("…") and words.starts_with(row.trim_suffix("…"))
+  } else {
+    expect said == []
+  }
+
   if app.distance_entry is some(open) {
     expect unspaced(rest.join("")).starts_with(
       unspaced(

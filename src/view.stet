@@ -76,7 +76,7 @@ const linking_help: [(Str, Str)] = [
 // This runs again after every key or timer, so it changes the state only inside a handler.
 pub fn show(edit app: App) {
   ui.intercept_keys(event => {
-    if event is :key(_, _) { app.says_full = false }
+    if event is :key(_, _) { (app.says_full, app.left_out) = (false, none) }
     false
   })
 

@@ -1060,6 +1060,22 @@ test "a second month that isn't joined by a slash is left out, and that's said" 
   expect student.reads("\r").contains("99 days fit")
 }
 
+test "any key clears what was left out, even one that the entry doesn't take" {
+  var student = Student.new()
+  expect student.reads("w]E{pasted("4 Ajaw 8 Kumk'u. 11 Aug\r\n3114")}")
+    .contains("out: 11 Aug 3114")
+  expect not student.reads(each(down, left, "\x7f", "/", " ", escape, pasted(" "))).contains("Left")
+}
+
+test "what's left out is cut short to fit, below the reason if the month was refused" {
+  var student = Student.new()
+  screen =
+    student.reads("pa+1\re1/3/5/7\rE{pasted("4 Ajaw 8 {"x".repeat(150)}{" 29 Aug".repeat(99)}")}")
+  expect screen.contains("No month begins with") and screen.contains("Left out: 29 Aug 29 Aug")
+  expect student.reads(pasted("Yax")).contains("Left out: Yax")
+  expect student.app.date().is_lost(:month)
+}
+
 // Pieces of a month's readings, and of what a book might print after them.
 const month_pieces: [Str] = [
   "Yax", "K'in", "Sak", "Keh", "Mol", "k", "ya", "x", "/", "/", "-", "/Sak", "Yax/", "?", "or",
