@@ -1116,3 +1116,34 @@ test "every word that's pasted from the month on is read as the month, or is sai
 
   expect open.sign == :month
 }
+
+test "a dot that's typed after a space skips no sign, but a second one does" {
+  var student = Student.new()
+  expect student.reads("e9 . 12 . 11\r").contains("360 days fit")
+  expect student.app.date() == notation.parse_date("9.12.11.?.? ? ? ? ?")
+  expect inscription_after("e9 . . 11\r") == notation.parse_date("9.?.11.?.? ? ? ? ?")
+  expect inscription_after("e9 12 11\r") == notation.parse_date("9.12.11.?.? ? ? ? ?")
+}
+
+test "what's typed on past the month is refused, and doesn't reach the bak'tun" {
+  var student = Student.new()
+  screen = student.reads("e9.12.11.5.18 6 etz 11 yax 11 aug\r")
+  expect student.app.date().readings(:baktun) == [9]
+  expect screen.contains("No month begins with \"yax11aug\".")
+  expect student.reads(escape).contains("1 day fits")
+  expect student.app.date() == notation.parse_date("9.12.11.5.18 6 Etz'nab 11 ?")
+}
+
+test "a typed month may have a space in it" {
+  expect inscription_after("E10 ajaw 8 yax k'in\r")
+    == notation.parse_date("?.?.?.?.? 10 Ajaw 8 Yaxk'in")
+}
+
+test "Tab and the right arrow go around from the month, and the key line offers only those" {
+  var student = Student.new()
+  expect student.reads("E6 etz 11").contains(". Space → next sign")
+  screen = student.reads(" yax")
+  expect screen.contains("Tab → next sign") and not screen.contains("Space")
+  expect student.reads("{each("\t", right)}9\r").contains("7 days fit")
+  expect student.app.date() == notation.parse_date("9.?.?.?.? 6 Etz'nab 11 Yax")
+}
