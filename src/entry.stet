@@ -51,6 +51,18 @@ pub spec fn has_moved(before: Entry, after: Entry, step: Int) -> Bool {
 
 pub spec fn space_moves(entry: Entry) -> Bool { entry.draft is not none or not entry.is_padding }
 
+// Whether the entry hasn't gone back or around, and the signs before the open one are as they were.
+spec fn leaves_earlier_signs(
+  open: Entry,
+  next: Entry,
+  before: Inscription,
+  after: Inscription,
+) -> Bool {
+  Int(next.sign) >= Int(open.sign) and every sign: Sign {
+    Int(sign) >= Int(open.sign) or after.readings(sign) == before.readings(sign)
+  }
+}
+
 pub fn Entry.new(sign: Sign = :baktun) -> Entry {
   claim result.sign == sign and result.draft is none and space_moves(result)
 
@@ -66,6 +78,9 @@ pub fn Entry.type_char(edit self, char: Char, edit date: Inscription) {
 
   // What's typed after a refused sign was meant for the signs that follow, so none of it is taken.
   claim if old @mistake is not none { self == old self and date == old date }
+
+  // However long the typing goes on, it never comes back to a sign that it has passed.
+  claim leaves_earlier_signs(old self, self, old date, date)
 
   if @mistake is not none or @is_only_padding(char) { return }
   if is_separator(char) {
@@ -85,6 +100,8 @@ fn Entry.draft_with(self, text: Str, date: Inscription) -> Text {
 
 // Stops on the month, and returns any words that follow it, which are left out.
 pub fn Entry.paste(edit self, text: Str, edit date: Inscription) -> Text? {
+  claim leaves_earlier_signs(old self, self, old date, date)
+
   @is_padding = true
   tidied = without_spaces_before_dots(text)
   for (at, char) in unicode.char_indices(tidied) {

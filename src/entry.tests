@@ -111,11 +111,12 @@ table padding_text(padding: Padding) -> Str {
 }
 
 // A sign that's left out between two dots keeps the readings that it had.
-test "the spaces in a paste move no sign from the place that its dots give it" (
+test "spaces, typed or pasted, move no sign from the place that the dots give it" (
   previous: [List<Value>; 9],
   chosen: [List<Value>; 9],
   left_out: [Bool; 9],
   paddings: [(Padding, Padding); 9],
+  is_pasted: Bool,
 ) {
   pasted = inscription_of(chosen)
   var text = "", wanted = inscription_of(previous)
@@ -127,7 +128,14 @@ test "the spaces in a paste move no sign from the place that its dots give it" (
   }
 
   var entry = Entry.new(), date = inscription_of(previous)
-  expect entry.paste(text, edit date) is none
+  if is_pasted {
+    expect entry.paste(text, edit date) is none
+  } else {
+    // A Space that's typed before anything else is a key that goes to the next sign.
+    type_text(edit entry, unicode.trim(text), edit date)
+    expect entry.accept(edit date)
+  }
+
   expect date == wanted and entry == Entry { sign: :month, is_padding: true }
 }
 
