@@ -18,7 +18,8 @@
    sign that I typed it for, and the date's other eight stay as they were.
 9. Until I press `u`, my date is searched just as I typed it.
 10. `u` changes that one month day, and no other sign, nor the span or the strips.
-11. No word that I paste after a month is dropped without my being told.
+11. What I type or paste after a month never changes another sign unless I move there, and no word of it
+    is dropped without my being told.
 
 ## Other rules
 - Names are in the modern Yucatec spelling. A month's days run from 0, its seating, to 19, or to 4 in
@@ -41,9 +42,10 @@
 - A value that a sign can never have, such as winal 18, is refused as it's entered. Values that can't
   go together, such as 9 Wayeb, are accepted and shown as a conflict.
 - After a sign is refused, typing and pasting are ignored until Backspace, Delete or Esc is pressed.
-- Spaces that follow a `.`, or the space that ended a typed sign, skip nothing, so `9. 12` is two signs.
-- Keys go around from the month to the bak'tun. A paste starts at the open sign. Spaces beside its dots
-  don't count.
+- Spaces that follow a `.`, or the space that ended a typed sign, skip nothing. Nor does the first dot
+  after that space, even if one is typed and the other pasted. So `9. 12` and `9 . 12` are two signs.
+- ← and Shift-Tab go around from the bak'tun to the month. A paste starts at the open sign, and its
+  spaces never skip one.
 - A pasted month goes on from what's been typed for it. It's stored or refused at once if anything
   follows it, and otherwise stays open, like one that's typed. What's refused is its first word.
 - "Left out" takes the place of the hint. It's shown for a refused month too, and for a paste that's

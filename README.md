@@ -24,7 +24,7 @@ To link dates, press `X` and enter `9.8.9.13.0`. Press `a`, type `+12.?.8` and p
 | `d` `w` `t` `k` `b` | Turn forward a day, winal, tun, k'atun or bak'tun. A capital turns back, and ← → turn a day |
 | `z` `h` `r` | The same for 260 days, 365 days or a Calendar Round |
 | `o` | Return to day zero, 13.0.0.0.0 4 Ajaw 8 Kumk'u |
-| `e` | Enter signs. `.`, Space, Tab or → goes to the next, Enter finishes, and Esc drops what was typed for this sign |
+| `e` | Enter signs. Tab or → goes to the next, as `.` and Space do before the month. Enter finishes, and Esc drops what was typed for this sign |
 | `E` | Enter signs from the day number, for a bare Calendar Round |
 | `u` | Count a Puuc-style month day one higher, if that's offered |
 | `c` `x` | Copy the day on the strips as the shown date, or clear that date |
@@ -39,12 +39,13 @@ To link dates, press `X` and enter `9.8.9.13.0`. Press `a`, type `+12.?.8` and p
 
 A sign is a value (`12`), lost (`?`), one of several (`11/13`, `ajaw/imix`) or a range (`10-14`).
 The start of a name is enough, with no capital or apostrophe. A sign that you pass over keeps its
-readings, so press `x` before you enter a different date. While the entry is open, you can paste one.
+readings, so press `x` before you enter a different date. In the month, Space and `.` are ignored, so
+`yax k'in` is Yaxk'in, and only Tab and → go around to the bak'tun.
 
-A paste goes no further than the month, and the entry stays there. The month is the most words, before
-any dot, that can be read once their spaces are gone, as in `Yax / Sak` or `Yax K'in`. Whatever follows
-is left out. Unless that's only spaces and dots, the entry says so until the next key, on one line that's
-cut short to fit: "Left out: 29 Aug 683".
+While the entry is open, you can paste a date. A paste goes no further than the month, and the entry
+stays there. The month is the most words, before any dot, that can be read once their spaces are gone, as
+in `Yax / Sak` or `Yax K'in`. Whatever follows is left out. Unless that's only spaces and dots, the entry
+says so until the next key, on one line that's cut short to fit: "Left out: 29 Aug 683".
 
 A Distance Number is `+` (forward), `-` (back) or `+/-` (either), and then one to five places parted by
 dots, k'ins last, as in `+12.?.8/9`. Each place is typed like a sign. Type a place that has broken off as
@@ -121,6 +122,8 @@ Which key takes which action, including `u` for the Puuc offer, is only tested.
   stays open, and it takes no more characters until it's mended.
 - No key in an entry changes any sign but the open one, turns the strips or changes the span. Esc
   changes no sign, and Delete marks the open one as lost.
+- Typing and pasting never take the entry back or around, or change a sign before the open one. So once
+  you're in the month, they change no other sign.
 - Nothing that's typed or pasted for a date changes another date or a Distance Number.
 - Typing a Distance Number changes nothing until Enter accepts it. It then leads to the date that it was
   typed for, and the rest of the text stays as it was. If it can't be read, it stays open with a reason.
@@ -131,7 +134,7 @@ Which key takes which action, including `u` for the Puuc offer, is only tested.
 So the proofs say where your typing lands, but not that it's read as you meant. These are only tested:
 - What you may type and which values it stands for, including a Distance Number's direction and the
   order of its places.
-- How keys and Backspace build up what you type, and which spaces are ignored.
+- How keys and Backspace build up what you type, and which spaces and dots are only padding.
 - Which signs of the date a paste fills, where its month ends, and what it says was left out.
 - Which Distance Number `a` and `n` open.
 - That an open entry gets each key before the shortcuts do.

@@ -4,15 +4,17 @@ import ./calendar { Sign }
 import ./inscription { Inscription }
 import ./notation { Mistake }
 
+// What would only pad a date's text if it came next, and so mustn't skip a sign. After "9." that's
+// spaces, and after "9 " it's one dot too.
+pub type Padding = nothing | spaces | spaces_and_dot
+
 pub type Entry {
   pub readonly sign: Sign = :baktun,
   // What has been typed for this sign. It replaces the sign's readings when the student moves on.
   pub readonly draft: Text? = none,
   // Why the draft was refused. Typing is ignored until it's mended.
   pub readonly mistake: Mistake? = none,
-  // Whether spaces here only pad a date's text, as in "9. 12" or "6  Eb", and so mustn't skip a
-  // sign.
-  pub readonly is_padding: Bool = false,
+  pub readonly padding: Padding = :nothing,
 }
   claim if @mistake is not none { @draft is some(text) and notation.parse(@sign, text) fails _ }
 
@@ -49,10 +51,18 @@ pub spec fn has_moved(before: Entry, after: Entry, step: Int) -> Bool {
   }
 }
 
-pub spec fn space_moves(entry: Entry) -> Bool { entry.draft is not none or not entry.is_padding }
+// Whether typing this character goes to the next sign.
+pub spec fn moves_on(entry: Entry, char: Char) -> Bool {
+  if entry.sign is :month { return false }
+  if char == '.' {
+    return entry.draft is not none or entry.padding is not :spaces_and_dot
+  }
+
+  char.is_space() and (entry.draft is not none or entry.padding is :nothing)
+}
 
 // Whether the entry hasn't gone back or around, and the signs before the open one are as they were.
-spec fn leaves_earlier_signs(
+pub spec fn leaves_earlier_signs(
   open: Entry,
   next: Entry,
   before: Inscription,
@@ -64,16 +74,22 @@ spec fn leaves_earlier_signs(
 }
 
 pub fn Entry.new(sign: Sign = :baktun) -> Entry {
-  claim result.sign == sign and result.draft is none and space_moves(result)
+  claim result.sign == sign and result.draft is none and result.padding is :nothing
 
   Entry { sign }
 }
 
 pub fn Entry.type_char(edit self, char: Char, edit date: Inscription) {
-  claim if char == '.' or (char.is_space() and space_moves(old self)) {
+  claim if moves_on(old self, char) {
     is_stored(old self, old date, date) and has_moved(old self, self, 1)
   } else {
     @sign == old @sign and date == old date
+  }
+
+  // A space or a dot never joins a draft, and a dot is only padding after a sign ends in a space.
+  claim if is_separator(char) and @sign == old @sign { @draft == old @draft }
+  claim if @padding is :spaces_and_dot and @draft is none {
+    char.is_space() and (old @draft is not none or old @padding is :spaces_and_dot)
   }
 
   // What's typed after a refused sign was meant for the signs that follow, so none of it is taken.
@@ -82,15 +98,26 @@ pub fn Entry.type_char(edit self, char: Char, edit date: Inscription) {
   // However long the typing goes on, it never comes back to a sign that it has passed.
   claim leaves_earlier_signs(old self, self, old date, date)
 
-  if @mistake is not none or @is_only_padding(char) { return }
-  if is_separator(char) {
-    is_in_text = char == '.' or @draft is not none
+  if @mistake is not none { return }
+  if not is_separator(char) {
+    @draft = @draft_with("{char}", date)
+  } else if @is_padding(char) {
+    if char == '.' { @padding = :spaces }
+  } else if @sign is not :month {
+    is_typed = @draft is not none
     @move(1, edit date)
-    @is_padding = is_in_text
-    return
+    @padding = if char == '.' { :spaces } else if is_typed { :spaces_and_dot } else { :nothing }
   }
+}
 
-  @draft = @draft_with("{char}", date)
+fn is_separator(char: Char) -> Bool { char == '.' or char.is_space() }
+
+fn Entry.is_padding(self, char: Char) -> Bool {
+  @draft is none and match @padding {
+    :nothing => false
+    :spaces => char.is_space()
+    :spaces_and_dot => is_separator(char)
+  }
 }
 
 // A slash adds to the readings that are there, and anything else starts afresh.
@@ -102,13 +129,9 @@ fn Entry.draft_with(self, text: Str, date: Inscription) -> Text {
 pub fn Entry.paste(edit self, text: Str, edit date: Inscription) -> Text? {
   claim leaves_earlier_signs(old self, self, old date, date)
 
-  @is_padding = true
-  tidied = without_spaces_before_dots(text)
-  for (at, char) in unicode.char_indices(tidied) {
-    if @sign is :month and not @is_only_padding(char) {
-      return @paste_month(tidied[at..], edit date)
-    }
-
+  if @padding is :nothing { @padding = :spaces }
+  for (at, char) in unicode.char_indices(text) {
+    if @sign is :month and not @is_padding(char) { return @paste_month(text[at..], edit date) }
     @type_char(char, edit date)
   }
 
@@ -123,6 +146,7 @@ fn Entry.paste_month(edit self, text: Str, edit date: Inscription) -> Text? {
   words = unicode.words(before_dot)
   count = notation.words_in_month(words)
   if count > 0 { @draft = words[..count].join("") }
+  @padding = :spaces
 
   // If the paste ends with the month's last letter, there may be more of the month to come.
   left_out = words_left_out(words[count..].join(" ") + whole[before_dot.size..])
@@ -137,25 +161,6 @@ fn words_left_out(text: Str) -> Text? {
   if rest == "" { none } else { unicode.words(rest).join(" ") }
 }
 
-fn is_separator(char: Char) -> Bool { char == '.' or char.is_space() }
-
-fn Entry.is_only_padding(self, char: Char) -> Bool {
-  char.is_space() and @is_padding and @draft is none
-}
-
-// In "9 . 12" only the dot ends the sign. Typed as it is, the space would, and the dot skip the
-// next.
-fn without_spaces_before_dots(text: Str) -> Text {
-  var kept = "", unpadded_size = 0
-  for char in text.chars {
-    if char == '.' { kept.truncate(unpadded_size) }
-    kept.push_char(char)
-    if not char.is_space() { unpadded_size = kept.size }
-  }
-
-  kept
-}
-
 pub fn Entry.backspace(edit self, date: Inscription) {
   claim @sign == old @sign
 
@@ -166,7 +171,7 @@ pub fn Entry.backspace(edit self, date: Inscription) {
 
 pub fn Entry.mark_lost(edit self, edit date: Inscription) {
   claim date.is_lost(@sign) and changes_only(@sign, old date, date)
-  claim @sign == old @sign and @draft is none and space_moves(self)
+  claim @sign == old @sign and @draft is none and @padding is :nothing
 
   date.read_as(@sign, [])
   self = Entry { sign: @sign }
@@ -175,7 +180,7 @@ pub fn Entry.mark_lost(edit self, edit date: Inscription) {
 // Goes to another sign, around the ends, unless the draft can't be read.
 pub fn Entry.move(edit self, step: Int, edit date: Inscription) {
   claim is_stored(old self, old date, date) and has_moved(old self, self, step)
-  claim space_moves(self)
+  claim @draft is not none or @padding is :nothing
 
   if @accept(edit date) {
     self = Entry { sign: Sign.all[(Int(@sign) + step).floor_mod(Sign.all.size)] }

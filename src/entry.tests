@@ -38,16 +38,17 @@ test "a whole date, typed or pasted over another, lands sign for sign" (
     expect entry.paste(text, edit date) is none
   } else {
     type_text(edit entry, text, edit date)
+    expect entry.accept(edit date)
   }
 
-  expect date == wanted
-  expect entry == Entry { sign: if is_pasted { :month } else { :baktun }, is_padding: true }
+  expect date == wanted and entry.sign == :month and entry.draft is none
 }
 
 test "a slash adds a reading to those that the sign has" (chosen: [List<Value>; 9], sign: Sign) {
   before = inscription_of(chosen)
   var entry = Entry { sign }, date = copy before
-  type_text(edit entry, "/{sign.spell(7)}.", edit date)
+  type_text(edit entry, "/{sign.spell(7)}", edit date)
+  entry.move(1, edit date)
 
   // A lost sign has nothing to add to, so the slash is refused.
   var wanted = copy before
@@ -98,12 +99,12 @@ test "a paste fills the signs from the open one to the month, whatever follows t
   var entry = Entry { sign: open }, date = inscription_of(previous)
   left_out = entry.paste(text, edit date) else panic("nothing was left out")
   expect left_out.starts_with(following.map(numeral => "{numeral}.").join("") + "(")
-  expect date == wanted and entry == Entry { sign: :month, is_padding: true }
+  expect date == wanted and entry == Entry { sign: :month, padding: :spaces }
 }
 
-type Padding = nothing | space | spaces | no_break
+type Spacing = nothing | space | spaces | no_break
 
-table padding_text(padding: Padding) -> Str {
+table padding_text(padding: Spacing) -> Str {
   :nothing  => ""
   :space    => " "
   :spaces   => " \t "
@@ -115,7 +116,7 @@ test "spaces, typed or pasted, move no sign from the place that the dots give it
   previous: [List<Value>; 9],
   chosen: [List<Value>; 9],
   left_out: [Bool; 9],
-  paddings: [(Padding, Padding); 9],
+  paddings: [(Spacing, Spacing); 9],
   is_pasted: Bool,
 ) {
   pasted = inscription_of(chosen)
@@ -136,7 +137,7 @@ test "spaces, typed or pasted, move no sign from the place that the dots give it
     expect entry.accept(edit date)
   }
 
-  expect date == wanted and entry == Entry { sign: :month, is_padding: true }
+  expect date == wanted and entry == Entry { sign: :month, padding: :spaces }
 }
 
 test "a pasted month goes on from what was typed or pasted for it" {
@@ -152,7 +153,6 @@ test "a pasted month goes on from what was typed or pasted for it" {
     expect entry.paste(first, edit date) is none
   } else {
     type_text(edit entry, first, edit date)
-    if entry.sign is :baktun { entry.move(-1, edit date) }
   }
 
   _ = entry.paste(second, edit date)
@@ -161,9 +161,7 @@ test "a pasted month goes on from what was typed or pasted for it" {
 
 type Move = space | forward | back | lose | type_two
 
-test "Space goes to the next sign as an arrow does, after any other way of getting about" (
-  moves: List<Move>,
-) {
+test "Space goes to the next sign as an arrow does, except from the month" (moves: List<Move>) {
   var entry = Entry.new(), date = Inscription.new(), position = 0
   for move in moves {
     match move {
@@ -172,12 +170,13 @@ test "Space goes to the next sign as an arrow does, after any other way of getti
       :back => entry.move(-1, edit date)
       :lose => entry.mark_lost(edit date)
       :type_two => {
-        type_text(edit entry, "?.?", edit date)
+        type_text(edit entry, if entry.sign is :month { "?." } else { "?.?" }, edit date)
         entry.move(1, edit date)
       }
     }
 
-    position += [1, 1, -1, 0, 2][Int(move)]
-    expect Int(entry.sign) == position.floor_mod(9)
+    steps = if position == 8 { [0, 1, -1, 0, 1] } else { [1, 1, -1, 0, 2] }
+    position = (position + steps[Int(move)]).floor_mod(9)
+    expect Int(entry.sign) == position
   }
 }

@@ -4,7 +4,9 @@ import extra/tui { Event, Frame, Run, Style }
 import ./app { App }
 import ./calendar { Sign }
 import ./diagnosis_view
-import ./entry { Entry, changes_only, has_moved, is_readable, is_stored, space_moves }
+import ./entry {
+  Entry, changes_only, has_moved, is_readable, is_stored, leaves_earlier_signs, moves_on,
+}
 import ./inscription { Inscription }
 import ./notation { Mistake }
 import ./practice { exercises }
@@ -203,13 +205,15 @@ spec fn is_obeyed(event: Event, open: Entry, before: Inscription, after: App) ->
   goes_on = after.entry is some(next) and has_moved(open, next, 1)
   goes_back = after.entry is some(next) and has_moved(open, next, -1)
   match event {
-    :key(:char('.'), :plain) | :key(:right, _) | :key(:tab, :plain) => is_kept and goes_on
-    :key(:char(' '), :plain) if space_moves(open) => is_kept and goes_on
+    :key(:right, _) | :key(:tab, :plain) => is_kept and goes_on
+    :key(:char(char), :plain) if moves_on(open, char) => is_kept and goes_on
+    :key(:char(_), :plain) => date == before and after.entry?.sign == open.sign
     :key(:left, _) | :key(:tab, :shift) => is_kept and goes_back
     :key(:enter, _) => is_kept and (after.entry is none) == is_readable(open)
     :key(:escape, _) => date == before and after.entry is none
     :key(:delete, _) => date.is_lost(open.sign) and changes_only(open.sign, before, date)
-    :paste(_) => true  // A paste may hold several signs. It's only tested.
+    // Which of the other signs a paste fills is only tested.
+    :paste(_) => after.entry is some(next) and leaves_earlier_signs(open, next, before, date)
     else => date == before or is_kept
   }
 }

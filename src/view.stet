@@ -2,7 +2,7 @@
 import extra/term_ui as ui
 import extra/tui { Style }
 import ./app { App }
-import ./calendar
+import ./calendar { Sign }
 import ./gregorian
 import ./help_view
 import ./inscription_view
@@ -53,13 +53,6 @@ const searching_help: [(Str, Str)] = [
   ("q", "quit"),
 ]
 
-const typing_help: [(Str, Str)] = [
-  (". Space →", "next sign"),
-  ("←", "previous"),
-  ("/", "another reading"),
-  ("?", "lost"),
-]
-
 const mending_help: [(Str, Str)] = [
   ("Backspace", "mend this sign, and then type on"),
   ("Delete", "mark it as lost"),
@@ -92,7 +85,7 @@ pub fn show(edit app: App) {
     inscription_view.show(edit app, columns)
     results_view.show(edit app)
     if app.entry is some(open) {
-      key_line(if open.mistake is none { typing_help } else { mending_help })
+      if open.mistake is none { typing_line(open.sign) } else { key_line(mending_help) }
       key_line(finishing_help)
     } else if app.distance_entry is not none {
       key_line(linking_help)
@@ -146,6 +139,11 @@ fn span_keys(edit app: App) {
   if ui.is_pressed(:char('s')) { app.set_span(spans.next(app.found.span)) }
   if ui.is_pressed(:char('[')) { app.start_span_here() }
   if ui.is_pressed(:char(']')) { app.end_span_here() }
+}
+
+fn typing_line(sign: Sign) {
+  onward = if sign is :month { "Tab →" } else { ". Space →" }
+  key_line([(onward, "next sign"), ("←", "previous"), ("/", "another reading"), ("?", "lost")])
 }
 
 // Shows a row of keys, each with what it does.

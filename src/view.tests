@@ -1,5 +1,5 @@
 // These tests type at the view, which a Session runs with no terminal.
-import ./calendar { Day, Sign, Value }
+import ./calendar { Day, Value }
 import ./distance { Distance }
 import ./inscription { Inscription }
 import ./notation
