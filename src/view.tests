@@ -1147,3 +1147,15 @@ test "Tab and the right arrow go around from the month, and the key line offers 
   expect student.reads("{each("\t", right)}9\r").contains("7 days fit")
   expect student.app.date() == notation.parse_date("9.?.?.?.? 6 Etz'nab 11 Yax")
 }
+
+test "the offer to widen the span names the nearest day outside it" {
+  (keys, offer) = each(
+    ("sse?.?.?.0.0 8 Ajaw 13 Keh\r", "9.0.0.0.0 8 Ajaw 13 Keh (435 CE) fits."),
+    ("sse?.?.?.0.0 8 Ajaw 13 Keh\ra+1.0.0\r", "9.0.0.0.0 8 Ajaw 13 Keh (435 CE) fits date 1."),
+    ("sse?.5.0.0.0\r", "10.5.0.0.0 10 Ajaw 8 Muwan (928 CE) fits."),
+    ("[]e?.?.?.?.10\r", "12.19.19.17.10 7 Ok 18 K'ayab (3114 BCE) fits."),
+  )
+
+  var student = Student.new((80, 40))
+  expect student.reads(keys).contains("Or widen the span: {offer}")
+}
