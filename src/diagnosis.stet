@@ -78,6 +78,7 @@ pub fn diagnose(text: Passage, span: Span) -> Diagnosis? {
       and not span.first <= named.day <= span.last
   }
 
+  claim if result?.elsewhere is some(named) { is_nearest(named, text, span) }
   claim if result is some(found) and found.elsewhere is none {
     nothing_fits(text, Preset.both_eras.span())
   }
@@ -206,6 +207,24 @@ fn puuc_offer(text: Passage, offers: [Correction]) -> PuucOffer? {
   }
 
   none
+}
+
+// How far the span would have to grow to take in this day.
+spec fn days_from(span: Span, day: Day) -> Int { max(max(span.first - day, day - span.last), 0) }
+
+// Whether `other` is outside the span, and is either nearer to it than `day`, or as near and
+// earlier.
+spec fn is_nearer(other: Day, day: Day, span: Span) -> Bool {
+  (near, far) = (days_from(span, other), days_from(span, day))
+  near > 0 and (near < far or (near == far and other < day))
+}
+
+spec fn is_nearest(named: Elsewhere, text: Passage, span: Span) -> Bool {
+  every other: Day {
+    if can_have(text, Preset.both_eras.span(), named.date, other) {
+      not is_nearer(other, named.day, span)
+    }
+  }
 }
 
 spec fn stays_inside(text: Passage, wide: Span, date: Int, span: Span) -> Bool {
