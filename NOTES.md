@@ -20,6 +20,7 @@
 10. `u` changes that one month day, and no other sign, nor the span or the strips.
 11. What I type or paste after a month never changes another sign unless I move there, and no word of it
     is dropped without my being told.
+12. The day that's named for widening the span is the nearest that its date has outside it.
 
 ## Other rules
 - Names are in the modern Yucatec spelling. A month's days run from 0, its seating, to 19, or to 4 in
@@ -67,8 +68,9 @@
   if the whole text then has a restoration in the span.
 - If the whole text is too tall for the screen, PgUp and PgDn scroll it.
 - A long diagnosis scrolls, and a new one always opens at its first conflict.
-- When nothing in the span fits, but the whole text fits the "Both eras" preset, a date is named with a
-  day outside the span that it has there. A date that has no day inside the span is preferred.
+- When nothing in the span fits, but the whole text fits the "Both eras" preset, a date is named with the
+  nearest day outside the span that it has there, or the earlier of two. It's the first date that has no
+  day inside the span, or else the first that has one outside.
 - Changing the text or the span, or showing another date, selects the first match, and leaves the strips
   where they are. An exercise sets its own span, and opens at its first date.
 - `c`, `x` and `X` end an exercise. Mending it by `e`, `E`, `a`, `A`, `n` or `u` doesn't.

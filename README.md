@@ -90,7 +90,8 @@ Numbers.
   them all.
 - The corrections are exactly the changes to one sign that allow a restoration.
 - Widening the span is offered exactly when the text has no restoration in your span, but has one in
-  "Both eras", the widest preset. The day that it names is from such a restoration, and outside your span.
+  "Both eras", the widest preset. The day that it names is from such a restoration. Of that date's days
+  there that are outside your span, it's the nearest to the span, and the earlier on a tie.
 
 Which conflict or which date is chosen, when there are several to choose from, is only tested.
 

@@ -98,6 +98,29 @@ fn days_to_skip(row: u32, kin: Value) -> Int {
   if rest == 0 { winal_days - kin } else if (rest & 1) == 1 { 0 } else { 1 }
 }
 
+// Returns the set's latest day before `end`.
+pub fn DaySet.last_before(self, end: Day) -> Day? {
+  claim if result is some(found) { found < end and @has(found) }
+  claim every day: Day {
+    if day < end and @has(day) { result is some(found) and day <= found }
+  }
+
+  var stop = min(end, @span.last + 1)
+  while stop > @span.first {
+    invariant stop <= end and stop <= @span.last + 1 and every past in stop..end { not @has(past) }
+
+    day = stop - 1
+    row = @rows[day.floor_div(winal_days) - first_winal(@span)]
+    kin = day.floor_mod(winal_days)
+    if days_to_skip(row, kin) == 0 { return day }
+
+    // An empty row is skipped at once.
+    stop = if days_to_skip(row, 0) == winal_days { day - kin } else { day }
+  }
+
+  none
+}
+
 pub fn DaySet.is_empty(self) -> Bool {
   claim result == every day: Day { not @has(day) }
 

@@ -35,6 +35,9 @@ test "the days that are kept are those found by trying every day" (
   var days = fitting(one, span)
   wanted = samples.fitting_days(one, Sign.all, span.first, span.last)
   expect listed(days) == wanted and days.is_empty() == wanted.is_empty()
+  for end in [span.first, day, span.last + 40] {
+    expect days.last_before(end) == wanted.filter(kept => kept < end).last()
+  }
 
   days.keep_shared(fitting(other, span))
   expect listed(days) == wanted.filter(kept => other.fits(kept))

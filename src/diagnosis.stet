@@ -4,7 +4,7 @@ import ./conflicts {
   fits_apart_from, is_conflict, is_part_of, is_within_one_date, share_no_sign, the_rest_fit,
 }
 import ./day_set { DaySet }
-import ./inscription { Inscription, could_be }
+import ./inscription { could_be }
 import ./passage { Passage, TextSign, can_have, could_read, is_restoration, nothing_fits }
 import ./puuc { looks_puuc }
 import ./restorations { Restorer }
@@ -21,7 +21,8 @@ pub data PuucOffer { date: Size, usual: Value }
 
 pub fn PuucOffer.sign(self) -> TextSign { :of_date(@date, :month_day) }
 
-// A day outside the span that the date at this position has, in case the span is the mistake.
+// The nearest day outside the span that the date at this position has, in case the span is the
+// mistake.
 pub data Elsewhere { date: Size, day: Day }
 
 pub data Diagnosis {
@@ -244,35 +245,33 @@ proof fn some_date_is_outside(text: Passage, span: Span, wide: Span) {
   }
 }
 
-// Looks through the widest preset, beginning with the days since creation.
+// Looks through the widest preset.
 fn fit_in_either_era(text: Passage, span: Span) -> Elsewhere? {
   proved require nothing_fits(text, span)
   claim if result is some(named) {
     can_have(text, Preset.both_eras.span(), named.date, named.day)
       and not span.first <= named.day <= span.last
+      and is_nearest(named, text, span)
   }
 
   claim (result is none) == nothing_fits(text, Preset.both_eras.span())
 
   if text.dates.any(conflicts.can_never_meet) { return none }
   spec wide = Preset.both_eras.span()
-  if text.dates.size == 1 {
-    proof passage.a_lone_date_has_the_days_that_fit(text, wide)
-    return Elsewhere { date: 0, day: try lone_fit(text.dates[0]) }
-  }
 
   // A date that has no day in the span shows best why the span is too narrow.
   var restorer = Restorer.new(Preset.both_eras.span()), named: Elsewhere? = none
   for date in 0..text.dates.size {
     invariant if named is some(first) {
-      can_have(text, wide, first.date, first.day) and not span.first <= first.day <= span.last
+      can_have(text, wide, first.date, first.day)
+        and not span.first <= first.day <= span.last
+        and is_nearest(first, text, span)
     } else {
       every earlier in 0..date { stays_inside(text, wide, earlier, span) }
     }
 
     days = restorer.days_of(text, date)
-    outside = first_outside(days, span, 0) else first_outside(days, span, days.span.first)
-    if outside is some(day) {
+    if nearest_outside(days, span) is some(day) {
       if days.first_in(span.first, span.last + 1) is none { return Elsewhere { date, day } }
       if named is none { named = Elsewhere { date, day } }
     }
@@ -282,26 +281,18 @@ fn fit_in_either_era(text: Passage, span: Span) -> Elsewhere? {
   named
 }
 
-fn lone_fit(date: Inscription) -> Day? {
-  spec wide = Preset.both_eras.span()
-  claim if result is some(day) {
-    could_be(date, day) and wide.first <= day <= wide.last
-  } else {
-    every day in wide.first..=wide.last { not could_be(date, day) }
-  }
-
-  widest = Preset.both_eras
-  search.first_fit(date, 0, widest.last + 1) else search.first_fit(date, widest.first, 0)
-}
-
-fn first_outside(days: DaySet, span: Span, start: Day) -> Day? {
+fn nearest_outside(days: DaySet, span: Span) -> Day? {
   claim if result is some(found) {
-    days.has(found) and not span.first <= found <= span.last
+    days.has(found)
+      and not span.first <= found <= span.last
+      and every day: Day { not (days.has(day) and is_nearer(day, found, span)) }
   } else {
     every day: Day {
-      if days.has(day) and day >= start { span.first <= day <= span.last }
+      if days.has(day) { span.first <= day <= span.last }
     }
   }
 
-  days.first_in(start, span.first) else days.first_in(max(start, span.last + 1), days.span.last + 1)
+  earlier = days.last_before(span.first)
+  later = days.first_in(span.last + 1, days.span.last + 1) else return earlier
+  if earlier is some(day) and span.first - day <= later - span.last { day } else { later }
 }

@@ -86,9 +86,15 @@ test "a wider span is offered for the date that needs it, and only if the whole 
     == Elsewhere { date: 1, day: 7 * 144_000 }
   expect diagnosis_of("7.0.0.0.0 ? ? ? ?, +1, 7.0.0.0.2 ? ? ? ?").elsewhere is none
 
-  // Either date can be in the span, but not both at once.
+  // Either date can be in the span, but not both at once. The first has the day on each side of it.
   expect diagnosis_of("?.?.?.?.? ? ? ? ?, +3.0.0.0.0, ?.?.?.?.? ? ? ? ?").elsewhere
-    == Elsewhere { date: 0, day: 0 }
+    == Elsewhere { date: 0, day: classic.first - 1 }
+}
+
+test "a span that's beyond both eras is offered the day at their nearer end" {
+  text = notation.parse_text("?.?.?.?.1-19 ? ? ? ?")
+  (day, nearest) = each((3_600_000, 2_879_999), (-3_600_000, -1_871_999))
+  expect diagnose(text, Span { first: day, last: day })?.elsewhere?.day == nearest
 }
 
 test "the corrections of a whole text are those found by trying every change" (sample: Sample) {
