@@ -1159,3 +1159,33 @@ test "the offer to widen the span names the nearest day outside it" {
   var student = Student.new((80, 40))
   expect student.reads(keys).contains("Or widen the span: {offer}")
 }
+
+test "two Puuc dates are offered together after their conflicts, and u raises both" {
+  var student = Student.new()
+  screen = student.reads("E9 Ajaw 17 Mol\ra+1.0.0\rE5 Ajaw 12 Mol\r")
+  expect screen.contains(
+    "✗1 No day ever has day name Ajaw together with month day 17 in date 1. "
+      + "✗2 No day ever has day name Ajaw together with month day 12 in date 2. "
+      + "Puuc style? A day fits if the month days in dates 1 and 2 each count one higher. Press u."
+  )
+
+  expect student.reads("u").contains("date 2 of 2") and student.counts() == [99, 99]
+  expect student.app.found.text
+    == notation.parse_text("?.?.?.?.? 9 Ajaw 18 Mol, +1.0.0, ?.?.?.?.? 5 Ajaw 13 Mol")
+  expect calendar.long_count(student.app.found.lists[0].at(0)) == "13.1.5.15.0"
+}
+
+test "two Puuc dates get no line if no day would fit even then" {
+  expect_no_puuc_offer("E9 Ajaw 17 Mol\ra+1.0.0\rE6 Ajaw 12 Mol\r", "No day fits")
+}
+
+test "the offer lists just the dates that look Puuc, and u leaves the others alone" {
+  var student = Student.new((80, 30))
+  _ = student.reads("e9.19.0.0.0 9 Ajaw 17 Mol\ra+1.0.0\rE5 Ajaw 12 Mol\r")
+  expect student.reads("a+1.0.0\rE1 Ajaw 8 Mol\ra+1.0.0\rE10 Ajaw 2 Mol\r")
+    .contains("A day fits if the month days in dates 1, 2 and 4 each count one higher. Press u.")
+
+  expect student.reads("u").contains("1 day fits")
+  expect student.app.found.text.dates.map(date => date.readings(:month_day)[0]) == [18, 13, 8, 3]
+  expect calendar.long_count(student.app.matches().at(0)) == "9.19.3.0.0"
+}
