@@ -6,7 +6,7 @@ import ./conflicts {
 import ./day_set { DaySet }
 import ./inscription { could_be }
 import ./passage { Passage, TextSign, can_have, could_read, is_restoration, nothing_fits }
-import ./puuc { looks_puuc }
+import ./puuc { fits_as_usual, looks_puuc }
 import ./restorations { Restorer }
 import ./search { Span }
 import ./spans { Preset }
@@ -68,6 +68,7 @@ pub fn diagnose(text: Passage, span: Span) -> Diagnosis? {
     }
   }
 
+  claim if result is some(found) { (found.puuc is not none) == fits_as_usual(text, span) }
   claim if result?.puuc is some(offer) {
     is_due(offer, text, span)
   } else {

@@ -140,3 +140,22 @@ test "a month day that's one too low doesn't look Puuc without its day name" {
   expect found.corrections.has(Correction { sign: :of_date(0, :month_day), values: [8] })
   expect found.puuc is none
 }
+
+// Every date has its day name and its month day, and the scribe wrote some of those one lower.
+test "the usual count is offered just when it gives a restoration, however many dates look Puuc" (
+  sample: Sample,
+  is_lowered: [Bool; 6],
+) {
+  var usual = sample.text(), written = sample.text(), lowered = List<Size>()
+  for at in 0..usual.dates.size {
+    (name, month_day) = (Sign.day_name.on(sample.day(at)), Sign.month_day.on(sample.day(at)))
+    if is_lowered[at] and month_day > 0 { lowered.push(at) }
+    usual.read_as(:of_date(at, :day_name), [name])
+    written.read_as(:of_date(at, :day_name), [name])
+    usual.read_as(:of_date(at, :month_day), [month_day])
+    written.read_as(:of_date(at, :month_day), [month_day - Int(lowered.has(at))])
+  }
+
+  offer = diagnose(written, sample.span())?.puuc
+  expect (offer is not none) == (lowered != [] and samples.can_restore(usual, sample.span()))
+}

@@ -1,6 +1,8 @@
 // Some scribes, above all in the Puuc hills, wrote the month day one lower than usual.
 import ./calendar { Day, Sign, Value }
 import ./inscription { Inscription }
+import ./passage { Passage, TextSign, could_read, is_laid_out }
+import ./search { Span }
 
 // Whether the day name and the month day each have one reading, the name falls on the month day
 // `usual`, and the one that's written is one lower.
@@ -39,4 +41,21 @@ fn falls_on(name: Value, month_day: Value) -> Bool {
   }
 
   month_day % 5 == (name + 4) % 5
+}
+
+// What a sign of the text reads once each date that looks Puuc has its usual month day.
+spec fn usual_readings(text: Passage, sign: TextSign) -> [Value] {
+  :of_date(at, :month_day) = sign else return text.readings(sign)
+  if at < text.dates.size and usual_month_day(text.dates[at]) is some(usual) { return [usual] }
+  text.readings(sign)
+}
+
+// Whether the text would then have a restoration.
+pub spec fn fits_as_usual(text: Passage, span: Span) -> Bool {
+  opaque
+
+  any days: List<Day> {
+    is_laid_out(days, text, span)
+      and every sign: TextSign { could_read(days, sign, usual_readings(text, sign)) }
+  }
 }

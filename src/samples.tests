@@ -111,7 +111,7 @@ pub fn Sample.text(self) -> Passage {
   text
 }
 
-fn Sample.day(self, at: Size) -> Day { @start + (@carvings[at].offset + 20) % 46 }
+pub fn Sample.day(self, at: Size) -> Day { @start + (@carvings[at].offset + 20) % 46 }
 
 fn Sample.date(self, at: Size) -> Inscription {
   var wear = [if @carvings[at].is_lost { Wear.lost } else { Wear.clear }; 9]
