@@ -1,10 +1,7 @@
 # Notes
 
 ## Open questions about the spec
-- **Should a date that looks Puuc be pointed out when the usual count doesn't fit either?** The ticket
-  offers the count whenever nothing fits, but its line says "A day fits if", and rule 5 has to hold. So
-  there's no line, and `u` does nothing, if another sign or the span is wrong too, or for 4 Wayeb. That
-  includes a text with two Puuc dates, since `u` changes only one. A hint there would need other words.
+None.
 
 ## Rules that must always hold
 1. Day zero is 13.0.0.0.0 4 Ajaw 8 Kumk'u, and from any day to the next, every cycle takes one step.
@@ -17,7 +14,8 @@
 8. What I type lands only in the date or Distance Number that I typed it for. A reading lands in the
    sign that I typed it for, and the date's other eight stay as they were.
 9. Until I press `u`, my date is searched just as I typed it.
-10. `u` changes that one month day, and no other sign, nor the span or the strips.
+10. The Puuc line appears only if a day then fits. `u` changes just the month days that it names, and no
+    other sign, nor the span or the strips.
 11. What I type or paste after a month never changes another sign unless I move there, and no word of it
     is dropped without my being told.
 12. The day that's named for widening the span is the nearest that its date has outside it.
@@ -64,8 +62,6 @@
 - In a text of several dates, conflicts and corrections say where each sign is, and are the same
   whichever date is shown. A Distance Number is named by the date that it leads to.
 - A correction never adds a place to a Distance Number.
-- The usual count of a date that looks Puuc is a correction like any other under rule 5: it's offered only
-  if the whole text then has a restoration in the span.
 - If the whole text is too tall for the screen, PgUp and PgDn scroll it.
 - A long diagnosis scrolls, and a new one always opens at its first conflict.
 - When nothing in the span fits, but the whole text fits the "Both eras" preset, a date is named with the

@@ -26,7 +26,7 @@ To link dates, press `X` and enter `9.8.9.13.0`. Press `a`, type `+12.?.8` and p
 | `o` | Return to day zero, 13.0.0.0.0 4 Ajaw 8 Kumk'u |
 | `e` | Enter signs. Tab or → goes to the next, as `.` and Space do before the month. Enter finishes, and Esc drops what was typed for this sign |
 | `E` | Enter signs from the day number, for a bare Calendar Round |
-| `u` | Count a Puuc-style month day one higher, if that's offered |
+| `u` | Count each Puuc-style month day one higher, if that's offered |
 | `c` `x` | Copy the day on the strips as the shown date, or clear that date |
 | `a` `A` | Add a last date by a Distance Number, or remove the last date |
 | `n` | Retype the Distance Number that leads to the shown date |
@@ -62,9 +62,13 @@ after the conflict comes this line:
 
     Puuc style? A day fits if month day 17 counts as 18. Press u.
 
-`u` raises that month day by one, whichever date is shown. The line only appears if a day really would
-fit. So there's none if another sign or the span is wrong too, or if two dates of the text look Puuc.
-Mend the rest first, or retype the month day yourself.
+`u` raises that month day by one, whichever date is shown. If several dates of a text look Puuc, they're
+offered together, and `u` raises them all:
+
+    Puuc style? A day fits if the month days in dates 1 and 2 each count one higher. Press u.
+
+The line only appears if a day really would fit. So there's none, and `u` does nothing, if another sign
+or the span is wrong too. Mend the rest first, or retype the month day yourself.
 
 ## What's proved
 A *text* is the dates that you've entered, with the Distance Numbers between them. The *span* is the
@@ -96,11 +100,11 @@ Numbers.
 Which conflict or which date is chosen, when there are several to choose from, is only tested.
 
 **Puuc-style dates** (src/puuc.stet, src/diagnosis.stet, src/app.stet).
-- The usual count is offered exactly when a date looks Puuc, and raising its month day by one gives the
-  text a restoration in the span.
-- Taking the offer raises that month day by one, and the text then has a restoration. No other sign
-  changes, and nor do the span, the strips, the exercise or which date is shown. With no offer, nothing
-  changes.
+- The usual count is offered exactly when the text has no restoration in the span, but has one once the
+  month day of each date that looks Puuc is raised by one. The offer is for just those dates.
+- Taking the offer raises just their month days by one, and the text then has a restoration. No other
+  sign changes, and nor do the span, the strips, the exercise or which date is shown. With no offer,
+  nothing changes.
 
 **The student's actions** (src/app.stet).
 - The lists and the conflicts always belong to the current text and span, whichever date is shown.
@@ -155,6 +159,6 @@ The proofs stop at the state, so everything that's drawn is only tested.
   and shown have tests of their own, and the calendar is compared with dates from real monuments. The
   ends of the presets and the answers to the exercises are checked by examples.
 - **The built program** is run on the longest list and the slowest conflict of a lone date in a preset,
-  and on a conflict and a Puuc offer in six dates of the Classic span (test/run.stet).
+  and on a conflict and Puuc offers in six dates of the Classic span (test/run.stet).
 
 The searches are also compared with one that tries every day, on short spans.

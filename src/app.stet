@@ -1,12 +1,11 @@
 // The program's state, and what the student can do to it. It knows nothing about the screen.
 import ./calendar { Day, Sign }
-import ./conflicts { differs_only_in }
 import ./diagnosis { Diagnosis, diagnose }
 import ./distance { Distance }
 import ./distance_entry { DistanceEntry }
 import ./entry { Entry }
 import ./inscription { Inscription }
-import ./passage { Passage, TextSign, can_have, max_dates, nothing_fits }
+import ./passage { Passage, TextSign, can_have, max_dates, nothing_fits, same_shape }
 import ./practice { exercises }
 import ./puuc { looks_puuc }
 import ./restorations { Restorations }
@@ -177,13 +176,24 @@ pub fn App.start_afresh(edit self, date: Inscription) {
   @set_inscription(date)
 }
 
-// Takes the offer of a Puuc date's usual month day, if there is one, whichever date is shown.
+// Whether the month days of just these dates are one higher, and each was one that looked Puuc.
+spec fn raises_only(dates: [Size], before: Passage, after: Passage) -> Bool {
+  same_shape(after, before) and every sign: TextSign {
+    if sign is :of_date(at, :month_day) and dates.has(at) {
+      at < before.dates.size
+        and after.readings(sign) is [usual]
+        and looks_puuc(before.dates[at], usual)
+    } else {
+      after.readings(sign) == before.readings(sign)
+    }
+  }
+}
+
+// Takes the offer of the Puuc dates' usual month days, if there is one, whichever date is shown.
 pub fn App.take_puuc_offer(edit self) {
   spec before = old @found.text
   claim if old @diagnosis?.puuc is some(taken) {
-    differs_only_in(:of_date(taken.date, :month_day), @found.text, before)
-      and @found.text.dates[taken.date].readings(:month_day) == [taken.usual]
-      and looks_puuc(before.dates[taken.date], taken.usual)
+    raises_only(taken.dates, before, @found.text)
   } else {
     self == old self
   }
@@ -195,10 +205,7 @@ pub fn App.take_puuc_offer(edit self) {
   claim @found.text == before or not nothing_fits(@found.text, @found.span)
 
   offer = @diagnosis?.puuc else return
-  var text = copy @found.text
-  text.read_as(offer.sign(), [offer.usual])
-  proof conflicts.changing_one_sign(@found.text, text, offer.sign(), @found.span)
-  @search(text, @found.span, @shown)
+  @search(offer.mended, @found.span, @shown)
 }
 
 // Adds a last date, with every sign lost, and shows it.

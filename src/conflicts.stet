@@ -66,7 +66,7 @@ pub spec fn is_within_one_date(signs: Passage) -> Bool {
   }
 }
 
-pub spec fn differs_only_in(sign: TextSign, changed: Passage, text: Passage) -> Bool {
+spec fn differs_only_in(sign: TextSign, changed: Passage, text: Passage) -> Bool {
   same_shape(changed, text) and every other: TextSign {
     other == sign or changed.readings(other) == text.readings(other)
   }

@@ -6,7 +6,7 @@ import ./conflicts {
 import ./day_set { DaySet }
 import ./inscription { could_be }
 import ./passage { Passage, TextSign, can_have, could_read, is_restoration, nothing_fits }
-import ./puuc { fits_as_usual, looks_puuc }
+import ./puuc { fits_as_usual, is_counted_as_usual }
 import ./restorations { Restorer }
 import ./search { Span }
 import ./spans { Preset }
@@ -16,10 +16,9 @@ pub data Conflict { signs: Passage, can_never_meet: Bool }
 // There would be a restoration if this sign alone were read as any one of these values.
 pub data Correction { sign: TextSign, values: List<Value> }
 
-// The date at this position looks Puuc, and there would be a restoration with its usual month day.
-pub data PuucOffer { date: Size, usual: Value }
-
-pub fn PuucOffer.sign(self) -> TextSign { :of_date(@date, :month_day) }
+// The dates at these positions look Puuc, and `mended`, which has their usual month days, has a
+// restoration.
+pub data PuucOffer { dates: List<Size>, mended: Passage }
 
 // The nearest day outside the span that the date at this position has, in case the span is the
 // mistake.
@@ -69,11 +68,7 @@ pub fn diagnose(text: Passage, span: Span) -> Diagnosis? {
   }
 
   claim if result is some(found) { (found.puuc is not none) == fits_as_usual(text, span) }
-  claim if result?.puuc is some(offer) {
-    is_due(offer, text, span)
-  } else {
-    result is none or every offer: PuucOffer { not is_due(offer, text, span) }
-  }
+  claim if result?.puuc is some(offer) { is_due(offer, text, span) }
 
   claim if result?.elsewhere is some(named) {
     can_have(text, Preset.both_eras.span(), named.date, named.day)
@@ -105,11 +100,10 @@ pub fn diagnose(text: Passage, span: Span) -> Diagnosis? {
     can_never_meet: signs.dates.any(conflicts.can_never_meet),
   })
 
-  offers = corrections(text, span)
   Diagnosis {
     conflicts: described,
-    puuc: puuc_offer(text, offers),
-    corrections: offers,
+    puuc: puuc_offer(text, span),
+    corrections: corrections(text, span),
     elsewhere: fit_in_either_era(text, span),
   }
 }
@@ -194,21 +188,42 @@ proof fn only_possible_values_fit(text: Passage, span: Span, sign: TextSign) {
 // Looking Puuc isn't enough. The offer promises that a day fits, and something else may be wrong
 // too.
 pub spec fn is_due(offer: PuucOffer, text: Passage, span: Span) -> Bool {
-  would_fit(text, span, offer.sign(), offer.usual)
-    and looks_puuc(text.dates[offer.date], offer.usual)
+  lists_puuc_dates(offer.dates, text, text.dates.size)
+    and is_counted_as_usual(offer.mended, text)
+    and not nothing_fits(offer.mended, span)
 }
 
-// Picks out the correction that gives a date that looks Puuc its usual month day.
-fn puuc_offer(text: Passage, offers: [Correction]) -> PuucOffer? {
+// Whether these are the positions of the dates that look Puuc, among the first `count`.
+spec fn lists_puuc_dates(dates: [Size], text: Passage, count: Int) -> Bool {
+  every at: Size {
+    dates.has(at)
+      == (at < count and at < text.dates.size and puuc.usual_month_day(text.dates[at]) is not none)
+  }
+}
+
+fn puuc_offer(text: Passage, span: Span) -> PuucOffer? {
+  proved require nothing_fits(text, span)
+  claim (result is not none) == fits_as_usual(text, span)
+  claim if result is some(offer) { is_due(offer, text, span) }
+
+  var dates = List<Size>(), mended = copy text
   for at, date in text.dates {
-    usual = puuc.usual_month_day(date) else continue
-    wanted = PuucOffer { date: at, usual }
-    if offers.any(offer => offer.sign == wanted.sign() and offer.values.has(usual)) {
-      return wanted
+    invariant lists_puuc_dates(dates, text, at) and passage.same_shape(mended, text)
+    invariant if dates.is_empty() { mended == text }
+    invariant every sign: TextSign {
+      mended.readings(sign)
+        == if sign.date() < at { puuc.usual_readings(text, sign) } else { text.readings(sign) }
     }
+
+    usual = puuc.usual_month_day(date) else continue
+    dates.push(at)
+    mended.read_as(:of_date(at, :month_day), [usual])
   }
 
-  none
+  proof puuc.counting_as_usual(text, mended, span)
+  first = try dates.first()
+  var restorer = Restorer.new(span)
+  if restorer.can_restore(mended, first) { PuucOffer { dates, mended } } else { none }
 }
 
 // How far the span would have to grow to take in this day.

@@ -118,9 +118,16 @@ test "the corrections of a whole text are those found by trying every change" (s
 }
 
 test "a date that looks Puuc is offered its usual count, wherever it is in the text" {
-  expect diagnosis_of("?.?.?.?.? 9 Ajaw 17 Mol").puuc == PuucOffer { date: 0, usual: 18 }
-  expect diagnosis_of("9.18.10.0.0 ? ? ? ?, +10.?.0, ?.?.?.?.? 9 Ajaw 17 Mol").puuc
-    == PuucOffer { date: 1, usual: 18 }
+  expect diagnosis_of("?.?.?.?.? 9 Ajaw 17 Mol").puuc
+    == PuucOffer { dates: [0], mended: notation.parse_text("?.?.?.?.? 9 Ajaw 18 Mol") }
+  expect diagnosis_of("9.18.10.0.0 ? ? ? ?, +10.?.0, ?.?.?.?.? 9 Ajaw 17 Mol").puuc == PuucOffer {
+    dates: [1],
+    mended: notation.parse_text("9.18.10.0.0 ? ? ? ?, +10.?.0, ?.?.?.?.? 9 Ajaw 18 Mol"),
+  }
+}
+
+test "so are two such dates together" {
+  expect diagnosis_of("?.?.?.?.? 9 Ajaw 17 Mol, +1, ?.?.?.?.? 10 Imix 18 Mol").puuc?.dates == [0, 1]
 }
 
 test "the usual count isn't offered if no day would fit it" {
@@ -129,7 +136,7 @@ test "the usual count isn't offered if no day would fit it" {
     "9.12.0.0.0 11 Ajaw 7 Yaxk'in",                           // The day number is wrong too.
     "7.16.3.2.13 6 Ben 15 Xul",                               // It's outside the span.
     "?.?.?.?.? ? Ik' 4 Wayeb",                                // There's no 5 Wayeb.
-    "?.?.?.?.? 9 Ajaw 17 Mol, +1, ?.?.?.?.? 10 Imix 18 Mol",  // Both would have to change.
+    "?.?.?.?.? 9 Ajaw 17 Mol, +1, ?.?.?.?.? 10 Imix 13 Mol",  // 14 doesn't follow 18.
   )
 
   expect diagnosis_of(text).puuc is none
@@ -158,4 +165,5 @@ test "the usual count is offered just when it gives a restoration, however many 
 
   offer = diagnose(written, sample.span())?.puuc
   expect (offer is not none) == (lowered != [] and samples.can_restore(usual, sample.span()))
+  if offer is some(made) { expect made == PuucOffer { dates: lowered, mended: usual } }
 }

@@ -61,9 +61,9 @@ fn describe(conflict: Conflict) -> Text {
   "No {subject} {reach} has {together(signs, ", ")}{whereabouts(text, groups[0][0])}."
 }
 
-fn together(take items: List<Text>, separator: Str) -> Text {
-  last = items.pop() else panic("a conflict has no signs")
-  if items.is_empty() { last } else { "{items.join(separator)} together with {last}" }
+fn together(take items: List<Text>, separator: Str, link: Str = "together with") -> Text {
+  last = items.pop() else panic("there's nothing to list")
+  if items.is_empty() { last } else { "{items.join(separator)} {link} {last}" }
 }
 
 fn whereabouts(text: Passage, sign: TextSign) -> Text {
@@ -91,11 +91,20 @@ fn spelled(sign: TextSign, values: [Value]) -> Text {
 }
 
 fn show_puuc_offer(offer: PuucOffer, text: Passage) {
-  sign = offer.sign()
-  written = "{as_read(text, sign)}{whereabouts(text, sign)}"
+  if offer.dates is [only] {
+    sign = TextSign.of_date(only, :month_day)
+    written = "{as_read(text, sign)}{whereabouts(text, sign)}"
+    puuc_line("{written} counts as", spelled(sign, offer.mended.readings(sign)))
+  } else {
+    listed = together(offer.dates.map(at => "{at + 1}"), ", ", "and")
+    puuc_line("the month days in dates {listed} each count", "one higher")
+  }
+}
+
+fn puuc_line(subject: Str, usual: Str) {
   ui.styled_text([
-    Run { text: "Puuc style? A day fits if {written} counts as " },
-    Run { text: spelled(sign, [offer.usual]), style: offer_style },
+    Run { text: "Puuc style? A day fits if {subject} " },
+    Run { text: usual, style: offer_style },
     Run { text: ". Press u." },
   ])
 }

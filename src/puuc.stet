@@ -1,7 +1,7 @@
 // Some scribes, above all in the Puuc hills, wrote the month day one lower than usual.
 import ./calendar { Day, Sign, Value }
 import ./inscription { Inscription }
-import ./passage { Passage, TextSign, could_read, is_laid_out }
+import ./passage { Passage, TextSign, could_read, is_laid_out, nothing_fits, same_shape }
 import ./search { Span }
 
 // Whether the day name and the month day each have one reading, the name falls on the month day
@@ -44,7 +44,7 @@ fn falls_on(name: Value, month_day: Value) -> Bool {
 }
 
 // What a sign of the text reads once each date that looks Puuc has its usual month day.
-spec fn usual_readings(text: Passage, sign: TextSign) -> [Value] {
+pub spec fn usual_readings(text: Passage, sign: TextSign) -> [Value] {
   :of_date(at, :month_day) = sign else return text.readings(sign)
   if at < text.dates.size and usual_month_day(text.dates[at]) is some(usual) { return [usual] }
   text.readings(sign)
@@ -58,4 +58,16 @@ pub spec fn fits_as_usual(text: Passage, span: Span) -> Bool {
     is_laid_out(days, text, span)
       and every sign: TextSign { could_read(days, sign, usual_readings(text, sign)) }
   }
+}
+
+pub spec fn is_counted_as_usual(mended: Passage, text: Passage) -> Bool {
+  same_shape(mended, text)
+    and every sign: TextSign { mended.readings(sign) == usual_readings(text, sign) }
+}
+
+pub proof fn counting_as_usual(text: Passage, mended: Passage, span: Span) {
+  require is_counted_as_usual(mended, text)
+  claim fits_as_usual(text, span) == not nothing_fits(mended, span)
+
+  passage.restorations_bear_out_every_sign(mended, span)
 }

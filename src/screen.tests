@@ -261,9 +261,19 @@ fn explanation(found: Diagnosis, text: Passage) -> Text {
   for at, conflict in found.conflicts { words.add("✗{at + 1} {conflict_words(conflict, text)}. ") }
 
   if found.puuc is some(offer) {
-    [written] = text.dates[offer.date].readings(:month_day) else panic("it needs one reading")
-    date = if text.dates.size == 1 { "" } else { " in date {offer.date + 1}" }
-    words.add("Puuc style? A day fits if month day {written}{date} counts as {written + 1}. ")
+    if offer.dates is [at] {
+      [written] = text.dates[at].readings(:month_day) else panic("it needs one reading")
+      date = if text.dates.size == 1 { "" } else { " in date {at + 1}" }
+      words.add("Puuc style? A day fits if month day {written}{date} counts as {written + 1}. ")
+    } else {
+      words.add("Puuc style? A day fits if the month days in dates {offer.dates[0] + 1}")
+      for at in offer.dates[1..] {
+        words.add(if offer.dates.last() == at { " and {at + 1}" } else { ", {at + 1}" })
+      }
+
+      words.add(" each count one higher. ")
+    }
+
     words.add("Press u. ")
   }
 

@@ -513,9 +513,12 @@ fn looks_puuc(date: Inscription) -> Bool {
 
 // The span may be too long to try every day, so this relies on the search, which is proved.
 fn Model.take_offer(edit self) {
-  at = @dates.find_where(looks_puuc) else return
   var dates = copy @dates
-  dates[at].read_as(:month_day, [@dates[at].readings(:month_day)[0] + 1])
+  for at, date in @dates {
+    if looks_puuc(date) {
+      dates[at].read_as(:month_day, [date.readings(:month_day)[0] + 1])
+    }
+  }
 
   var text = Passage.new(dates[0])
   for from, distance in @distances { text.add(distance, dates[from + 1]) }
@@ -996,7 +999,7 @@ test "a day isn't promised if the usual count has none either" {
   keys = each(
     "e9.12.0.0.0 10 Ajaw 12 Yaxk'in\r",
     "w]E9 Ajaw 17 Mol\r",
-    "ssE9 Ajaw 17 Mol\ra+1\rE10 Imix 18 Mol\r",
+    "ssE9 Ajaw 17 Mol\ra+1\rE10 Imix 13 Mol\r",
   )
   expect_no_puuc_offer(keys, "No day fits")
 }

@@ -59,6 +59,12 @@ fn main() {
   wait_for(terminal, edit screen, "month day 17 in date 6 counts as 18")
   terminal.add("u".bytes)
   wait_for(terminal, edit screen, "days fit")
+
+  // Now two of them do.
+  terminal.add("6E9 ajaw 17 mol\r1E9 ajaw 17 mol\r".bytes)
+  wait_for(terminal, edit screen, "the month days in dates 1 and 6")
+  terminal.add("u".bytes)
+  wait_for(terminal, edit screen, "days fit")
   terminal.add("q".bytes)
 
   // Read to the end, since it can't end while the terminal's buffer is full.
