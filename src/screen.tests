@@ -13,6 +13,7 @@ import ./inscription { Inscription }
 import ./notation
 import ./passage { Passage, TextSign }
 import ./samples
+import ./search { Matches }
 import ./spans { Preset }
 
 data Panel { title: Text, rows: List<Text> }
@@ -92,13 +93,7 @@ fn expect_signs(panel: Panel, headings: [Word], app: App) {
     row => row.contains("✗") or row.contains("Distance Number from date {app.shown}:")
   )
 
-  count = app.found.text.dates.size
-  fits = samples.fitting_days(date, Sign.all, app.day, app.day) != []
-  (_, remark) = panel.title.cut_text(", date {app.shown + 1} of {count}")
-  expect remark is not none
-  expect (remark == ": fits the day on the strips"
-      or app.exercise is not none and remark == ": fits the strips")
-    == (fits and not app.is_typing() and date != Inscription.new())
+  expect_title(panel.title, app)
   if app.entry is some(open) {
     shown = if open.draft is some(draft) {
       "{draft}▏"
@@ -124,6 +119,43 @@ fn expect_signs(panel: Panel, headings: [Word], app: App) {
       )
     )
   }
+}
+
+fn expect_title(title: Str, app: App) {
+  count = app.found.text.dates.size
+  (_, some(remark)) = title.cut_text(", date {app.shown + 1} of {count}")
+    else panic("{title} doesn't say which date is shown")
+  fits = if count == 1 {
+    samples.fitting_days(app.date(), Sign.all, app.day, app.day) != []
+  } else {
+    is_listed(app.matches(), app.day)
+  }
+
+  if app.is_typing() {
+    expect remark == ""
+  } else if app.date() == Inscription.new() {
+    wanted = ": press e to enter one{if count == 1 { ", or p to practice" } else { "" }}"
+    expect remark == wanted
+      or app.exercise is not none
+        and remark.ends_with("…")
+        and wanted.starts_with(remark.trim_suffix("…"))
+  } else if fits {
+    expect remark == ": fits the day on the strips"
+      or app.exercise is not none and remark == ": fits the strips"
+  } else {
+    expect remark == ""
+  }
+}
+
+// The list is in order, and may be millions of days long.
+fn is_listed(matches: Matches, day: Day) -> Bool {
+  var low = 0, high = matches.size
+  while low < high {
+    middle = (low + high) / 2
+    if matches.at(middle) < day { low = middle + 1 } else { high = middle }
+  }
+
+  low < matches.size and matches.at(low) == day
 }
 
 fn distance_row(app: App) -> Text {
