@@ -71,6 +71,8 @@ None.
   where they are. An exercise sets its own span, and opens at its first date.
 - `c`, `x` and `X` end an exercise. Mending it by `e`, `E`, `a`, `A`, `n` or `u` doesn't.
 - `A` keeps the date that's shown, unless that's the one that it removes.
-- "Fits the day on the strips" goes by the shown date's own signs, and not by the span or other dates.
+- With several dates, the title says "fits the day on the strips" only if that day is in the shown date's
+  list. A lone date's goes by its signs, and not by the span.
+- A lost date's title says "press e to enter one", and only a lone date's adds "or p to practice".
 - At 80×24 the matches or the conflicts always keep two rows, and the strips shrink if they have to.
 - There's no undo, and nothing is saved between runs.

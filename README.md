@@ -118,6 +118,8 @@ Which conflict or which date is chosen, when there are several to choose from, i
   the text ends the practice.
 - Browsing changes only the selection. Picking a match sets the strips' day to it, and neither that
   nor turning changes the list.
+- With several dates, the shown one counts as fitting the strips exactly when their day is in its list.
+  That the title says so is only tested.
 
 Which key takes which action, including `u` for the Puuc offer, is only tested.
 
@@ -148,7 +150,7 @@ So the proofs say where your typing lands, but not that it's read as you meant. 
 The proofs stop at the state, so everything that's drawn is only tested.
 - **The screen** is read back after generated keys and compared with the state, in the presets as
   well as in short spans (src/screen.tests). That covers the heading, every row of the strips, the
-  readings and their marks, the count, every row of the list, and the words of the conflicts, the
+  title, the readings and their marks, what a paste left out, the count, every row of the list, and the words of the conflicts, the
   Puuc offer and the corrections. For linked dates, the count is checked there only in spans of up to
   800 days. The help, the hints, the colors and the rolling have only examples, and a terminal
   smaller than 80×24 is only checked to draw without a panic.

@@ -4,7 +4,7 @@ import ./diagnosis { Diagnosis, diagnose }
 import ./distance { Distance }
 import ./distance_entry { DistanceEntry }
 import ./entry { Entry }
-import ./inscription { Inscription }
+import ./inscription { Inscription, could_be }
 import ./passage { Passage, TextSign, can_have, max_dates, nothing_fits, same_shape }
 import ./practice { exercises }
 import ./puuc { looks_puuc }
@@ -105,6 +105,18 @@ pub fn App.new() -> App {
 pub fn App.date(self) -> read Inscription { @found.text.dates[@shown] }
 
 pub fn App.matches(self) -> read Matches { @found.lists[@shown] }
+
+// Whether the shown date fits the day on the strips. A lone date goes by its signs, in any span.
+pub fn App.fits_strips(self) -> Bool {
+  claim result
+    == if @found.text.dates.size == 1 {
+      could_be(@date(), @day)
+    } else {
+      can_have(@found.text, @found.span, @shown, @day)
+    }
+
+  if @found.text.dates.size == 1 { @date().fits(@day) } else { @matches().has(@day) }
+}
 
 // Returns the position of the conflict that this sign is in.
 pub fn App.conflict_with(self, sign: TextSign) -> Size? {

@@ -69,11 +69,15 @@ fn title(app: App, columns: Size) -> Text {
     "Inscription"
   }
 
-  name = "{source}, date {app.shown + 1} of {app.found.text.dates.size}"
-  date = app.date()
+  count = app.found.text.dates.size
+  name = "{source}, date {app.shown + 1} of {count}"
   if app.is_typing() { return name }
-  if date.surviving().is_empty() { return "{name}: press e to enter one, or p to practice" }
-  if not date.fits(app.day) { return name }
+  if app.date().surviving().is_empty() {
+    // An exercise would replace the other dates too.
+    return "{name}: press e to enter one{if count == 1 { ", or p to practice" } else { "" }}"
+  }
+
+  if not app.fits_strips() { return name }
 
   full = "{name}: fits the day on the strips"
   if full.char_count() <= columns - title_margin { full } else { "{name}: fits the strips" }

@@ -162,6 +162,12 @@ pub fn Matches.at(self, position: Size) -> Day {
   }
 }
 
+pub fn Matches.has(self, day: Day) -> Bool {
+  claim result == (@span.first <= day <= @span.last and is_match(@source, day))
+
+  @span.first <= day <= @span.last and first_match(@source, day, day + 1) is not none
+}
+
 pub fn Matches.only(self) -> Day? {
   if @size == 1 { @at(0) } else { none }
 }
