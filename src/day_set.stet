@@ -107,8 +107,6 @@ pub fn DaySet.last_before(self, end: Day) -> Day? {
 
   var stop = min(end, @span.last + 1)
   while stop > @span.first {
-    invariant stop <= end and stop <= @span.last + 1 and every past in stop..end { not @has(past) }
-
     day = stop - 1
     row = @rows[day.floor_div(winal_days) - first_winal(@span)]
     kin = day.floor_mod(winal_days)

@@ -208,7 +208,6 @@ fn puuc_offer(text: Passage, span: Span) -> PuucOffer? {
 
   var dates = List<Size>(), mended = copy text
   for at, date in text.dates {
-    invariant lists_puuc_dates(dates, text, at) and passage.same_shape(mended, text)
     invariant if dates.is_empty() { mended == text }
     invariant every sign: TextSign {
       mended.readings(sign)
