@@ -150,10 +150,10 @@ So the proofs say where your typing lands, but not that it's read as you meant. 
 The proofs stop at the state, so everything that's drawn is only tested.
 - **The screen** is read back after generated keys and compared with the state, in the presets as
   well as in short spans (src/screen.tests). That covers the heading, every row of the strips, the
-  title, the readings and their marks, what a paste left out, the count, every row of the list, and the words of the conflicts, the
-  Puuc offer and the corrections. For linked dates, the count is checked there only in spans of up to
-  800 days. The help, the hints, the colors and the rolling have only examples, and a terminal
-  smaller than 80×24 is only checked to draw without a panic.
+  title, the readings and their marks, what a paste left out, the count, every row of the list, and the
+  words of the conflicts, the Puuc offer and the corrections. For linked dates, the count is checked there
+  only in spans of up to 800 days. The help, the hints, the colors and the rolling have only examples,
+  and a terminal smaller than 80×24 is only checked to draw without a panic.
 - **The whole text** that `v` shows, with its restored Distance Numbers, is compared with a search that
   tries every day (src/view.tests).
 - **The keys** are compared with a small model of what each should do (src/view.tests).
@@ -161,6 +161,6 @@ The proofs stop at the state, so everything that's drawn is only tested.
   and shown have tests of their own, and the calendar is compared with dates from real monuments. The
   ends of the presets and the answers to the exercises are checked by examples.
 - **The built program** is run on the longest list and the slowest conflict of a lone date in a preset,
-  and on a conflict and Puuc offers in six dates of the Classic span (test/run.stet).
+  on a very long paste, and on a conflict and Puuc offers in six dates of the Classic span (test/run.stet).
 
 The searches are also compared with one that tries every day, on short spans.

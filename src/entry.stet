@@ -100,7 +100,9 @@ pub fn Entry.type_char(edit self, char: Char, edit date: Inscription) {
 
   if @mistake is not none { return }
   if not is_separator(char) {
-    @draft = @draft_with("{char}", date)
+    var text = @draft else new_draft(date, @sign, char == '/')
+    text.push_char(char)
+    @draft = text
   } else if @is_padding(char) {
     if char == '.' { @padding = :spaces }
   } else if @sign is not :month {
@@ -121,8 +123,8 @@ fn Entry.is_padding(self, char: Char) -> Bool {
 }
 
 // A slash adds to the readings that are there, and anything else starts afresh.
-fn Entry.draft_with(self, text: Str, date: Inscription) -> Text {
-  (@draft else if text.starts_with("/") { written(date, @sign) } else { "" }) + text
+fn new_draft(date: Inscription, sign: Sign, is_for_slash: Bool) -> Text {
+  if is_for_slash { written(date, sign) } else { "" }
 }
 
 // Stops on the month, and returns any words that follow it, which are left out.
@@ -141,7 +143,7 @@ pub fn Entry.paste(edit self, text: Str, edit date: Inscription) -> Text? {
 fn Entry.paste_month(edit self, text: Str, edit date: Inscription) -> Text? {
   if @mistake is not none { return words_left_out(text) }
 
-  whole = @draft_with(text, date)
+  whole = (@draft else new_draft(date, :month, text.starts_with("/"))) + text
   (before_dot, _) = whole.cut('.')
   words = unicode.words(before_dot)
   count = notation.words_in_month(words)

@@ -68,7 +68,7 @@ pub fn words_in_month(words: [Str]) -> Size {
   // soon as no more words could help.
   var count = min(words.size, 1), part = ""
   for at, word in words {
-    for char in word.chars {
+    for char in name_key(word).chars {
       if char == '/' {
         _ = parse_part(:month, part) catch _ { return count }
         part.clear()

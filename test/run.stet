@@ -42,6 +42,12 @@ fn main() {
   terminal.add("e0-19.0-19.0-19.0-17.1-10.1-13.chuwen-ajaw\r".bytes)
   wait_for(terminal, edit screen, "No day ever has k'in 1-10 together with day name")
 
+  // A month of many thousands of words, with pages after it, is read in one pass.
+  month = "Yax / ".repeat(20_000) + "Sak" + " '".repeat(40_000)
+  terminal.add("xE\x1b[200~6 Etz'nab 11 {month}{" and so on".repeat(20_000)}\x1b[201~".bytes)
+  wait_for(terminal, edit screen, "Left out: and so on")
+  terminal.add("\r".bytes)
+
   // Six dates in the Classic span, with a conflict that runs through them all. Every other place of
   // each Distance Number has every reading, so none can be skipped.
   terminal.add("Xsse....0\r".bytes)
