@@ -76,7 +76,7 @@ stretch of days that's searched. A *restoration* gives each date a day in the sp
 such that each Distance Number can lead from one day to the next.
 
 The rules below hold for every text and span. A search always ends. It isn't proved free of an overflow
-or a bad index, but either would stop the program rather than give a wrong answer.
+or a bad index, but either would undo that key and say so, rather than give a wrong answer.
 
 **The calendar** (src/calendar.stet). Day zero has the signs of the creation date. From any day to the
 next, the day number, the day name and the Haab each take one step, and the Long Count adds one and
