@@ -19,6 +19,9 @@ const home = "\x1b[H"
 const up = "\x1b[A"
 const left = "\x1b[D"
 const right = "\x1b[C"
+const shift_tab = "\x1b[Z"
+const page_up = "\x1b[5~"
+const page_down = "\x1b[6~"
 
 type Student { app: App, session: ui.Session }
 
@@ -1214,4 +1217,74 @@ test "a lone date's title goes by its signs, even outside the span" {
   var student = Student.new()
   expect student.reads("Dc").contains("date 1 of 1: fits the day on the strips")
   expect student.app.matches().size == 0
+}
+
+test "Shift-Tab goes around from the bak'tun to the month" {
+  var student = Student.new()
+  _ = student.reads("e9.12\re{shift_tab}")
+  expect student.app.entry?.sign == :month
+  expect student.reads("yax\r").contains("400 days fit")
+  expect student.app.date() == notation.parse_date("9.12.?.?.? ? ? ? Yax")
+  expect calendar.full_date(student.app.matches().at(0)) == "9.12.0.2.12 10 Eb 0 Yax"
+}
+
+test "a dot after a sign's space skips nothing, even if one is typed and the other pasted" {
+  var student = Student.new()
+  keys = each("9 {pasted(". 12")}", "{pasted("9 ")}. 12")
+  expect student.reads("e{keys}\r").contains("7,200 days fit")
+  expect student.app.date() == notation.parse_date("9.12.?.?.? ? ? ? ?")
+}
+
+test "a date can be pasted in pieces that break in the middle of a sign" {
+  var student = Student.new()
+  pieces = pasted("9.12.1") + pasted("1.5.18 6 Etz'nab 11 Ya") + pasted("x")
+  expect student.reads("e{pieces}\r").contains("1 day fits")
+  expect student.app.date() == notation.parse_date("9.12.11.5.18 6 Etz'nab 11 Yax")
+  expect calendar.full_date(student.app.matches().at(0)) == "9.12.11.5.18 6 Etz'nab 11 Yax"
+}
+
+test "a slash adds to a pasted month, after what followed it was left out" {
+  var student = Student.new()
+  screen = student.reads("E{pasted("6 Etz'nab 11 Yax 29 Aug")}")
+  expect screen.contains("Left out: 29 Aug") and screen.contains("99 days fit")
+
+  done = student.reads("/sak\r")
+  expect done.contains("197 days fit") and not done.contains("Left out")
+  expect student.app.date() == notation.parse_date("?.?.?.?.? 6 Etz'nab 11 Yax/Sak")
+}
+
+test "a sixth place that's entered is the day number" {
+  var student = Student.new()
+  screen = student.reads("e1.0.0.0.0.8\r")
+  expect student.app.date() == notation.parse_date("1.0.0.0.0 8 ? ? ?")
+  expect screen.contains("No day fits") and screen.contains("day number 8 is really 3.")
+}
+
+test "bak'tun 0 fits nothing until the span reaches a sixth place" {
+  var student = Student.new()
+  screen = student.reads("e0.0.0.0.8\r")
+  expect screen.contains("✗1 No day in this span has bak'tun 0.")
+  expect not screen.contains("✗2") and not screen.contains("widen")
+
+  reached = student.reads("{"b".repeat(20)}[t]")
+  expect reached.contains("1 day fits")
+    and reached.contains("1.0.0.0.0.8 5 Lamat 1 Mol 21 Oct 4772 CE")
+}
+
+test "a day of Wayeb can look Puuc" {
+  var student = Student.new()
+  expect student.reads("E? ajaw 2 wayeb\r")
+    .contains("Puuc style? A day fits if month day 2 counts as 3. Press u.")
+  expect student.reads("u").contains("1,282 days fit")
+  expect calendar.full_date(student.app.matches().at(0)) == "13.0.1.1.0 7 Ajaw 3 Wayeb"
+}
+
+test "PgDn and PgUp scroll a whole text that's too tall for the screen" {
+  var student = Student.new((80, 10))
+  top = student.press("w]{"a+1\r".repeat(5)}v")
+  expect top.contains("date 1  16 days fit") and not top.contains("date 6  ")
+
+  bottom = student.press(page_down.repeat(2))
+  expect bottom.contains("date 6  16 days fit") and not bottom.contains("date 1  ")
+  expect student.press(page_up.repeat(2)) == top
 }
