@@ -12,7 +12,7 @@ import ./spans
 import ./strips
 import ./text_view
 
-const roll_interval = 25ms
+pub const roll_interval = 25ms
 
 // The rows that the strips can't have: the heading, two lines of keys, and the panel of results
 // with its border, the span and two matches.

@@ -8,59 +8,11 @@ import ./practice { exercises }
 import ./restorations { Restorations }
 import ./samples { NearbyDay, Wear }
 import ./search { Matches, Span }
-import ./screen { expect_true_to }
 import ./spans { Preset }
-
-const delete = "\x1b[3~"
-const escape = "\x1b"
-const down = "\x1b[B"
-const end = "\x1b[F"
-const home = "\x1b[H"
-const up = "\x1b[A"
-const left = "\x1b[D"
-const right = "\x1b[C"
-const shift_tab = "\x1b[Z"
-const page_up = "\x1b[5~"
-const page_down = "\x1b[6~"
-
-type Student { app: App, session: ui.Session }
-
-fn Student.new(size: (Int, Int) = (80, 24)) -> Student {
-  Student { app: App.new(), session: ui.Session.new(size) }
-}
-
-fn Student.frame(edit self) -> tui.Frame {
-  edit app = @app
-  @session.render((edit provider) => with ui.View = edit provider { show(edit app) })
-}
-
-// Types the keys, waits for the strips to come to rest, and returns what's on the screen.
-fn Student.press(edit self, keys: Str) -> Text {
-  @session.send_keys(keys, uses_alt: false)
-  _ = @frame()
-  while @app.is_rolling() {
-    @session.advance(roll_interval)
-    _ = @frame()
-  }
-
-  @frame().text()
-}
-
-// Returns the signs that are highlighted across the middle of the strips.
-fn Student.strips(edit self) -> Text {
-  ui.highlighted_text(@frame()).lines()[0].words().list().join(" ")
-}
-
-fn strips_after(keys: Str) -> Text {
-  var student = Student.new()
-  _ = student.press(keys)
-  student.strips()
-}
-
-fn inscription_after(keys: Str) -> Inscription {
-  var student = Student.new()
-  _ = student.press(keys)
-  student.app.date()
+import ./ui_tests/screen { expect_true_to }
+import ./ui_tests/student {
+  Student, delete, down, end, escape, home, inscription_after, left, page_down, page_up, pasted,
+  right, shift_tab, strips_after, up,
 }
 
 // Returns the signs that have a conflict's mark below them, on a screen of 80 columns.
@@ -213,25 +165,24 @@ test "the rest of a date, typed on past a refused sign, lands in no sign" {
 }
 
 test "a second paste doesn't join the sign at which the first was refused" {
-  expect inscription_after("e\x1b[200~9.1/.2\x1b[201~\x1b[200~9.12.11.5.8\x1b[201~\r")
+  expect inscription_after("e{pasted("9.1/.2")}{pasted("9.12.11.5.8")}\r")
     == notation.parse_date("9.?.?.?.? ? ? ? ?")
 }
 
 test "a paste is typed, as far as its first mistake" {
   date = "9.12.11.5.18 6 Etz'nab 11 Yax"
-  expect inscription_after("e\x1b[200~{date}\r\n\x1b[201~") == notation.parse_date(date)
-  expect inscription_after("e\x1b[200~9.1/.2.5\x1b[201~")
-    == notation.parse_date("9.?.?.?.? ? ? ? ?")
+  expect inscription_after("e{pasted("{date}\r\n")}") == notation.parse_date(date)
+  expect inscription_after("e{pasted("9.1/.2.5")}") == notation.parse_date("9.?.?.?.? ? ? ? ?")
 }
 
 test "what follows the month in a paste doesn't replace the start of the date" {
   date = "13.0.0.0.0 4 Ajaw 8 Kumk'u"
   rest = each(" 11 Aug 3114 BCE", "\r10.4.0.0.0\r")
-  expect inscription_after("e\x1b[200~{date}{rest}\x1b[201~\r") == notation.parse_date(date)
+  expect inscription_after("e{pasted("{date}{rest}")}\r") == notation.parse_date(date)
 }
 
 test "spaces around the dots of a paste skip no sign" {
-  expect inscription_after("e\x1b[200~9.12. ? .5.8\x1b[201~\r")
+  expect inscription_after("e{pasted("9.12. ? .5.8")}\r")
     == notation.parse_date("9.12.?.5.8 ? ? ? ?")
 }
 
@@ -670,30 +621,6 @@ test "each key does what it says, and the screen shows it" (
   }
 }
 
-// Returns what's on the screen as one line of words, once it has been checked against the state.
-fn Student.reads(edit self, keys: Str) -> Text {
-  screen = @press(keys)
-  expect_true_to(@frame(), @app)
-  screen.replace("│", " ").words().list().join(" ")
-}
-
-// Opens the whole text, returns its rows, and closes it again.
-fn Student.overview(edit self) -> List<Text> {
-  lines = @press("v").lines().map(line => line.pad_end(200))
-  top = lines.find_where(line => line.contains("The whole text")) else panic("it didn't open")
-  corner =
-    lines[top].char_list().find_last_where(char => char == '╭') else panic("it has no border")
-  rows = lines[top + 1..].map(line => {
-    inside = line.char_list()[corner..corner + 77].map(char => "{char}").join("")
-    inside.replace("│", " ").words().list().join(" ")
-  })
-
-  _ = @reads(escape)
-  rows[..rows.find_where(row => row.contains("╰")) else panic("its end is out of sight")]
-}
-
-fn Student.counts(self) -> List<Int> { @app.found.lists.map(matches => Int(matches.size)) }
-
 test "a Distance Number adds a lost date, which e and x act on alone" {
   var student = Student.new()
   expect student.reads("e9.8.9.13.0\r").contains("date 1 of 1")
@@ -749,7 +676,7 @@ test "a refused Distance Number can be mended, and its keys do nothing else" {
 
 test "a pasted Distance Number waits for Enter" {
   var student = Student.new()
-  expect student.reads("w]a\x1b[200~+0.8\r\n\x1b[201~").contains("date 1 of 1")
+  expect student.reads("w]a{pasted("+0.8\r\n")}").contains("date 1 of 1")
   expect student.reads("\r").contains("Distance Number from date 1: +0.8")
 }
 
@@ -922,7 +849,7 @@ test "the results keep two rows of a small screen, however much room the entry t
 
 test "a line that's too long to show keeps its end in sight, and the results too" {
   var student = Student.new()
-  screen = student.press("pa+1\re1/3/5/7\r{each("e", "a")}\x1b[200~{"1/".repeat(400)}19\x1b[201~")
+  screen = student.press("pa+1\re1/3/5/7\r{each("e", "a")}{pasted("1/".repeat(400) + "19")}")
   expect screen.contains("/19▏") and screen.contains("Esc")
   span_row = screen.lines().find_where(line => line.contains("Classic:")) else panic("it's hidden")
   expect screen.lines()[span_row..=span_row + 2].all(line => line.starts_with("│"))
@@ -1033,8 +960,6 @@ test "the help gives u" {
   var student = Student.new()
   expect student.press("?").contains("u  Count a Puuc-style month day")
 }
-
-fn pasted(text: Str) -> Text { "\x1b[200~{text}\x1b[201~" }
 
 test "a pasted month may have spaces in it" {
   (round, count, first) = each(

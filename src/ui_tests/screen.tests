@@ -4,17 +4,17 @@
 // tests.
 import extra/term_ui as ui
 import extra/tui { Frame }
-import ./app { App }
-import ./calendar { Day, Sign, Value }
-import ./diagnosis { Conflict, Diagnosis }
-import ./distance { Place, forward }
-import ./gregorian
-import ./inscription { Inscription }
-import ./notation
-import ./passage { Passage, TextSign }
-import ./samples
-import ./search { Matches }
-import ./spans { Preset }
+import /src/app { App }
+import /src/calendar { Day, Sign, Value }
+import /src/diagnosis { Conflict, Diagnosis }
+import /src/distance { Place, forward }
+import /src/gregorian
+import /src/inscription { Inscription }
+import /src/notation
+import /src/passage { Passage, TextSign }
+import /src/samples
+import /src/search { Matches }
+import /src/spans { Preset }
 
 data Panel { title: Text, rows: List<Text> }
 
