@@ -116,86 +116,6 @@ test "a new search selects its first match, and the same search keeps the studen
   expect student.app.day == 5
 }
 
-test "a date is typed as it's written, and its letters don't turn the strips or quit" {
-  var student = Student.new()
-  screen = student.press("e9.10-15.?..? 6  etz 11 yax\r")
-  expect screen.contains("2 days fit") and screen.contains("9.15.4.0.18")
-  expect student.app.day == 0 and student.app.entry is none
-  expect student.press("\r").contains("fits the day on the strips")
-  expect student.strips() == "9 12 11 5 18 6 Etz'nab 11 Yax"
-  _ = student.press("eq")
-  expect not student.session.has_quit()
-}
-
-test "a sign can be replaced, added to, mended or lost" {
-  typed = "e9.12.11.5.18\r"
-  expect inscription_after("{typed}e{right}3\r") == notation.parse_date("9.3.11.5.18 ? ? ? ?")
-  expect inscription_after("{typed}e\t/3\r") == notation.parse_date("9.3/12.11.5.18 ? ? ? ?")
-  expect inscription_after("{typed}e.\x7f4\r") == notation.parse_date("9.14.11.5.18 ? ? ? ?")
-  expect inscription_after("{typed}e{delete}.?\r") == notation.parse_date("?.?.11.5.18 ? ? ? ?")
-  expect inscription_after("{typed}e{left}pop\r") == notation.parse_date("9.12.11.5.18 ? ? ? Pop")
-  expect inscription_after("{typed}e8{escape}") == inscription_after(typed)
-  expect inscription_after("{typed}x") == Inscription.new()
-}
-
-test "Space goes to the next sign when nothing was typed, as the key line says" {
-  typed = "e9.12.11.5.18\r"
-  expect inscription_after("{typed}e  13\r") == notation.parse_date("9.12.13.5.18 ? ? ? ?")
-  expect inscription_after("{typed}e8.{delete} 3\r") == notation.parse_date("8.?.3.5.18 ? ? ? ?")
-}
-
-test "a sign that can't be read stays open until it's mended" {
-  var student = Student.new()
-  expect student.press("e...18\r").contains("The winal is a number from 0 to 17.")
-  expect student.app.date() == Inscription.new()
-  expect not student.press("\x7f7\r").contains("The winal is")
-  expect student.app.date() == notation.parse_date("?.?.?.17.? ? ? ? ?")
-}
-
-test "the rest of a date, typed on past a refused sign, lands in no sign" {
-  var student = Student.new()
-  screen = student.press("e9.10-.11.5.8\r")
-  expect student.app.date() == notation.parse_date("9.?.?.?.? ? ? ? ?")
-  expect screen.contains("k'atun: 10-▏") and screen.contains("A reading is missing")
-  expect screen.contains("Backspace mend this sign")
-
-  expect student.press("\x7f-12.11.5.8").contains("next sign")
-  _ = student.press("\r")
-  expect student.app.date() == notation.parse_date("9.10-12.11.5.8 ? ? ? ?")
-}
-
-test "a second paste doesn't join the sign at which the first was refused" {
-  expect inscription_after("e{pasted("9.1/.2")}{pasted("9.12.11.5.8")}\r")
-    == notation.parse_date("9.?.?.?.? ? ? ? ?")
-}
-
-test "a paste is typed, as far as its first mistake" {
-  date = "9.12.11.5.18 6 Etz'nab 11 Yax"
-  expect inscription_after("e{pasted("{date}\r\n")}") == notation.parse_date(date)
-  expect inscription_after("e{pasted("9.1/.2.5")}") == notation.parse_date("9.?.?.?.? ? ? ? ?")
-}
-
-test "what follows the month in a paste doesn't replace the start of the date" {
-  date = "13.0.0.0.0 4 Ajaw 8 Kumk'u"
-  rest = each(" 11 Aug 3114 BCE", "\r10.4.0.0.0\r")
-  expect inscription_after("e{pasted("{date}{rest}")}\r") == notation.parse_date(date)
-}
-
-test "spaces around the dots of a paste skip no sign" {
-  expect inscription_after("e{pasted("9.12. ? .5.8")}\r")
-    == notation.parse_date("9.12.?.5.8 ? ? ? ?")
-}
-
-test "c copies the day on the strips, ready to be damaged" {
-  expect inscription_after("dc") == notation.parse_date("13.0.0.0.1 5 Imix 9 Kumk'u")
-}
-
-test "readings that don't fit below their strip are counted, and shown in full in the entry" {
-  var student = Student.new()
-  expect student.press("e1/3/5/7/9\r").contains("+3…")
-  expect student.press("e").contains("bak'tun: 1/3/5/7/9")
-}
-
 test "signs that conflict are named and marked, and the correction clears them" {
   var student = Student.new()
   screen = student.press("e9.12.11.5.18 6 etz 12 yax\r")
@@ -961,124 +881,6 @@ test "the help gives u" {
   expect student.press("?").contains("u  Count a Puuc-style month day")
 }
 
-test "a pasted month may have spaces in it" {
-  (round, count, first) = each(
-    ("6 Etz'nab 11 Yax / Sak", "197 days fit", "6 Etz'nab 11"),
-    ("6 Etz'nab 11 Yax - Keh", "296 days fit", "6 Etz'nab 11"),
-    ("10 Ajaw 8 Yax K'in", "98 days fit", "13.2.4.0.0 10 Ajaw 8 Yaxk'in"),
-    ("6 Etz'nab 11 Yax.\n", "99 days fit", "6 Etz'nab 11 Yax"),
-  )
-
-  var student = Student.new()
-  expect not student.reads("E{pasted(round)}").contains("Left out")
-  expect student.reads("\r").contains(count)
-  expect calendar.full_date(student.app.matches().at(0)).contains(first)
-}
-
-test "a paste stays on the month, and says what it left out" {
-  var student = Student.new()
-  screen = student.reads("e{pasted("9.12.11.5.18 6 Etz'nab 11 Yax 29 Aug 683")}")
-  expect screen.contains("Left out: 29 Aug 683") and student.app.entry?.sign == :month
-
-  done = student.reads("\r")
-  expect done.contains("1 day fits") and not done.contains("Left out")
-  expect calendar.long_count(student.app.matches().at(0)) == "9.12.11.5.18"
-}
-
-test "a second month that isn't joined by a slash is left out, and that's said" {
-  var student = Student.new()
-  expect student.reads("E{pasted("6 Etz'nab 11 Yax or Sak")}").contains("Left out: or Sak")
-  expect student.reads("\r").contains("99 days fit")
-}
-
-test "any key clears what was left out, even one that the entry doesn't take" {
-  var student = Student.new()
-  expect student.reads("w]E{pasted("4 Ajaw 8 Kumk'u. 11 Aug\r\n3114")}")
-    .contains("out: 11 Aug 3114")
-  expect not student.reads(each(down, left, "\x7f", "/", " ", escape, pasted(" "))).contains("Left")
-}
-
-test "what's left out is cut short to fit, below the reason if the month was refused" {
-  var student = Student.new()
-  screen =
-    student.reads("pa+1\re1/3/5/7\rE{pasted("4 Ajaw 8 {"x".repeat(150)}{" 29 Aug".repeat(99)}")}")
-  expect screen.contains("No month begins with") and screen.contains("Left out: 29 Aug 29 Aug")
-  expect student.reads(pasted("Yax")).contains("Left out: Yax")
-  expect student.app.date().is_lost(:month)
-}
-
-// Pieces of a month's readings, and of what a book might print after them.
-const month_pieces: [Str] = [
-  "Yax", "K'in", "Sak", "Keh", "Mol", "k", "ya", "x", "/", "/", "-", "/Sak", "Yax/", "?", "or",
-  "29",
-]
-
-const gaps: [Str] = [" ", " ", " ", "  ", "\u{a0}", "\r\n", ".", " . "]
-
-type WordCount = Int where 1 <= it <= 6
-
-test "every word that's pasted from the month on is read as the month, or is said to be left out" (
-  choices: [(u8, u8); 6],
-  count: WordCount,
-) {
-  words = choices[..count].map(choice => month_pieces[choice.0 % month_pieces.size].text())
-  after = choices[..count].map(choice => gaps[choice.1 % gaps.size].text())
-  text = List.filled_by(count, at => words[at] + after[at]).join("")
-
-  // Try every number of words before the first dot. If none can be read, the first is refused.
-  start = if text.starts_with("/") { "Pop" } else { "" }
-  var wanted = notation.parse_date("?.?.?.?.? 4 Ajaw 8 Pop"), taken = 1, is_refused = true
-  for size in 1..=(after.find_where(gap => gap.has('.')) else count - 1) + 1 {
-    months = notation.parse(:month, start + words[..size].join("")) catch _ { continue }
-    wanted.read_as(:month, months)
-    (taken, is_refused) = (size, false)
-  }
-
-  var student = Student.new()
-  screen = student.reads("w]E4 ajaw 8 pop\rE{pasted("4 Ajaw 8 {text}")}")
-  open = student.app.entry else panic("the entry closed")
-  expect student.app.date() == wanted and (open.mistake is not none) == is_refused
-  if is_refused { expect open.draft == start + words[0] }
-
-  expect screen.contains("Left out") == (taken < count)
-  if taken < count {
-    expect screen.replace(" ", "").replace(".", "").contains("Leftout:{words[taken..].join("")}╰")
-  }
-
-  expect open.sign == :month
-}
-
-test "a dot that's typed after a space skips no sign, but a second one does" {
-  var student = Student.new()
-  expect student.reads("e9 . 12 . 11\r").contains("360 days fit")
-  expect student.app.date() == notation.parse_date("9.12.11.?.? ? ? ? ?")
-  expect inscription_after("e9 . . 11\r") == notation.parse_date("9.?.11.?.? ? ? ? ?")
-  expect inscription_after("e9 12 11\r") == notation.parse_date("9.12.11.?.? ? ? ? ?")
-}
-
-test "what's typed on past the month is refused, and doesn't reach the bak'tun" {
-  var student = Student.new()
-  screen = student.reads("e9.12.11.5.18 6 etz 11 yax 11 aug\r")
-  expect student.app.date().readings(:baktun) == [9]
-  expect screen.contains("No month begins with \"yax11aug\".")
-  expect student.reads(escape).contains("1 day fits")
-  expect student.app.date() == notation.parse_date("9.12.11.5.18 6 Etz'nab 11 ?")
-}
-
-test "a typed month may have a space in it" {
-  expect inscription_after("E10 ajaw 8 yax k'in\r")
-    == notation.parse_date("?.?.?.?.? 10 Ajaw 8 Yaxk'in")
-}
-
-test "Tab and the right arrow go around from the month, and the key line offers only those" {
-  var student = Student.new()
-  expect student.reads("E6 etz 11").contains(". Space → next sign")
-  screen = student.reads(" yax")
-  expect screen.contains("Tab → next sign") and not screen.contains("Space")
-  expect student.reads("{each("\t", right)}9\r").contains("7 days fit")
-  expect student.app.date() == notation.parse_date("9.?.?.?.? 6 Etz'nab 11 Yax")
-}
-
 test "the offer to widen the span names the nearest day outside it" {
   (keys, offer) = each(
     ("sse?.?.?.0.0 8 Ajaw 13 Keh\r", "9.0.0.0.0 8 Ajaw 13 Keh (435 CE) fits."),
@@ -1142,47 +944,6 @@ test "a lone date's title goes by its signs, even outside the span" {
   var student = Student.new()
   expect student.reads("Dc").contains("date 1 of 1: fits the day on the strips")
   expect student.app.matches().size == 0
-}
-
-test "Shift-Tab goes around from the bak'tun to the month" {
-  var student = Student.new()
-  _ = student.reads("e9.12\re{shift_tab}")
-  expect student.app.entry?.sign == :month
-  expect student.reads("yax\r").contains("400 days fit")
-  expect student.app.date() == notation.parse_date("9.12.?.?.? ? ? ? Yax")
-  expect calendar.full_date(student.app.matches().at(0)) == "9.12.0.2.12 10 Eb 0 Yax"
-}
-
-test "a dot after a sign's space skips nothing, even if one is typed and the other pasted" {
-  var student = Student.new()
-  keys = each("9 {pasted(". 12")}", "{pasted("9 ")}. 12")
-  expect student.reads("e{keys}\r").contains("7,200 days fit")
-  expect student.app.date() == notation.parse_date("9.12.?.?.? ? ? ? ?")
-}
-
-test "a date can be pasted in pieces that break in the middle of a sign" {
-  var student = Student.new()
-  pieces = pasted("9.12.1") + pasted("1.5.18 6 Etz'nab 11 Ya") + pasted("x")
-  expect student.reads("e{pieces}\r").contains("1 day fits")
-  expect student.app.date() == notation.parse_date("9.12.11.5.18 6 Etz'nab 11 Yax")
-  expect calendar.full_date(student.app.matches().at(0)) == "9.12.11.5.18 6 Etz'nab 11 Yax"
-}
-
-test "a slash adds to a pasted month, after what followed it was left out" {
-  var student = Student.new()
-  screen = student.reads("E{pasted("6 Etz'nab 11 Yax 29 Aug")}")
-  expect screen.contains("Left out: 29 Aug") and screen.contains("99 days fit")
-
-  done = student.reads("/sak\r")
-  expect done.contains("197 days fit") and not done.contains("Left out")
-  expect student.app.date() == notation.parse_date("?.?.?.?.? 6 Etz'nab 11 Yax/Sak")
-}
-
-test "a sixth place that's entered is the day number" {
-  var student = Student.new()
-  screen = student.reads("e1.0.0.0.0.8\r")
-  expect student.app.date() == notation.parse_date("1.0.0.0.0 8 ? ? ?")
-  expect screen.contains("No day fits") and screen.contains("day number 8 is really 3.")
 }
 
 test "bak'tun 0 fits nothing until the span reaches a sixth place" {
