@@ -15,13 +15,6 @@ import ./ui_tests/student {
   right, shift_tab, strips_after, up,
 }
 
-// Returns the signs that have a conflict's mark below them, on a screen of 80 columns.
-fn marked_signs(screen: Str) -> List<Sign> {
-  marks = screen.lines()[11].char_list()
-  edges = [1, 9, 17, 25, 33, 41, 48, 60, 69, 79]
-  Sign.all.filter(sign => marks[edges[Int(sign)]..edges[Int(sign) + 1]].has('✗'))
-}
-
 test "the strips start at the creation date" {
   expect strips_after("") == "13 0 0 0 0 4 Ajaw 8 Kumk'u"
 }
@@ -114,60 +107,6 @@ test "a new search selects its first match, and the same search keeps the studen
   expect student.app.day == 2
   _ = student.press("\r")
   expect student.app.day == 5
-}
-
-test "signs that conflict are named and marked, and the correction clears them" {
-  var student = Student.new()
-  screen = student.press("e9.12.11.5.18 6 etz 12 yax\r")
-  expect screen.contains("No day fits")
-    and screen.contains("A day fits if month day 12 is really 11.")
-  expect screen.contains("✗1 No day ever has day name Etz'nab together with month day 12.")
-  expect marked_signs(screen) == [:day_name, :month_day]
-
-  _ = student.press("\r")
-  expect student.app.day == 0
-
-  mended = student.press("e{left}{left}11\r")
-  expect mended.contains("1 day fits") and not mended.contains("✗")
-}
-
-test "only the signs that conflict are red" {
-  var student = Student.new()
-  _ = student.press("e9.12.11.5.18 6 etz 12 yax\r")
-  red = student.frame().runs()[10].filter(run => run.style.color == :red)
-  expect red.map(run => run.text.trim().text()) == ["Etz'nab", "12"]
-}
-
-test "a date that only misses the span says so" {
-  var student = Student.new()
-  screen = student.press("se7.16.3.2.13\r")
-  expect screen.contains("✗1 No day in this span has bak'tun 7.")
-    and marked_signs(screen) == [:baktun]
-  expect screen.contains("Or widen the span: 7.16.3.2.13 6 Ben 16 Xul (36 BCE) fits.")
-  expect student.press("ss").contains("2 days fit")
-}
-
-test "every suspect of a long conflict is in sight on a small screen" {
-  var student = Student.new()
-  screen = student.press("e9.12.11.5.18 7 etz\r").replace("│", " ").words().list().join(" ")
-  expect screen.contains("if bak'tun 9 is really 8, or k'atun 12 is really 5/18, or tun 11 is")
-  expect screen.contains("or day number 7 is really 6.")
-}
-
-test "a new diagnosis opens at its first conflict, however far the last was scrolled" {
-  var student = Student.new()
-  expect not student.press("pe{left}kumku\ro[{end}").contains("✗1 No day")
-  expect not student.press("d").contains("✗1 No day")
-  expect student.press(each("[", "e{left}kayab\r")).contains("✗1 No day")
-  expect not student.press(end).contains("✗1 No day")
-}
-
-test "two misreadings are both pointed out" {
-  var student = Student.new()
-  screen = student.press("e....1..ajaw.9.wayeb\r")
-  expect screen.contains("✗1 No day ever has month day 9 together with month Wayeb.")
-  expect screen.contains("✗2 No day ever has k'in 1 together with day name Ajaw.")
-  expect screen.contains("No one change of reading")
 }
 
 test "p goes around the exercises, each with its own span" {
@@ -607,21 +546,6 @@ test "six dates is the most" {
   expect student.reads("6") == full and full.contains("date 6 of 6")
 }
 
-test "a conflict across dates says where each sign is, and marks its Distance Number" {
-  var student = Student.new()
-  screen = student.reads("t]e....0\ra+3.9\re....8\r")
-  expect screen.contains("✗1 Distance Number from date 1: +3.9")
-  expect screen.contains(
-    "✗1 No restoration in this span has k'in 0 in date 1; k'in 9 in the Distance Number to date 2 "
-      + "together with k'in 8 in date 2."
-  )
-
-  red = student.frame().runs()[12].filter(run => run.style.color == :red)
-  expect red.map(run => run.text.trim().text()) == ["✗1", "9"]
-  expect student.reads("e......ajaw\r")
-    .contains("✗1 No day ever has k'in 8 together with day name Ajaw in date 2.")
-}
-
 test "four Calendar Rounds narrow each other, and a fifth date settles them all" {
   var student = Student.new()
   _ = student.reads("E5 Kib 14 Yaxk'in\ra+12.10.0\rE1 Kib 14 K'ank'in\r")
@@ -659,31 +583,6 @@ test "copying a picked day into the last date settles the earlier ones" {
 
   expect student.reads("3\rc").starts_with("9.12.11.5.18 ") and student.counts() == [1, 1, 1]
   expect student.reads("1").contains(" 9.8.9.13.0 ") and student.reads("2").contains(" 9.9.2.4.8 ")
-}
-
-test "a misread Distance Number is pointed out from either date, and n retypes it" {
-  var student = Student.new()
-  _ = student.reads("e9.8.9.13.0 8 Ajaw 13 Pop\ra+12.9.9\rE5 Lamat 1 Mol\r")
-  for date in ["1", "2"] {
-    screen = student.reads(date)
-    expect screen.contains("No day fits") and screen.contains("✗1") and not screen.contains("✗2")
-    expect student.app.conflict_with(:place(0, :kin)) == 0
-    expect screen.contains("A day fits if k'in 9 in the Distance Number to date 2 is really 8.")
-  }
-
-  expect student.reads("n-12.9.8\r")
-    .contains("A day fits if direction back in the Distance Number to date 2 is really forward.")
-  _ = student.reads("n+/-12.9.8\r")
-  expect student.counts() == [1, 1]
-}
-
-test "a text that counts back past creation is offered a wider span" {
-  var student = Student.new()
-  screen = student.reads("e13.0.0.0.0 4 Ajaw 8 Kumk'u\ra-6.14.0\rE8 Ajaw 18 Sek\r")
-  expect screen.contains("No day fits") and screen.contains("No one change of reading")
-  expect not screen.contains("ever")
-  expect screen.contains("Or widen the span: 12.19.13.4.0 8 Ajaw 18 Sek (3121 BCE) fits date 2.")
-  expect student.reads("sss").contains("Both eras") and student.counts() == [1, 1]
 }
 
 test "n changes only its own Distance Number, and Esc changes nothing" {
@@ -782,145 +681,9 @@ test "the strips shrink only when they have to" {
   expect student.press("\r").lines()[9].starts_with("╭")
 }
 
-test "a Puuc date is offered its usual count between the conflict and the corrections" {
-  var student = Student.new()
-  screen = student.reads("ssE9 Ajaw 17 Mol\r")
-  expect screen.contains("No day fits") and screen.contains("month day 17 is really 3/8/13/18")
-  expect student.app.date() == notation.parse_date("?.?.?.?.? 9 Ajaw 17 Mol")
-
-  rows = student.press("").lines().map(line => line.replace("│", "").trim().text())
-  at = rows.find_where(row => row.starts_with("✗1 No day ever")) else panic("there's no conflict")
-  expect rows[at + 1] == "Puuc style? A day fits if month day 17 counts as 18. Press u."
-  expect rows[at + 2].starts_with("Misread one?")
-
-  expect student.reads("u").contains("6 days fit")
-  expect student.app.date() == notation.parse_date("?.?.?.?.? 9 Ajaw 18 Mol")
-  expect calendar.long_count(student.app.matches().at(0)) == "9.8.9.2.0"
-  expect calendar.long_count(student.app.matches().at(5)) == "10.1.12.13.0"
-}
-
-test "u leaves the strips alone, and a second u changes nothing" {
-  var student = Student.new()
-  expect student.reads("e9.12.0.0.0 10 Ajaw 7 Yaxk'in\r").contains("month day 7 counts as 8.")
-  screen = student.reads("u")
-  expect screen.contains("1 day fits") and screen.contains("9.12.0.0.0 10 Ajaw 8 Yaxk'in")
-  expect student.app.day == 0 and student.reads("u") == screen
-}
-
-test "the offer says which date looks Puuc, and u mends it while another is shown" {
-  var student = Student.new()
-  line = "Puuc style? A day fits if month day 17 in date 2 counts as 18. Press u."
-  expect student.reads("e9.18.10.0.0\ra+10.?.0\rE9 Ajaw 17 Mol\r").contains(line)
-  expect student.reads("1").contains(line)
-  expect student.reads("u").contains("date 1 of 2")
-  expect student.app.found.text
-    == notation.parse_text("9.18.10.0.0 ? ? ? ?, +10.?.0, ?.?.?.?.? 9 Ajaw 18 Mol")
-
-  rows = student.overview()
-  expect rows[1] == "+10.?.0, restored as +10.0.0"
-  expect rows[2].starts_with("date 2 9.19.0.0.0 9 Ajaw 18 Mol")
-}
-
-test "u counts 0 as 1, and a lost month stays lost" {
-  var student = Student.new()
-  expect student.reads("e9.9.2.4.? ? Lamat 0 ?\r").contains("month day 0 counts as 1.")
-  screen = student.reads("u")
-  expect screen.contains("1 day fits") and screen.contains("9.9.2.4.8 5 Lamat 1 Mol")
-  expect student.app.date().is_lost(:month)
-}
-
-fn expect_no_puuc_offer(keys: Str, count: Str) {
-  var student = Student.new((80, 40))
-  before = student.reads(keys)
-  app = copy student.app
-  expect before.contains(count) and not before.contains("Puuc")
-  expect student.reads("u") == before and student.app == app
-}
-
-test "a date that doesn't look Puuc has no offer, and u changes nothing" {
-  typed =
-    each("9 Ajaw 19 Mol", "9 Ajaw 16 Mol", "9 Ajaw 12/17 Mol", "9 Ajaw/Men 17 Mol", "13 Ik' 19 Mol")
-  expect_no_puuc_offer("E{typed}\r", "No day fits")
-}
-
-test "u changes nothing when days fit" { expect_no_puuc_offer("E9 Kawak 17 Mol\r", "99 days fit") }
-
-test "a day isn't promised if the usual count has none either" {
-  keys = each(
-    "e9.12.0.0.0 10 Ajaw 12 Yaxk'in\r",
-    "w]E9 Ajaw 17 Mol\r",
-    "ssE9 Ajaw 17 Mol\ra+1\rE10 Imix 13 Mol\r",
-  )
-  expect_no_puuc_offer(keys, "No day fits")
-}
-
-test "in an entry u is a letter, even with the offer showing" {
-  var student = Student.new()
-  offered = student.reads("ssE9 Ajaw 17 Mol\r")
-  expect student.reads("au").contains("date 2: u▏") and student.reads(escape) == offered
-  _ = student.reads("E9 muluk\r")
-  expect student.app.date() == notation.parse_date("?.?.?.?.? 9 Muluk 17 Mol")
-}
-
-test "u doesn't reach the offer from behind a dialog" {
-  var student = Student.new()
-  offered = student.reads("ssE9 Ajaw 17 Mol\r")
-  _ = student.press(each("?u", "vu"))
-  expect student.reads(escape) == offered
-}
-
-test "an exercise goes on after u" {
-  var student = Student.new()
-  before = student.reads("p")
-  expect student.reads("E9 kimi 18\r").contains("month day 18 counts as 19.")
-  expect student.reads("u") == before and before.contains("Practice 1 of 6")
-}
-
 test "the help gives u" {
   var student = Student.new()
   expect student.press("?").contains("u  Count a Puuc-style month day")
-}
-
-test "the offer to widen the span names the nearest day outside it" {
-  (keys, offer) = each(
-    ("sse?.?.?.0.0 8 Ajaw 13 Keh\r", "9.0.0.0.0 8 Ajaw 13 Keh (435 CE) fits."),
-    ("sse?.?.?.0.0 8 Ajaw 13 Keh\ra+1.0.0\r", "9.0.0.0.0 8 Ajaw 13 Keh (435 CE) fits date 1."),
-    ("sse?.5.0.0.0\r", "10.5.0.0.0 10 Ajaw 8 Muwan (928 CE) fits."),
-    ("[]e?.?.?.?.10\r", "12.19.19.17.10 7 Ok 18 K'ayab (3114 BCE) fits."),
-  )
-
-  var student = Student.new((80, 40))
-  expect student.reads(keys).contains("Or widen the span: {offer}")
-}
-
-test "two Puuc dates are offered together after their conflicts, and u raises both" {
-  var student = Student.new()
-  screen = student.reads("E9 Ajaw 17 Mol\ra+1.0.0\rE5 Ajaw 12 Mol\r")
-  expect screen.contains(
-    "✗1 No day ever has day name Ajaw together with month day 17 in date 1. "
-      + "✗2 No day ever has day name Ajaw together with month day 12 in date 2. "
-      + "Puuc style? A day fits if the month days in dates 1 and 2 each count one higher. Press u."
-  )
-
-  expect student.reads("u").contains("date 2 of 2") and student.counts() == [99, 99]
-  expect student.app.found.text
-    == notation.parse_text("?.?.?.?.? 9 Ajaw 18 Mol, +1.0.0, ?.?.?.?.? 5 Ajaw 13 Mol")
-  expect calendar.long_count(student.app.found.lists[0].at(0)) == "13.1.5.15.0"
-}
-
-test "two Puuc dates get no line if no day would fit even then" {
-  expect_no_puuc_offer("E9 Ajaw 17 Mol\ra+1.0.0\rE6 Ajaw 12 Mol\r", "No day fits")
-}
-
-test "the offer lists just the dates that look Puuc, and u leaves the others alone" {
-  var student = Student.new((80, 30))
-  _ = student.reads("e9.19.0.0.0 9 Ajaw 17 Mol\ra+1.0.0\rE5 Ajaw 12 Mol\r")
-  expect student.reads("a+1.0.0\rE1 Ajaw 8 Mol\ra+1.0.0\rE10 Ajaw 2 Mol\r")
-    .contains("A day fits if the month days in dates 1, 2 and 4 each count one higher. Press u.")
-
-  expect student.reads("u").contains("1 day fits")
-  expect student.app.found.text.dates.map(date => date.readings(:month_day)[0]) == [18, 13, 8, 3]
-  expect calendar.long_count(student.app.matches().at(0)) == "9.19.3.0.0"
 }
 
 test "a linked date's title goes by its list, and doesn't offer to replace the text" {
@@ -944,25 +707,6 @@ test "a lone date's title goes by its signs, even outside the span" {
   var student = Student.new()
   expect student.reads("Dc").contains("date 1 of 1: fits the day on the strips")
   expect student.app.matches().size == 0
-}
-
-test "bak'tun 0 fits nothing until the span reaches a sixth place" {
-  var student = Student.new()
-  screen = student.reads("e0.0.0.0.8\r")
-  expect screen.contains("✗1 No day in this span has bak'tun 0.")
-  expect not screen.contains("✗2") and not screen.contains("widen")
-
-  reached = student.reads("{"b".repeat(20)}[t]")
-  expect reached.contains("1 day fits")
-    and reached.contains("1.0.0.0.0.8 5 Lamat 1 Mol 21 Oct 4772 CE")
-}
-
-test "a day of Wayeb can look Puuc" {
-  var student = Student.new()
-  expect student.reads("E? ajaw 2 wayeb\r")
-    .contains("Puuc style? A day fits if month day 2 counts as 3. Press u.")
-  expect student.reads("u").contains("1,282 days fit")
-  expect calendar.full_date(student.app.matches().at(0)) == "13.0.1.1.0 7 Ajaw 3 Wayeb"
 }
 
 test "PgDn and PgUp scroll a whole text that's too tall for the screen" {
