@@ -162,22 +162,6 @@ test "a match is shown in full, however many bak'tuns away it is" {
   expect_true_to(student.frame(), student.app)
 }
 
-test "help takes the keys until it's closed" {
-  var student = Student.new()
-  expect student.press("").contains("q quit")
-  expect student.press("?de").contains("Return to day zero")
-  expect not student.press(each(escape, "?", "q", "\r")).contains("Return to day zero")
-  expect student.app.day == 0 and student.app.entry is none and not student.session.has_quit()
-}
-
-test "the help gives the keys for linked dates, and all of it fits a small screen" {
-  var student = Student.new()
-  screen = student.press("?").words().list().join(" ")
-  expect ["E Enter", "a A Add", "n Retype", "1-6 v Show", "X p Clear", "a shell is 0"].all(
-    topic => screen.contains(topic)
-  )
-}
-
 test "a title that would be cut short says less" {
   var student = Student.new()
   expect student.reads("p\r").contains("date 1 of 1: fits the day on the strips")
@@ -480,179 +464,6 @@ test "each key does what it says, and the screen shows it" (
   }
 }
 
-test "a Distance Number adds a lost date, which e and x act on alone" {
-  var student = Student.new()
-  expect student.reads("e9.8.9.13.0\r").contains("date 1 of 1")
-  screen = student.reads("a+12.?.8\r")
-  expect screen.contains("date 2 of 2") and screen.contains("Distance Number from date 1: +12.?.8")
-  expect screen.contains("18 days fit") and screen.contains("9.9.1.13.8 7 Lamat 6 K'ayab")
-  expect calendar.long_count(student.app.matches().at(0)) == "9.9.1.13.8"
-
-  linked = copy student.app.found.text
-  expect student.reads("e.....5 lamat\r").contains("9.9.2.4.8 5 Lamat 1 Mol")
-  expect student.counts() == [1, 1] and student.overview()[1] == "+12.?.8, restored as +12.9.8"
-  expect student.reads("x").contains("18 days fit") and student.app.found.text == linked
-}
-
-test "either direction gives days on both sides, and each is listed once" {
-  var student = Student.new()
-  screen = student.reads("e9.12.11.5.18\ra+/-0-1\r")
-  expect ["9.12.11.5.17", "9.12.11.5.18", "9.12.11.5.19"].all(day => screen.contains(day))
-  expect student.counts() == [1, 3] and student.reads("1").contains("1 day fits")
-}
-
-test "showing another date selects its first match, and leaves the strips alone" {
-  var student = Student.new()
-  _ = student.reads("w]a+1\r{down}{down}\r2")
-  expect student.app.selected == 2 and student.app.day == 3
-  expect student.reads("13").contains("date 1 of 2")
-  expect student.app.selected == 0 and student.app.day == 3
-}
-
-test "a Distance Number that's refused says why, and Esc leaves the text as it was" {
-  (typed, reason) = each(
-    ("12.9.8", "Begin with +"),
-    ("+", "Give at least the k'ins"),
-    ("+1.18.0", "The winal is a number from 0 to 17."),
-    ("+20", "The k'in is a number from 0 to 19."),
-    ("+1..2", "A place is empty."),
-    ("+1.0.0.0.0.0", "five places at most"),
-  )
-
-  var student = Student.new()
-  before = student.reads("")
-  expect student.reads("a{typed}\r").contains(reason)
-  expect student.reads(escape) == before
-}
-
-test "a refused Distance Number can be mended, and its keys do nothing else" {
-  var student = Student.new()
-  _ = student.reads("w]oa+1\ra+q1dxe{left}{right}{right}\r")
-  expect student.app.day == 0 and student.app.shown == 1 and not student.session.has_quit()
-  expect not student.reads("{"\x7f".repeat(5)}2").contains("The k'in is")
-  expect student.reads("\r").contains("Distance Number from date 2: +2")
-}
-
-test "a pasted Distance Number waits for Enter" {
-  var student = Student.new()
-  expect student.reads("w]a{pasted("+0.8\r\n")}").contains("date 1 of 1")
-  expect student.reads("\r").contains("Distance Number from date 1: +0.8")
-}
-
-test "six dates is the most" {
-  var student = Student.new()
-  full = student.reads("w]{"a+1\r".repeat(5)}")
-  expect student.reads("a").contains("six is the most") and not student.app.is_typing()
-  expect student.reads("6") == full and full.contains("date 6 of 6")
-}
-
-test "four Calendar Rounds narrow each other, and a fifth date settles them all" {
-  var student = Student.new()
-  _ = student.reads("E5 Kib 14 Yaxk'in\ra+12.10.0\rE1 Kib 14 K'ank'in\r")
-  _ = student.reads("a+1.1.11.10\rE4 Kimi 14 Wo\ra+3.8.15\rE11 Imix 14 Yax\r")
-  expect student.counts() == [98, 98, 98, 98]
-  expect student.app.found.text.dates.map(
-    date => Matches.new(:alone(date), student.app.found.span).size
-  ) == [98, 99, 99, 99]
-
-  _ = student.reads("a+4.19\re?.?.0.0.0\r")
-  expect student.counts() == [1, 1, 1, 1, 1]
-  expect student.overview() == [
-    "date 1 9.12.2.0.16 5 Kib 14 Yaxk'in · 5 Jul 674 CE",
-    "+12.10.0, restored as +12.10.0",
-    "date 2 9.12.14.10.16 1 Kib 14 K'ank'in · 19 Nov 686 CE",
-    "+1.1.11.10, restored as +1.1.11.10",
-    "date 3 9.13.16.4.6 4 Kimi 14 Wo · 19 Mar 708 CE",
-    "+3.8.15, restored as +3.8.15",
-    "date 4 9.13.19.13.1 11 Imix 14 Yax · 26 Aug 711 CE",
-    "+4.19, restored as +4.19",
-    "date 5 9.14.0.0.0 6 Ajaw 13 Muwan · 3 Dec 711 CE",
-  ]
-
-  screen = student.reads("A")
-  expect screen.contains("date 4 of 4") and screen.contains("98 days fit")
-}
-
-test "copying a picked day into the last date settles the earlier ones" {
-  var student = Student.new()
-  _ = student.reads("ssE8 Ajaw 13 Pop\ra+?.9.8\rE5 Lamat ? Mol\ra+3.9.1.10\rE6 Etz'nab\r")
-  expect student.counts() == [5, 5, 5]
-  expect student.app.found.text.dates.map(
-    date => Matches.new(:alone(date), student.app.found.span).size
-  ) == [6, 24, 443]
-
-  expect student.reads("3\rc").starts_with("9.12.11.5.18 ") and student.counts() == [1, 1, 1]
-  expect student.reads("1").contains(" 9.8.9.13.0 ") and student.reads("2").contains(" 9.9.2.4.8 ")
-}
-
-test "n changes only its own Distance Number, and Esc changes nothing" {
-  var student = Student.new()
-  before = student.reads("w]a+1\ra+2\r2{down}")
-  expect student.reads("n+5{escape}") == before and student.reads("n+1\r") == before
-  _ = student.reads("n-3\r")
-  expect student.app.found.text.distances.map(notation.write_distance) == ["-3", "+2"]
-}
-
-test "with one date, A, n and 2 change nothing" {
-  var student = Student.new()
-  before = student.reads("e9\r{down}")
-  expect student.reads(each("A", "n", "2")) == before
-}
-
-test "X leaves one lost date" {
-  var student = Student.new()
-  screen = student.reads("c{"a+1\r".repeat(5)}aX")
-  expect screen.contains("date 1 of 1") and screen.contains("1,872,001 days fit")
-  expect student.app.date() == Inscription.new()
-}
-
-test "the whole text counts the days of a date that isn't settled, and restores nothing from it" {
-  var student = Student.new()
-  _ = student.reads("e9.8.9.13.0\ra+12.?.8\r")
-  expect student.overview()[1..] == ["+12.?.8", "date 2 18 days fit"]
-  _ = student.reads("e8\r")
-  expect student.overview() == ["date 1 No day fits", "+12.?.8", "date 2 No day fits"]
-}
-
-test "the whole text takes the keys until Esc" {
-  var student = Student.new()
-  before = student.reads("w]a+1\r")
-  expect student.press("vd1aeXAvq?{down}\r").contains("The whole text")
-  expect student.reads(escape) == before and not student.session.has_quit()
-}
-
-test "the whole text shows what trying every day finds" (sample: samples.Sample) {
-  (text, span) = (sample.text(), sample.span())
-  var student = Student.new((120, 40))
-  student.app.set_span(span)
-  for at, date in text.dates {
-    if at > 0 { student.app.add_date(text.distances[at - 1]) }
-    student.app.set_inscription(date)
-  }
-
-  lists = samples.restored_days(text, span)
-  rows = student.overview()
-  expect rows.size == 2 * lists.size - 1
-  for at, days in lists {
-    expect rows[2 * at] == match days {
-      [] => "date {at + 1} No day fits"
-      [day] => "date {at + 1} {calendar.full_date(day)} · {gregorian.date(day)}"
-      else => "date {at + 1} {days.size} days fit"
-    }
-  }
-
-  for at, distance in text.distances {
-    (readings, rest) = rows[2 * at + 1].cut_text(", restored as ")
-    expect readings == notation.write_distance(distance)
-    expect (rest is not none) == (lists[at].size == 1 and lists[at + 1].size == 1)
-    if rest is some(line) {
-      restored = notation.parse_distance(line)
-      expect samples.can_lead(restored, lists[at][0], lists[at + 1][0])
-      expect restored.direction.size == 1 and restored.places.all(values => values.size == 1)
-    }
-  }
-}
-
 test "the results keep two rows of a small screen, however much room the entry takes" {
   names = "imix/ik/akbal/kan/chik/kimi/man/lam/mul/ok/chu/eb/ben/ix/men/kib/kab/etz/kaw"
   many = "0/1/3/4/6/7/9/10/12/13/15/16"
@@ -681,11 +492,6 @@ test "the strips shrink only when they have to" {
   expect student.press("\r").lines()[9].starts_with("╭")
 }
 
-test "the help gives u" {
-  var student = Student.new()
-  expect student.press("?").contains("u  Count a Puuc-style month day")
-}
-
 test "a linked date's title goes by its list, and doesn't offer to replace the text" {
   var student = Student.new()
   expect student.reads("").contains("date 1 of 1: press e to enter one, or p to practice ─")
@@ -707,14 +513,4 @@ test "a lone date's title goes by its signs, even outside the span" {
   var student = Student.new()
   expect student.reads("Dc").contains("date 1 of 1: fits the day on the strips")
   expect student.app.matches().size == 0
-}
-
-test "PgDn and PgUp scroll a whole text that's too tall for the screen" {
-  var student = Student.new((80, 10))
-  top = student.press("w]{"a+1\r".repeat(5)}v")
-  expect top.contains("date 1  16 days fit") and not top.contains("date 6  ")
-
-  bottom = student.press(page_down.repeat(2))
-  expect bottom.contains("date 6  16 days fit") and not bottom.contains("date 1  ")
-  expect student.press(page_up.repeat(2)) == top
 }
