@@ -19,15 +19,15 @@ pub const roll_interval = 25ms
 const reserved_rows = 1 + 2 + 5
 
 // A period's letter turns the strips forward, and its capital turns them back.
-table Period | forward: Char | back: Char | days: Int {
-  day        | 'd'           | 'D'        | 1
-  winal      | 'w'           | 'W'        | calendar.winal_days
-  tun        | 't'           | 'T'        | calendar.tun_days
-  katun      | 'k'           | 'K'        | calendar.katun_days
-  baktun     | 'b'           | 'B'        | calendar.baktun_days
-  tzolkin    | 'z'           | 'Z'        | calendar.tzolkin_days
-  haab       | 'h'           | 'H'        | calendar.haab_days
-  round      | 'r'           | 'R'        | calendar.round_days
+pub table Period | forward: Char | back: Char | days: Int {
+  day            | 'd'           | 'D'        | 1
+  winal          | 'w'           | 'W'        | calendar.winal_days
+  tun            | 't'           | 'T'        | calendar.tun_days
+  katun          | 'k'           | 'K'        | calendar.katun_days
+  baktun         | 'b'           | 'B'        | calendar.baktun_days
+  tzolkin        | 'z'           | 'Z'        | calendar.tzolkin_days
+  haab           | 'h'           | 'H'        | calendar.haab_days
+  round          | 'r'           | 'R'        | calendar.round_days
 }
 
 const turning_help: [(Str, Str)] = [
