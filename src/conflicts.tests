@@ -1,8 +1,5 @@
 import ./notation
-import ./samples { Margin, NearbyDay, Sample, Wear }
-
-const era = Span { first: 0, last: 1_872_000 }
-const classic = Span { first: 8 * 144_000, last: 11 * 144_000 - 1 }
+import ./samples { Margin, NearbyDay, Sample, Wear, baktuns_8_to_10, era }
 
 fn conflicts_in(date: Str, span: Span) -> List<List<Sign>> {
   find(notation.parse_text(date), span).map(conflict => conflict.dates[0].surviving())
@@ -19,10 +16,10 @@ test "the other signs of a full date aren't blamed for a pair that can never mee
 }
 
 test "a bak'tun outside the span is blamed alone" {
-  expect conflicts_in("13.0.0.0.0 ? Ajaw 3 ?", classic) == [[:baktun]]
+  expect conflicts_in("13.0.0.0.0 ? Ajaw 3 ?", baktuns_8_to_10) == [[:baktun]]
 
-  // No Classic day has the rest of this date either, which is a second conflict.
-  expect conflicts_in("13.0.0.0.0 4 Ajaw 3 K'ank'in", classic)
+  // No day in the span has the rest of this date either, which is a second conflict.
+  expect conflicts_in("13.0.0.0.0 4 Ajaw 3 K'ank'in", baktuns_8_to_10)
     == [[:baktun], [:tun, :winal, :day_number, :month_day]]
 }
 
@@ -61,7 +58,7 @@ test "trying every day bears out each conflict" (day: NearbyDay, wear: [Wear; 9]
 }
 
 fn conflicts_across(text: Str) -> List<List<TextSign>> {
-  find(notation.parse_text(text), classic).map(conflict => conflict.surviving())
+  find(notation.parse_text(text), baktuns_8_to_10).map(conflict => conflict.surviving())
 }
 
 test "a conflict can run through a Distance Number" {

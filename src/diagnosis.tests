@@ -1,12 +1,10 @@
 import ./calendar { Sign }
-import ./distance { back, forward }
+import ./distance { forward }
 import ./notation
-import ./samples { Margin, NearbyDay, Sample, Wear }
-
-const classic = Span { first: 8 * 144_000, last: 11 * 144_000 - 1 }
+import ./samples { Margin, NearbyDay, Sample, Wear, baktuns_8_to_10 }
 
 fn diagnosis_of(date: Str) -> Diagnosis {
-  diagnose(notation.parse_text(date), classic) else panic("a day fits")
+  diagnose(notation.parse_text(date), baktuns_8_to_10) else panic("a day fits")
 }
 
 fn offers_for(date: Str) -> List<Text> {
@@ -16,7 +14,7 @@ fn offers_for(date: Str) -> List<Text> {
   })
 }
 
-expect diagnose(notation.parse_text("9.12.11.5.18 6 Etz'nab 11 Yax"), classic) is none
+expect diagnose(notation.parse_text("9.12.11.5.18 6 Etz'nab 11 Yax"), baktuns_8_to_10) is none
 
 test "a full date shows which sign was misread, and what it said" {
   expect offers_for("9.12.11.5.18 6 Etz'nab 12 Yax") == ["month day 11"]
@@ -88,7 +86,7 @@ test "a wider span is offered for the date that needs it, and only if the whole 
 
   // Either date can be in the span, but not both at once. The first has the day on each side of it.
   expect diagnosis_of("?.?.?.?.? ? ? ? ?, +3.0.0.0.0, ?.?.?.?.? ? ? ? ?").elsewhere
-    == Elsewhere { date: 0, day: classic.first - 1 }
+    == Elsewhere { date: 0, day: baktuns_8_to_10.first - 1 }
 }
 
 test "a span that's beyond both eras is offered the day at their nearer end" {

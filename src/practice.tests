@@ -1,11 +1,12 @@
 import ./calendar
 import ./diagnosis { Correction }
 import ./restorations { Restorations }
+import ./samples { listed }
 import ./search { Matches }
 
 fn answers(exercise: Exercise, span: Preset) -> List<Text> {
   matches = Restorations.new(exercise.text(), span.span()).lists[0]
-  List.filled_by(matches.size, position => calendar.long_count(matches.at(position)))
+  listed(matches).map(calendar.long_count)
 }
 
 test "the stela has one answer" { expect answers(exercises[0], :classic) == ["9.14.7.11.6"] }

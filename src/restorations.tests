@@ -1,9 +1,7 @@
-import ./calendar { Day }
+import ./calendar
 import ./notation
-import ./samples { Sample }
+import ./samples { Sample, listed }
 import ./spans { Preset }
-
-fn listed(matches: Matches) -> List<Day> { List.filled_by(matches.size, at => matches.at(at)) }
 
 fn long_counts(text: Str, span: Preset) -> List<Text> {
   Restorations.new(notation.parse_text(text), span.span()).lists

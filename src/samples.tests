@@ -1,9 +1,16 @@
-// Damaged dates for generated tests, and a plain way to search them.
+// What the tests share: two spans, damaged dates for generated tests, and a plain way to search
+// them.
 import ./calendar { Day, Sign, Value }
 import ./distance { Distance, back, forward }
 import ./inscription { Inscription }
 import ./passage { Passage }
-import ./search { Span }
+import ./search { Matches, Span }
+
+// From creation to 13.0.0.0.0 in 2012.
+pub const era = Span { first: 0, last: 1_872_000 }
+pub const baktuns_8_to_10 = Span { first: 8 * 144_000, last: 11 * 144_000 - 1 }
+
+pub fn listed(matches: Matches) -> List<Day> { List.filled_by(matches.size, at => matches.at(at)) }
 
 pub type NearbyDay = Int where -3_000_000 <= it <= 3_000_000
 pub type Margin = Int where 0 <= it <= 1000

@@ -1,9 +1,5 @@
 import ./notation
-import ./samples { Margin, NearbyDay, Wear }
-
-const era = Span { first: 0, last: 1_872_000 }
-
-fn listed(matches: Matches) -> List<Day> { List.filled_by(matches.size, at => matches.at(at)) }
+import ./samples { Margin, NearbyDay, Wear, era, listed }
 
 fn long_counts(date: Str, span: Span) -> List<Text> {
   listed(Matches.new(:alone(notation.parse_date(date)), span)).map(day => calendar.long_count(day))
