@@ -123,7 +123,7 @@ Which conflict or which date is chosen, when there are several to choose from, i
 
 Which key takes which action, including `u` for the Puuc offer, is only tested.
 
-**Entry** (src/entry.stet, src/inscription_view.stet, src/text_view.stet).
+**Entry** (src/entry.stet, src/entry_keys.stet, src/distance_keys.stet).
 - When you leave a sign by `.`, Space, Tab, ←, → or Enter, the readings of what you typed become that
   sign's, and the other eight stay as they were. If it can't be read, nothing changes, the sign
   stays open, and it takes no more characters until it's mended.

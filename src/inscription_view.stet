@@ -1,12 +1,11 @@
 // The panel that shows each sign's readings below its strip, and the keys that enter them.
 import extra/term_ui as ui
-import extra/tui { Event, Frame, Run, Style }
+import extra/tui { Frame, Run, Style }
 import ./app { App }
 import ./calendar { Sign }
 import ./diagnosis_view
-import ./entry {
-  Entry, changes_only, has_moved, is_readable, is_stored, leaves_earlier_signs, moves_on,
-}
+import ./entry { Entry }
+import ./entry_keys
 import ./inscription { Inscription }
 import ./notation { Mistake }
 import ./practice { exercises }
@@ -54,7 +53,7 @@ pub fn show(edit app: App, columns: Size) {
     })
   })
 
-  ui.intercept_keys(event => handle_entry_event(edit app, event))
+  ui.intercept_keys(event => entry_keys.handle(edit app, event))
   if ui.is_pressed(:char('e')) { app.entry = Entry.new() }
   if ui.is_pressed(:char('E')) { app.entry = Entry.new(:day_number) }
   if ui.is_pressed(:char('p')) { app.next_exercise() }
@@ -162,62 +161,4 @@ fn hint(sign: Sign) -> Text {
   }
 
   "A number from {sign.lowest} to {sign.highest}. Type 6/8 for either, 6-8 for a range, or ? if it's lost."
-}
-
-// While an entry is open it takes every plain key, so that typing a name doesn't turn the strips.
-fn handle_entry_event(edit app: App, event: Event) -> Bool {
-  claim app.day == old app.day and app.found.span == old app.found.span
-
-  // Nothing lands in another date, or in a Distance Number.
-  claim app.shown == old app.shown and app.found.text.distances == old app.found.text.distances
-  claim app.found.text.dates == (old app.found.text.dates).with_item_at(app.shown, app.date())
-  claim if old app.entry is some(open) {
-    is_obeyed(event, open, (old app).date(), app)
-  } else {
-    not result and app == old app
-  }
-
-  // A key that isn't taken goes on to the shortcuts, which the claims above don't see.
-  claim if old app.entry is not none
-      and event is :key(:char(_), :plain) | :key(:left | :right | :enter, _) {
-    result
-  }
-
-  var current = app.entry else return false
-  var date = copy app.date(), is_done = false
-  match event {
-    :paste(text) => app.left_out = current.paste(text, edit date)
-    :key(:char(char), :plain) => current.type_char(char, edit date)
-    :key(:left, _) | :key(:tab, :shift) => current.move(-1, edit date)
-    :key(:right, _) | :key(:tab, _) => current.move(1, edit date)
-    :key(:backspace, _) => current.backspace(date)
-    :key(:delete, _) => current.mark_lost(edit date)
-    :key(:enter, _) => is_done = current.accept(edit date)
-    :key(:escape, _) => is_done = true
-    else => return false
-  }
-
-  app.entry = if is_done { none } else { current }
-  app.set_inscription(date)
-  true
-}
-
-// Whether `after` is what the event should have made of the open entry and the signs.
-spec fn is_obeyed(event: Event, open: Entry, before: Inscription, after: App) -> Bool {
-  date = after.date()
-  is_kept = is_stored(open, before, date)
-  goes_on = after.entry is some(next) and has_moved(open, next, 1)
-  goes_back = after.entry is some(next) and has_moved(open, next, -1)
-  match event {
-    :key(:right, _) | :key(:tab, :plain) => is_kept and goes_on
-    :key(:char(char), :plain) if moves_on(open, char) => is_kept and goes_on
-    :key(:char(_), :plain) => date == before and after.entry?.sign == open.sign
-    :key(:left, _) | :key(:tab, :shift) => is_kept and goes_back
-    :key(:enter, _) => is_kept and (after.entry is none) == is_readable(open)
-    :key(:escape, _) => date == before and after.entry is none
-    :key(:delete, _) => date.is_lost(open.sign) and changes_only(open.sign, before, date)
-    // Which of the other signs a paste fills is only tested.
-    :paste(_) => after.entry is some(next) and leaves_earlier_signs(open, next, before, date)
-    else => date == before or is_kept
-  }
 }
