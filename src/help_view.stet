@@ -29,11 +29,6 @@ const topics: [(Str, Str)] = [
 ]
 
 pub fn show(edit app: App) {
-  if not app.shows_help {
-    if ui.is_pressed(:char('?')) { app.shows_help = true }
-    return
-  }
-
   ui.dialog("help", "Keys (Esc closes this)", width: :fixed(74), () => {
     for (keys, effect) in topics {
       ui.row(gap: 2, () => {

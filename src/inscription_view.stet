@@ -1,11 +1,10 @@
-// The panel that shows each sign's readings below its strip, and the keys that enter them.
+// The panel that shows each sign's readings below its strip, and what's being typed.
 import extra/term_ui as ui
 import extra/tui { Frame, Run, Style }
 import ./app { App }
 import ./calendar { Sign }
 import ./diagnosis_view
 import ./entry { Entry }
-import ./entry_keys
 import ./inscription { Inscription }
 import ./notation { Mistake }
 import ./practice { exercises }
@@ -34,7 +33,7 @@ pub fn height(app: App, columns: Size) -> Int {
   2 + readings_height(app) + Int(app.shown > 0) + below
 }
 
-pub fn show(edit app: App, columns: Size) {
+pub fn show(app: App, columns: Size) {
   border = if app.is_typing() { ui.theme().focus } else { Style {} }
   ui.panel(title(app, columns), border_style: border, () => {
     ui.canvas(height: :fixed(readings_height(app)), (edit frame) => draw_readings(edit frame, app))
@@ -52,13 +51,6 @@ pub fn show(edit app: App, columns: Size) {
       }
     })
   })
-
-  ui.intercept_keys(event => entry_keys.handle(edit app, event))
-  if ui.is_pressed(:char('e')) { app.entry = Entry.new() }
-  if ui.is_pressed(:char('E')) { app.entry = Entry.new(:day_number) }
-  if ui.is_pressed(:char('p')) { app.next_exercise() }
-  if ui.is_pressed(:char('c')) { app.start_afresh(Inscription.of_day(app.day)) }
-  if ui.is_pressed(:char('x')) { app.start_afresh(Inscription.new()) }
 }
 
 fn title(app: App, columns: Size) -> Text {

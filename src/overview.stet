@@ -10,11 +10,6 @@ import ./results_view
 import ./search { Matches }
 
 pub fn show(edit app: App) {
-  if not app.shows_text {
-    if ui.is_pressed(:char('v')) { app.shows_text = true }
-    return
-  }
-
   ui.dialog("text", "The whole text (Esc closes this)", width: :fixed(78), () => {
     for at, matches in app.found.lists {
       if at > 0 { row("", describe_distance(app.found, at - 1)) }

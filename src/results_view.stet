@@ -17,8 +17,6 @@ pub fn show(edit app: App) {
       match_list(edit app)
     }
   })
-
-  if ui.is_pressed(:char('u')) { app.take_puuc_offer() }
 }
 
 pub fn how_many_fit(count: Size) -> Text {
@@ -57,5 +55,4 @@ fn match_list(edit app: App) {
   })
 
   if selected != app.selected { app.select(selected) }
-  if ui.is_pressed(:enter) { app.pick() }
 }

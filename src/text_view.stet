@@ -1,12 +1,10 @@
-// The Distance Number that leads to the shown date, and the keys that link dates into a text.
-import extra/term_ui as ui
+// Draws the Distance Number that leads to the shown date, and one that's being typed.
 import extra/tui { Run, Style }
 import ./app { App }
 import ./diagnosis_view
 import ./distance_entry { DistanceEntry }
-import ./distance_keys
 import ./notation
-import ./passage { TextSign, max_dates }
+import ./passage { TextSign }
 
 pub const hint = "+ forward, - back or +/- either, then up to five places with the k'ins last, as in +12.?.8/9. A place is a number, ? if it's lost, 6/8 or 6-8."
 
@@ -43,26 +41,4 @@ pub fn distance_row(app: App) -> List<Run>? {
 pub fn prompt(open: DistanceEntry) -> List<Run> {
   label = "Distance Number from date {open.leads_to} to date {open.leads_to + 1}: "
   [Run { text: label, style: Style { bold: true } }, Run { text: "{open.draft}▏" }]
-}
-
-pub fn keys(edit app: App) {
-  ui.intercept_keys(event => distance_keys.handle(edit app, event))
-  if ui.is_pressed(:char('a')) {
-    count = app.found.text.dates.size
-    if count == max_dates {
-      app.says_full = true
-    } else {
-      app.distance_entry = DistanceEntry.new(count)
-    }
-  }
-
-  if ui.is_pressed(:char('n')) and app.shown > 0 {
-    app.distance_entry = DistanceEntry.new(app.shown)
-  }
-
-  if ui.is_pressed(:char('A')) { app.remove_date() }
-  if ui.is_pressed(:char('X')) { app.clear_text() }
-  for date in 0..app.found.text.dates.size {
-    if ui.is_pressed(:char(Char(u8('1' + date)))) { app.show_date(date) }
-  }
 }

@@ -1,4 +1,4 @@
-// The screen as a whole, and the keys that turn the strips and choose the span.
+// The screen as a whole.
 import extra/term_ui as ui
 import extra/tui { Style }
 import ./app { App }
@@ -6,29 +6,16 @@ import ./calendar { Sign }
 import ./gregorian
 import ./help_view
 import ./inscription_view
+import ./keys
 import ./overview
 import ./results_view
-import ./spans
 import ./strips
-import ./text_view
 
 pub const roll_interval = 25ms
 
 // The rows that the strips can't have: the heading, two lines of keys, and the panel of results
 // with its border, the span and two matches.
 const reserved_rows = 1 + 2 + 5
-
-// A period's letter turns the strips forward, and its capital turns them back.
-pub table Period | forward: Char | back: Char | days: Int {
-  day            | 'd'           | 'D'        | 1
-  winal          | 'w'           | 'W'        | calendar.winal_days
-  tun            | 't'           | 'T'        | calendar.tun_days
-  katun          | 'k'           | 'K'        | calendar.katun_days
-  baktun         | 'b'           | 'B'        | calendar.baktun_days
-  tzolkin        | 'z'           | 'Z'        | calendar.tzolkin_days
-  haab           | 'h'           | 'H'        | calendar.haab_days
-  round          | 'r'           | 'R'        | calendar.round_days
-}
 
 const turning_help: [(Str, Str)] = [
   ("d", "day"),
@@ -68,11 +55,6 @@ const linking_help: [(Str, Str)] = [
 
 // This runs again after every key or timer, so it changes the state only inside a handler.
 pub fn show(edit app: App) {
-  ui.intercept_keys(event => {
-    if event is :key(_, _) { (app.says_full, app.left_out) = (false, none) }
-    false
-  })
-
   ui.with_size((columns, rows) => {
     heading(app)
     ui.column(padding: (1, 0), () => {
@@ -82,7 +64,7 @@ pub fn show(edit app: App) {
       )
     })
 
-    inscription_view.show(edit app, columns)
+    inscription_view.show(app, columns)
     results_view.show(edit app)
     if app.entry is some(open) {
       if open.mistake is none { typing_line(open.sign) } else { key_line(mending_help) }
@@ -100,12 +82,9 @@ pub fn show(edit app: App) {
     }
   })
 
-  turning_keys(edit app)
-  span_keys(edit app)
-  text_view.keys(edit app)
-  help_view.show(edit app)
-  overview.show(edit app)
-  if ui.is_pressed(:char('q')) { ui.quit() }
+  if app.shows_help { help_view.show(edit app) }
+  if app.shows_text { overview.show(edit app) }
+  keys.handle(edit app)
   if app.is_rolling() and ui.every("roll", roll_interval) { app.roll() }
 }
 
@@ -124,32 +103,15 @@ fn heading(app: App) {
   })
 }
 
-fn turning_keys(edit app: App) {
-  for period in Period.all {
-    if ui.is_pressed(:char(period.forward)) { app.turn(period.days) }
-    if ui.is_pressed(:char(period.back)) { app.turn(-period.days) }
-  }
-
-  if ui.is_pressed(:right) { app.turn(1) }
-  if ui.is_pressed(:left) { app.turn(-1) }
-  if ui.is_pressed(:char('o')) { app.turn_to(0) }
-}
-
-fn span_keys(edit app: App) {
-  if ui.is_pressed(:char('s')) { app.set_span(spans.next(app.found.span)) }
-  if ui.is_pressed(:char('[')) { app.start_span_here() }
-  if ui.is_pressed(:char(']')) { app.end_span_here() }
-}
-
 fn typing_line(sign: Sign) {
   onward = if sign is :month { "Tab →" } else { ". Space →" }
   key_line([(onward, "next sign"), ("←", "previous"), ("/", "another reading"), ("?", "lost")])
 }
 
 // Shows a row of keys, each with what it does.
-fn key_line(keys: [(Str, Str)]) {
+fn key_line(entries: [(Str, Str)]) {
   var runs = List<tui.Run>()
-  for (key, effect) in keys {
+  for (key, effect) in entries {
     runs.push(tui.Run { text: " {key}", style: Style { bold: true } })
     runs.push(tui.Run { text: " {effect} ", style: Style { dim: true } })
   }

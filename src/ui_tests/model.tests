@@ -2,6 +2,7 @@
 import /src/calendar { Day, Sign, Value }
 import /src/distance { Distance }
 import /src/inscription { Inscription }
+import /src/keys { Period }
 import /src/notation
 import /src/passage { Passage }
 import /src/practice { exercises }
@@ -9,7 +10,6 @@ import /src/restorations { Restorations }
 import /src/samples { NearbyDay, Wear }
 import /src/search { Span }
 import /src/spans { Preset }
-import /src/view { Period }
 import ./screen { expect_true_to }
 import ./student { Student, down, end, home, right, up }
 

@@ -1,5 +1,5 @@
 // Turning the strips.
-import /src/view { Period }
+import /src/keys { Period }
 import ./student { Student, left, right, strips_after }
 
 test "the strips start at the creation date" {
