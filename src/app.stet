@@ -12,6 +12,11 @@ import ./restorations { Restorations }
 import ./search { Matches, Span }
 import ./spans { Preset }
 
+// Something that the student is told until the next key.
+pub type Notice =
+  | text_is_full    // They asked for more dates than a text can have.
+  | left_out(Text)  // These words followed the month in a paste.
+
 pub type App {
   // The one day that every strip is set to.
   pub readonly day: Day = 0,
@@ -30,10 +35,7 @@ pub type App {
   pub readonly exercise: Size? = none,
   pub shows_help: Bool = false,
   pub shows_text: Bool = false,
-  // Whether the last key asked for more dates than a text can have.
-  pub says_full: Bool = false,
-  // The words that followed the month in a paste, until the next key.
-  pub left_out: Text? = none,
+  pub notice: Notice? = none,
 }
   claim @diagnosis == diagnose(@found.text, @found.span)
   claim @shown < @found.text.dates.size

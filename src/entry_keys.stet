@@ -1,6 +1,6 @@
 // What each key and paste does while a date's signs are being entered.
 import extra/tui { Event }
-import ./app { App }
+import ./app { App, Notice }
 import ./entry {
   Entry, changes_only, has_moved, is_readable, is_stored, leaves_earlier_signs, moves_on,
 }
@@ -28,7 +28,7 @@ pub fn handle(edit app: App, event: Event) -> Bool {
   var current = app.entry else return false
   var date = copy app.date(), is_done = false
   match event {
-    :paste(text) => app.left_out = current.paste(text, edit date)
+    :paste(text) => app.notice = current.paste(text, edit date).map(words => Notice.left_out(words))
     :key(:char(char), :plain) => current.type_char(char, edit date)
     :key(:left, _) | :key(:tab, :shift) => current.move(-1, edit date)
     :key(:right, _) | :key(:tab, _) => current.move(1, edit date)

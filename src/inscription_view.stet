@@ -1,7 +1,7 @@
 // The panel that shows each sign's readings below its strip, and what's being typed.
 import extra/term_ui as ui
 import extra/tui { Frame, Run, Style }
-import ./app { App }
+import ./app { App, Notice }
 import ./calendar { Sign }
 import ./diagnosis_view
 import ./entry { Entry }
@@ -40,12 +40,10 @@ pub fn show(app: App, columns: Size) {
     ui.column(padding: (1, 0), () => {
       if text_view.distance_row(app) is some(runs) { ui.styled_text(runs, wraps: false) }
       for runs in prompt_rows(app, columns) { ui.styled_text(runs, wraps: false) }
-      if app.left_out is some(words) {
-        left_out_advice(app.entry?.mistake, words)
-      } else if app.entry is some(current) {
-        advice(current.mistake, hint(current.sign))
+      if app.entry is some(current) {
+        advice(app.notice, current.mistake, hint(current.sign))
       } else if app.distance_entry is some(open) {
-        advice(open.mistake, text_view.hint)
+        advice(app.notice, open.mistake, text_view.hint)
       } else if app.exercise is some(position) {
         ui.text(exercises[position].story, style: Style { italic: true })
       }
@@ -129,21 +127,17 @@ fn prompt(current: Entry, date: Inscription) -> List<Run> {
   runs
 }
 
-fn advice(mistake: Mistake?, help: Str) {
+fn advice(notice: Notice?, mistake: Mistake?, help: Str) {
   ui.column(height: :fixed(advice_rows), () => {
-    if mistake is some(made) {
+    if notice is :left_out(words) {
+      // Each has one row, so that a long mistake can't push the words out of sight.
+      if mistake is some(made) { ui.label(made.message(), style: ui.theme().error) }
+      ui.label("Left out: {words}", style: Style { color: :yellow, bold: true })
+    } else if mistake is some(made) {
       ui.text(made.message(), style: ui.theme().error)
     } else {
       ui.text(help, style: Style { dim: true })
     }
-  })
-}
-
-// Each has one row, so that a long mistake can't push the words out of sight.
-fn left_out_advice(mistake: Mistake?, words: Str) {
-  ui.column(height: :fixed(advice_rows), () => {
-    if mistake is some(made) { ui.label(made.message(), style: ui.theme().error) }
-    ui.label("Left out: {words}", style: Style { color: :yellow, bold: true })
   })
 }
 

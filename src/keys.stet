@@ -31,8 +31,10 @@ pub table Period | forward: Char | back: Char | days: Int {
 }
 
 pub fn handle(edit app: App) {
+  // Any key ends a notice, whatever takes it, and then goes on as usual. This has to come first, or
+  // it wouldn't see the keys that an entry takes.
   ui.intercept_keys(event => {
-    if event is :key(_, _) { (app.says_full, app.left_out) = (false, none) }
+    if event is :key(_, _) { app.notice = none }
     false
   })
 
@@ -70,7 +72,7 @@ fn text_keys(edit app: App) {
   if ui.is_pressed(:char('a')) {
     count = app.found.text.dates.size
     if count == max_dates {
-      app.says_full = true
+      app.notice = :text_is_full
     } else {
       app.distance_entry = DistanceEntry.new(count)
     }

@@ -71,7 +71,7 @@ pub fn show(edit app: App) {
       key_line(finishing_help)
     } else if app.distance_entry is not none {
       key_line(linking_help)
-    } else if app.says_full {
+    } else if app.notice is :text_is_full {
       ui.label(" The text can't have another date: six is the most.", style: ui.theme().error)
       key_line(searching_help)
     } else if columns < 80 or rows < 24 {

@@ -105,7 +105,7 @@ fn expect_signs(panel: Panel, headings: [Word], app: App) {
   }
 
   said = rest.filter_map(row => row.strip_prefix("Left out: ")?.text())
-  if app.left_out is some(words) {
+  if app.notice is :left_out(words) {
     [row] = said else panic("it doesn't say that {words} was left out")
     expect row == words or row.ends_with("…") and words.starts_with(row.trim_suffix("…"))
   } else {
