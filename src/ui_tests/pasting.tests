@@ -80,6 +80,16 @@ test "a slash adds to a pasted month, after what followed it was left out" {
   expect student.app.date() == notation.parse_date("?.?.?.?.? 6 Etz'nab 11 Yax/Sak")
 }
 
+test "once a pasted month is stored, a dot in the next paste isn't padding" {
+  var student = Student.new()
+  expect student.reads("w]E{pasted("4 Ajaw 8 Pop ")}{pasted(". Sak")}").contains("Left out: Sak")
+  expect student.app.date() == notation.parse_date("?.?.?.?.? 4 Ajaw 8 Pop")
+}
+
+test "a space that's typed right after a pasted one skips no sign" {
+  expect inscription_after("e{pasted(" ")} 9\r") == notation.parse_date("9.?.?.?.? ? ? ? ?")
+}
+
 test "any key clears what was left out, even one that the entry doesn't take" {
   var student = Student.new()
   expect student.reads("w]E{pasted("4 Ajaw 8 Kumk'u. 11 Aug\r\n3114")}")
