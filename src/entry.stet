@@ -99,16 +99,14 @@ pub fn Entry.type_char(edit self, char: Char, edit date: Inscription) {
   claim leaves_earlier_signs(old self, self, old date, date)
 
   if @mistake is not none { return }
-  if not is_separator(char) {
+  if is_separator(char) {
+    padding = @padding_after(char)
+    if @sign is not :month and not @is_padding(char) { @move(1, edit date) }
+    @padding = padding
+  } else {
     var text = @draft else new_draft(date, @sign, char == '/')
     text.push_char(char)
     @draft = text
-  } else if @is_padding(char) {
-    if char == '.' { @padding = :spaces }
-  } else if @sign is not :month {
-    is_typed = @draft is not none
-    @move(1, edit date)
-    @padding = if char == '.' { :spaces } else if is_typed { :spaces_and_dot } else { :nothing }
   }
 }
 
@@ -122,6 +120,12 @@ fn Entry.is_padding(self, char: Char) -> Bool {
   }
 }
 
+// A space with nothing typed is either padding or the Space key, and neither changes what may
+// follow.
+fn Entry.padding_after(self, separator: Char) -> Padding {
+  if separator == '.' { :spaces } else if @draft is not none { :spaces_and_dot } else { @padding }
+}
+
 // A slash adds to the readings that are there, and anything else starts afresh.
 fn new_draft(date: Inscription, sign: Sign, is_for_slash: Bool) -> Text {
   if is_for_slash { written(date, sign) } else { "" }
@@ -131,6 +135,7 @@ fn new_draft(date: Inscription, sign: Sign, is_for_slash: Bool) -> Text {
 pub fn Entry.paste(edit self, text: Str, edit date: Inscription) -> Text? {
   claim leaves_earlier_signs(old self, self, old date, date)
 
+  // A pasted space is never the Space key, so even the first one is padding.
   if @padding is :nothing { @padding = :spaces }
   for (at, char) in unicode.char_indices(text) {
     if @sign is :month and not @is_padding(char) { return @paste_month(text[at..], edit date) }
@@ -148,7 +153,6 @@ fn Entry.paste_month(edit self, text: Str, edit date: Inscription) -> Text? {
   words = unicode.words(before_dot)
   count = notation.words_in_month(words)
   if count > 0 { @draft = words[..count].join("") }
-  @padding = :spaces
 
   // If the paste ends with the month's last letter, there may be more of the month to come.
   left_out = words_left_out(words[count..].join(" ") + whole[before_dot.size..])
@@ -185,7 +189,7 @@ pub fn Entry.move(edit self, step: Int, edit date: Inscription) {
   claim @draft is not none or @padding is :nothing
 
   if @accept(edit date) {
-    self = Entry { sign: Sign.all[(Int(@sign) + step).floor_mod(Sign.all.size)] }
+    @sign = Sign.all[(Int(@sign) + step).floor_mod(Sign.all.size)]
   }
 }
 
@@ -195,14 +199,19 @@ pub fn Entry.accept(edit self, edit date: Inscription) -> Bool {
   claim result == is_readable(old self)
   claim is_stored(old self, old date, date) and has_moved(old self, self, 0)
 
-  text = @draft else return true
-  readings = notation.parse(@sign, text) catch mistake {
-    @mistake = mistake
-    return false
+  // Nothing is left over from the sign, not even the padding that came before it.
+  claim if result { self == Entry { sign: @sign } }
+
+  if @draft is some(text) {
+    readings = notation.parse(@sign, text) catch mistake {
+      @mistake = mistake
+      return false
+    }
+
+    date.read_as(@sign, readings)
   }
 
-  date.read_as(@sign, readings)
-  (@draft, @mistake) = (none, none)
+  self = Entry { sign: @sign }
   true
 }
 

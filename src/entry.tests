@@ -99,7 +99,7 @@ test "a paste fills the signs from the open one to the month, whatever follows t
   var entry = Entry { sign: open }, date = inscription_of(previous)
   left_out = entry.paste(text, edit date) else panic("nothing was left out")
   expect left_out.starts_with(following.map(numeral => "{numeral}.").join("") + "(")
-  expect date == wanted and entry == Entry { sign: :month, padding: :spaces }
+  expect date == wanted and entry == Entry.new(:month)
 }
 
 type Spacing = nothing | space | spaces | no_break
@@ -137,7 +137,7 @@ test "spaces, typed or pasted, move no sign from the place that the dots give it
     expect entry.accept(edit date)
   }
 
-  expect date == wanted and entry == Entry { sign: :month, padding: :spaces }
+  expect date == wanted and entry == Entry.new(:month)
 }
 
 test "a pasted month goes on from what was typed or pasted for it" {
