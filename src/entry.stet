@@ -104,7 +104,7 @@ pub fn Entry.type_char(edit self, char: Char, edit date: Inscription) {
     if @sign is not :month and not @is_padding(char) { @move(1, edit date) }
     @padding = padding
   } else {
-    var text = @draft else new_draft(date, @sign, char == '/')
+    var text = @draft else new_draft(date, @sign, char)
     text.push_char(char)
     @draft = text
   }
@@ -126,9 +126,10 @@ fn Entry.padding_after(self, separator: Char) -> Padding {
   if separator == '.' { :spaces } else if @draft is not none { :spaces_and_dot } else { @padding }
 }
 
-// A slash adds to the readings that are there, and anything else starts afresh.
-fn new_draft(date: Inscription, sign: Sign, is_for_slash: Bool) -> Text {
-  if is_for_slash { written(date, sign) } else { "" }
+// Returns what a draft holds before its first character. A slash adds to the readings that are
+// there, and anything else replaces them.
+fn new_draft(date: Inscription, sign: Sign, first: Char) -> Text {
+  if first == '/' { written(date, sign) } else { "" }
 }
 
 // Stops on the month, and returns any words that follow it, which are left out.
@@ -138,28 +139,30 @@ pub fn Entry.paste(edit self, text: Str, edit date: Inscription) -> Text? {
   // A pasted space is never the Space key, so even the first one is padding.
   if @padding is :nothing { @padding = :spaces }
   for (at, char) in unicode.char_indices(text) {
-    if @sign is :month and not @is_padding(char) { return @paste_month(text[at..], edit date) }
+    if @sign is :month and not @is_padding(char) {
+      return @paste_month(@draft else new_draft(date, :month, char), text[at..], edit date)
+    }
+
     @type_char(char, edit date)
   }
 
   none
 }
 
-fn Entry.paste_month(edit self, text: Str, edit date: Inscription) -> Text? {
-  if @mistake is not none { return words_left_out(text) }
+// Goes on from `start`, which is what the month has so far.
+fn Entry.paste_month(edit self, start: Str, pasted: Str, edit date: Inscription) -> Text? {
+  if @mistake is not none { return words_left_out(pasted) }
 
-  whole = (@draft else new_draft(date, :month, text.starts_with("/"))) + text
-  (before_dot, _) = whole.cut('.')
-  words = unicode.words(before_dot)
-  count = notation.words_in_month(words)
-  if count > 0 { @draft = words[..count].join("") }
+  (month, rest) = notation.cut_month("{start}{pasted}")
+  if month != "" { @draft = month }
+  left_out = words_left_out(rest)
 
   // If the paste ends with the month's last letter, there may be more of the month to come.
-  left_out = words_left_out(words[count..].join(" ") + whole[before_dot.size..])
-  (_, ending) = unicode.split_suffix_where(text, is_separator)
-  if left_out is not none or ending != "" { _ = @accept(edit date) }
+  if left_out is not none or ends_in_separator(pasted) { _ = @accept(edit date) }
   left_out
 }
+
+fn ends_in_separator(text: Str) -> Bool { unicode.split_suffix_where(text, is_separator).1 != "" }
 
 // Puts the text on one line, or returns none if it's only spaces and dots.
 fn words_left_out(text: Str) -> Text? {

@@ -1,5 +1,6 @@
 // How a sign's readings are typed and shown: "12", "11/13", "10-14", "Ajaw/Imix", or "?" if lost.
 // A Distance Number is a direction and a row of those, as in "+12.?.8/9".
+import unicode
 import ./calendar { Sign, Value }
 import ./distance { Distance, Place, back, forward }
 import ./inscription { Inscription, Readings, are_possible }
@@ -61,9 +62,17 @@ fn parse_part(sign: Sign, part: Str) -> (Value, Value) {
   (first, last)
 }
 
-// Returns how many of these words make the month: the most that can be read once they're run
-// together, or else just the first.
-pub fn words_in_month(words: [Str]) -> Size {
+// Returns the month that a paste begins with, without its spaces, and what follows it. The month is
+// the most words, before any dot, that can be read once they're run together, or else just the
+// first.
+pub fn cut_month(text: Str) -> (Text, Text) {
+  (before_dot, _) = text.cut('.')
+  words = unicode.words(before_dot)
+  count = words_in_month(words)
+  (words[..count].join(""), words[count..].join(" ") + text[before_dot.size..])
+}
+
+fn words_in_month(words: [Str]) -> Size {
   // A paste can be pages long, so what's before a slash is read only once, and the search stops as
   // soon as no more words could help.
   var count = min(words.size, 1), part = ""

@@ -80,6 +80,13 @@ test "the start of a name is never read as another name, unless it's the whole o
   }
 }
 
+test cut_month {
+  "Yax / Sak 29 Aug" => ("Yax/Sak", "29 Aug")
+  "Yax K'in. / Sak"  => ("YaxK'in", ". / Sak")
+  "Aug 683"          => ("Aug", "683")
+  " . Yax"           => ("", ". Yax")
+}
+
 fn distance_complaint(line: Str) -> Text {
   _ = parse_distance(line) catch mistake { return mistake.message() }
   "accepted"
