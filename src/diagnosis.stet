@@ -1,20 +1,16 @@
 // Works out what to tell the student when a text has no restoration.
 import ./calendar { Day, Value }
-import ./conflicts {
-  fits_apart_from, is_conflict, is_part_of, is_within_one_date, share_no_sign, the_rest_fit,
-}
+import ./conflicts { is_conflict, is_part_of, is_within_one_date, share_no_sign, the_rest_fit }
+import ./corrections { Correction, is_offered, would_fit }
 import ./day_set { DaySet }
 import ./inscription { could_be }
-import ./passage { Passage, TextSign, can_have, could_read, is_restoration, nothing_fits }
+import ./passage { Passage, TextSign, can_have, is_restoration, nothing_fits }
 import ./puuc { fits_as_usual, is_counted_as_usual }
 import ./restorations { Restorer }
 import ./search { Span }
 import ./spans { Preset }
 
 pub data Conflict { signs: Passage, can_never_meet: Bool }
-
-// There would be a restoration if this sign alone were read as any one of these values.
-pub data Correction { sign: TextSign, values: List<Value> }
 
 // The dates at these positions look Puuc, and `mended`, which has their usual month days, has a
 // restoration.
@@ -103,85 +99,8 @@ pub fn diagnose(text: Passage, span: Span) -> Diagnosis? {
   Diagnosis {
     conflicts: described,
     puuc: puuc_offer(text, span),
-    corrections: corrections(text, span),
+    corrections: corrections.find(text, span),
     elsewhere: fit_in_either_era(text, span),
-  }
-}
-
-// Whether some restoration has this value for this sign, and fits all the other signs.
-spec fn would_fit(text: Passage, span: Span, sign: TextSign, value: Value) -> Bool {
-  opaque
-
-  claim text.has(sign) or not result
-
-  text.has(sign) and any days: List<Day> {
-    fits_apart_from(text, sign, span, days) and could_read(days, sign, [value])
-  }
-}
-
-spec fn is_offered(offers: [Correction], sign: TextSign, value: Value) -> Bool {
-  any offer in offers { offer.sign == sign and offer.values.has(value) }
-}
-
-fn corrections(text: Passage, span: Span) -> List<Correction> {
-  claim every sign: TextSign {
-    every value: Value {
-      is_offered(result, sign, value) == would_fit(text, span, sign, value)
-    }
-  }
-
-  var restorer = Restorer.new(span), offers = List<Correction>()
-  signs = text.signs()
-  for at, sign in signs {
-    invariant every tried: TextSign {
-      every value: Value {
-        is_offered(offers, tried, value)
-          == (signs[..at].has(tried) and would_fit(text, span, tried, value))
-      }
-    }
-
-    values = values_that_fit(edit restorer, text, sign)
-    if not values.is_empty() { offers.push(Correction { sign, values }) }
-  }
-
-  offers
-}
-
-fn values_that_fit(edit restorer: Restorer, text: Passage, sign: TextSign) -> List<Value> {
-  proved require text.has(sign)
-  claim every value: Value {
-    result.has(value) == would_fit(text, restorer.span, sign, value)
-  }
-
-  claim restorer.span == old restorer.span
-
-  spared = text.without([sign])
-  proof conflicts.changing_one_sign(text, spared, sign, restorer.span)
-  if not restorer.can_restore(spared, sign.date()) { return [] }
-
-  proof only_possible_values_fit(text, restorer.span, sign)
-  var values = List<Value>()
-  for tried in sign.lowest()..sign.highest() + 1 {
-    if fits_if_read_as(edit restorer, text, sign, tried) { values.push(tried) }
-  }
-
-  values
-}
-
-fn fits_if_read_as(edit restorer: Restorer, text: Passage, sign: TextSign, value: Value) -> Bool {
-  proved require text.has(sign), sign.lowest() <= value <= sign.highest()
-  claim result == would_fit(text, restorer.span, sign, value)
-  claim restorer.span == old restorer.span
-
-  var mended = copy text
-  mended.read_as(sign, [value])
-  proof conflicts.changing_one_sign(text, mended, sign, restorer.span)
-  restorer.can_restore(mended, sign.date())
-}
-
-proof fn only_possible_values_fit(text: Passage, span: Span, sign: TextSign) {
-  claim every value: Value {
-    if would_fit(text, span, sign, value) { sign.lowest() <= value <= sign.highest() }
   }
 }
 

@@ -2,7 +2,8 @@
 import extra/term_ui as ui
 import extra/tui { Run, Style }
 import ./calendar { Value }
-import ./diagnosis { Conflict, Correction, Diagnosis, PuucOffer }
+import ./corrections { Correction }
+import ./diagnosis { Conflict, Diagnosis, PuucOffer }
 import ./distance { forward }
 import ./gregorian
 import ./notation

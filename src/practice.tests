@@ -1,5 +1,6 @@
 import ./calendar
-import ./diagnosis { Correction }
+import ./corrections { Correction }
+import ./diagnosis
 import ./restorations { Restorations }
 import ./samples { listed }
 import ./search { Matches }

@@ -1,8 +1,10 @@
 // What the tests share: two spans, damaged dates for generated tests, and a plain way to search
 // them.
 import ./calendar { Day, Sign, Value }
+import ./diagnosis { Diagnosis, diagnose }
 import ./distance { Distance, back, forward }
 import ./inscription { Inscription }
+import ./notation
 import ./passage { Passage }
 import ./search { Matches, Span }
 
@@ -11,6 +13,11 @@ pub const era = Span { first: 0, last: 1_872_000 }
 pub const baktuns_8_to_10 = Span { first: 8 * 144_000, last: 11 * 144_000 - 1 }
 
 pub fn listed(matches: Matches) -> List<Day> { List.filled_by(matches.size, at => matches.at(at)) }
+
+// What the student is told about a text that nothing fits in bak'tuns 8 to 10.
+pub fn diagnosis_of(text: Str) -> Diagnosis {
+  diagnose(notation.parse_text(text), baktuns_8_to_10) else panic("a day fits")
+}
 
 pub type NearbyDay = Int where -3_000_000 <= it <= 3_000_000
 pub type Margin = Int where 0 <= it <= 1000
