@@ -5,9 +5,9 @@ import ./distance { Distance }
 import ./distance_entry { DistanceEntry }
 import ./entry { Entry }
 import ./inscription { Inscription, could_be }
-import ./passage { Passage, TextSign, can_have, max_dates, nothing_fits, same_shape }
+import ./passage { Passage, TextSign, can_have, max_dates, nothing_fits }
 import ./practice { exercises }
-import ./puuc { looks_puuc }
+import ./puuc { raises_only }
 import ./restorations { Restorations }
 import ./search { Matches, Span }
 import ./spans { Preset }
@@ -188,19 +188,6 @@ pub fn App.start_afresh(edit self, date: Inscription) {
 
   @exercise = none
   @set_inscription(date)
-}
-
-// Whether the month days of just these dates are one higher, and each was one that looked Puuc.
-spec fn raises_only(dates: [Size], before: Passage, after: Passage) -> Bool {
-  same_shape(after, before) and every sign: TextSign {
-    if sign is :of_date(at, :month_day) and dates.has(at) {
-      at < before.dates.size
-        and after.readings(sign) is [usual]
-        and looks_puuc(before.dates[at], usual)
-    } else {
-      after.readings(sign) == before.readings(sign)
-    }
-  }
 }
 
 // Takes the offer of the Puuc dates' usual month days, if there is one, whichever date is shown.

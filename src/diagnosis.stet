@@ -5,16 +5,12 @@ import ./corrections { Correction, is_offered, would_fit }
 import ./day_set { DaySet }
 import ./inscription { could_be }
 import ./passage { Passage, TextSign, can_have, is_restoration, nothing_fits }
-import ./puuc { fits_as_usual, is_counted_as_usual }
+import ./puuc { PuucOffer, fits_as_usual }
 import ./restorations { Restorer }
 import ./search { Span }
 import ./spans { Preset }
 
 pub data Conflict { signs: Passage, can_never_meet: Bool }
-
-// The dates at these positions look Puuc, and `mended`, which has their usual month days, has a
-// restoration.
-pub data PuucOffer { dates: List<Size>, mended: Passage }
 
 // The nearest day outside the span that the date at this position has, in case the span is the
 // mistake.
@@ -64,7 +60,7 @@ pub fn diagnose(text: Passage, span: Span) -> Diagnosis? {
   }
 
   claim if result is some(found) { (found.puuc is not none) == fits_as_usual(text, span) }
-  claim if result?.puuc is some(offer) { is_due(offer, text, span) }
+  claim if result?.puuc is some(offer) { puuc.is_due(offer, text, span) }
 
   claim if result?.elsewhere is some(named) {
     can_have(text, Preset.both_eras.span(), named.date, named.day)
@@ -98,50 +94,10 @@ pub fn diagnose(text: Passage, span: Span) -> Diagnosis? {
 
   Diagnosis {
     conflicts: described,
-    puuc: puuc_offer(text, span),
+    puuc: puuc.find_offer(text, span),
     corrections: corrections.find(text, span),
     elsewhere: fit_in_either_era(text, span),
   }
-}
-
-// Looking Puuc isn't enough. The offer promises that a day fits, and something else may be wrong
-// too.
-pub spec fn is_due(offer: PuucOffer, text: Passage, span: Span) -> Bool {
-  lists_puuc_dates(offer.dates, text, text.dates.size)
-    and is_counted_as_usual(offer.mended, text)
-    and not nothing_fits(offer.mended, span)
-}
-
-// Whether these are the positions of the dates that look Puuc, among the first `count`.
-spec fn lists_puuc_dates(dates: [Size], text: Passage, count: Int) -> Bool {
-  every at: Size {
-    dates.has(at)
-      == (at < count and at < text.dates.size and puuc.usual_month_day(text.dates[at]) is not none)
-  }
-}
-
-fn puuc_offer(text: Passage, span: Span) -> PuucOffer? {
-  proved require nothing_fits(text, span)
-  claim (result is not none) == fits_as_usual(text, span)
-  claim if result is some(offer) { is_due(offer, text, span) }
-
-  var dates = List<Size>(), mended = copy text
-  for at, date in text.dates {
-    invariant if dates.is_empty() { mended == text }
-    invariant every sign: TextSign {
-      mended.readings(sign)
-        == if sign.date() < at { puuc.usual_readings(text, sign) } else { text.readings(sign) }
-    }
-
-    usual = puuc.usual_month_day(date) else continue
-    dates.push(at)
-    mended.read_as(:of_date(at, :month_day), [usual])
-  }
-
-  proof puuc.counting_as_usual(text, mended, span)
-  first = try dates.first()
-  var restorer = Restorer.new(span)
-  if restorer.can_restore(mended, first) { PuucOffer { dates, mended } } else { none }
 }
 
 // How far the span would have to grow to take in this day.

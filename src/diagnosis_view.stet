@@ -3,11 +3,12 @@ import extra/term_ui as ui
 import extra/tui { Run, Style }
 import ./calendar { Value }
 import ./corrections { Correction }
-import ./diagnosis { Conflict, Diagnosis, PuucOffer }
+import ./diagnosis { Conflict, Diagnosis }
 import ./distance { forward }
 import ./gregorian
 import ./notation
 import ./passage { Passage, TextSign }
+import ./puuc { PuucOffer }
 import ./search { Span }
 
 pub const conflict_style = Style { color: :red, bold: true }
