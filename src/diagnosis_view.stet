@@ -10,6 +10,7 @@ import ./notation
 import ./passage { Passage, TextSign }
 import ./puuc { PuucOffer }
 import ./search { Span }
+import ./widening { WideningOffer }
 
 pub const conflict_style = Style { color: :red, bold: true }
 const offer_style = Style { color: :green, bold: true }
@@ -36,12 +37,7 @@ pub fn show(found: Diagnosis, text: Passage, span: Span) {
       show_corrections(found.corrections, text)
     }
 
-    if found.elsewhere is some(named) {
-      date = if text.dates.size == 1 { "" } else { " date {named.date + 1}" }
-      ui.text(
-        "Or widen the span: {calendar.full_date(named.day)} ({gregorian.year(named.day)}) fits{date}."
-      )
-    }
+    if found.widening is some(offer) { show_widening_offer(offer, text) }
   })
 }
 
@@ -123,4 +119,11 @@ fn show_corrections(corrections: [Correction], text: Passage) {
 
   runs.push(Run { text: "." })
   ui.styled_text(runs)
+}
+
+fn show_widening_offer(offer: WideningOffer, text: Passage) {
+  date = if text.dates.size == 1 { "" } else { " date {offer.date + 1}" }
+  ui.text(
+    "Or widen the span: {calendar.full_date(offer.day)} ({gregorian.year(offer.day)}) fits{date}."
+  )
 }

@@ -321,11 +321,11 @@ fn explanation(found: Diagnosis, text: Passage) -> Text {
     words.add("Misread one? A day fits if {offers.join(", or ")}. ")
   }
 
-  if found.elsewhere is some(named) {
+  if found.widening is some(offer) {
     words.add(
-      "Or widen the span: {calendar.full_date(named.day)} ({gregorian.year(named.day)}) fits"
+      "Or widen the span: {calendar.full_date(offer.day)} ({gregorian.year(offer.day)}) fits"
     )
-    words.add(if text.dates.size == 1 { "." } else { " date {named.date + 1}." })
+    words.add(if text.dates.size == 1 { "." } else { " date {offer.date + 1}." })
   }
 
   words
