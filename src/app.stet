@@ -174,7 +174,7 @@ pub fn App.show_date(edit self, position: Size) {
   @search(@found.text, @found.span, position)
 }
 
-pub fn App.set_inscription(edit self, date: Inscription) {
+pub fn App.set_date(edit self, date: Inscription) {
   claim redated(old self, self, date) and @exercise == old @exercise
 
   var text = copy @found.text
@@ -182,12 +182,12 @@ pub fn App.set_inscription(edit self, date: Inscription) {
   @search(text, @found.span, @shown)
 }
 
-// Leaves any exercise behind, which mending its signs doesn't.
-pub fn App.start_afresh(edit self, date: Inscription) {
+// For a date that's copied or cleared. An exercise goes on while its signs are only being mended.
+pub fn App.set_date_and_end_practice(edit self, date: Inscription) {
   claim redated(old self, self, date) and @exercise is none
 
   @exercise = none
-  @set_inscription(date)
+  @set_date(date)
 }
 
 // Takes the offer of the Puuc dates' usual month days, if there is one, whichever date is shown.

@@ -40,7 +40,7 @@ pub fn handle(edit app: App, event: Event) -> Bool {
   }
 
   app.entry = if is_done { none } else { current }
-  app.set_inscription(date)
+  app.set_date(date)
   true
 }
 

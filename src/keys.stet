@@ -64,8 +64,8 @@ fn turning_keys(edit app: App) {
 fn date_keys(edit app: App) {
   if ui.is_pressed(:char('e')) { app.entry = Entry.new() }
   if ui.is_pressed(:char('E')) { app.entry = Entry.new(:day_number) }
-  if ui.is_pressed(:char('c')) { app.start_afresh(Inscription.of_day(app.day)) }
-  if ui.is_pressed(:char('x')) { app.start_afresh(Inscription.new()) }
+  if ui.is_pressed(:char('c')) { app.set_date_and_end_practice(Inscription.of_day(app.day)) }
+  if ui.is_pressed(:char('x')) { app.set_date_and_end_practice(Inscription.new()) }
 }
 
 fn text_keys(edit app: App) {

@@ -5,7 +5,7 @@ import ./app { App }
 import ./calendar { Sign }
 import ./gregorian
 import ./help_view
-import ./inscription_view
+import ./date_view
 import ./keys
 import ./overview
 import ./results_view
@@ -59,12 +59,12 @@ pub fn show(edit app: App) {
     heading(app)
     ui.column(padding: (1, 0), () => {
       ui.canvas(
-        height: :fixed(strips_height(rows, inscription_view.height(app, columns))),
+        height: :fixed(strips_height(rows, date_view.height(app, columns))),
         (edit frame) => strips.draw(edit frame, app.passing),
       )
     })
 
-    inscription_view.show(app, columns)
+    date_view.show(app, columns)
     results_view.show(edit app)
     if app.entry is some(open) {
       if open.mistake is none { typing_line(open.sign) } else { key_line(mending_help) }

@@ -57,7 +57,7 @@ test "the whole text shows what trying every day finds" (sample: samples.Sample)
   student.app.set_span(span)
   for at, date in text.dates {
     if at > 0 { student.app.add_date(text.distances[at - 1]) }
-    student.app.set_inscription(date)
+    student.app.set_date(date)
   }
 
   lists = samples.restored_days(text, span)

@@ -1,4 +1,5 @@
-// The panel that shows each sign's readings below its strip, and what's being typed.
+// The panel of the date that's shown, with each sign's readings below its strip, and what's being
+// typed.
 import extra/term_ui as ui
 import extra/tui { Frame, Run, Style }
 import ./app { App, Notice }
@@ -9,7 +10,7 @@ import ./inscription { Inscription }
 import ./notation { Mistake }
 import ./practice { exercises }
 import ./strips
-import ./text_view
+import ./distance_view
 
 // A sign's readings are stacked, in at most this many rows.
 const max_rows = 3
@@ -38,12 +39,12 @@ pub fn show(app: App, columns: Size) {
   ui.panel(title(app, columns), border_style: border, () => {
     ui.canvas(height: :fixed(readings_height(app)), (edit frame) => draw_readings(edit frame, app))
     ui.column(padding: (1, 0), () => {
-      if text_view.distance_row(app) is some(runs) { ui.styled_text(runs, wraps: false) }
+      if distance_view.distance_row(app) is some(runs) { ui.styled_text(runs, wraps: false) }
       for runs in prompt_rows(app, columns) { ui.styled_text(runs, wraps: false) }
       if app.entry is some(current) {
         advice(app.notice, current.mistake, hint(current.sign))
       } else if app.distance_entry is some(open) {
-        advice(app.notice, open.mistake, text_view.hint)
+        advice(app.notice, open.mistake, distance_view.hint)
       } else if app.exercise is some(position) {
         ui.text(exercises[position].story, style: Style { italic: true })
       }
@@ -107,7 +108,7 @@ fn prompt_rows(app: App, columns: Size) -> List<List<Run>> {
   runs = if app.entry is some(current) {
     prompt(current, app.date())
   } else {
-    text_view.prompt(app.distance_entry else return [])
+    distance_view.prompt(app.distance_entry else return [])
   }
 
   var rows = copy tui.wrap(runs, max(columns - 4, 1)).last_items(max_prompt_rows)
