@@ -4,13 +4,13 @@ import ./diagnosis { Diagnosis, diagnose }
 import ./distance { Distance }
 import ./distance_entry { DistanceEntry }
 import ./entry { Entry }
-import ./inscription { Inscription, could_be }
 import ./passage { Passage, TextSign, can_have, max_dates, nothing_fits }
 import ./practice { exercises }
 import ./puuc { raises_only }
 import ./restorations { Restorations }
 import ./search { Matches, Span }
 import ./spans { Preset }
+import ./worn_date { WornDate, could_be }
 
 // Something that the student is told until the next key.
 pub type Notice =
@@ -66,12 +66,7 @@ spec fn searched(before: App, after: App) -> Bool {
 }
 
 // Whether the same span was searched for a text of these dates and Distance Numbers.
-pub spec fn rewritten(
-  before: App,
-  after: App,
-  dates: [Inscription],
-  distances: [Distance],
-) -> Bool {
+pub spec fn rewritten(before: App, after: App, dates: [WornDate], distances: [Distance]) -> Bool {
   searched(before, after)
     and after.found.span == before.found.span
     and after.found.text.dates == dates
@@ -79,7 +74,7 @@ pub spec fn rewritten(
 }
 
 // Whether the shown date now has these signs, and the rest of the text is as it was.
-spec fn redated(before: App, after: App, date: Inscription) -> Bool {
+spec fn redated(before: App, after: App, date: WornDate) -> Bool {
   text = before.found.text
   after.shown == before.shown
     and rewritten(before, after, text.dates.with_item_at(before.shown, date), text.distances)
@@ -98,13 +93,13 @@ pub fn App.new() -> App {
   claim result.found.span.first == 0 and result.found.span.last == 1_872_000
   claim result.found.text.dates.size == 1 and every sign: Sign { result.date().is_lost(sign) }
 
-  text = Passage.new(Inscription.new())
+  text = Passage.new(WornDate.new())
   span = Preset.creation_to_2012.span()
   App { found: Restorations.new(text, span), diagnosis: diagnose(text, span) }
 }
 
 // The date that's shown, and its matches.
-pub fn App.date(self) -> read Inscription { @found.text.dates[@shown] }
+pub fn App.date(self) -> read WornDate { @found.text.dates[@shown] }
 
 pub fn App.matches(self) -> read Matches { @found.lists[@shown] }
 
@@ -174,7 +169,7 @@ pub fn App.show_date(edit self, position: Size) {
   @search(@found.text, @found.span, position)
 }
 
-pub fn App.set_date(edit self, date: Inscription) {
+pub fn App.set_date(edit self, date: WornDate) {
   claim redated(old self, self, date) and @exercise == old @exercise
 
   var text = copy @found.text
@@ -183,7 +178,7 @@ pub fn App.set_date(edit self, date: Inscription) {
 }
 
 // For a date that's copied or cleared. An exercise goes on while its signs are only being mended.
-pub fn App.set_date_and_end_practice(edit self, date: Inscription) {
+pub fn App.set_date_and_end_practice(edit self, date: WornDate) {
   claim redated(old self, self, date) and @exercise is none
 
   @exercise = none
@@ -222,7 +217,7 @@ pub fn App.add_date(edit self, distance: Distance) {
   claim every sign: Sign { @date().is_lost(sign) }
 
   var text = copy @found.text
-  text.add(distance, Inscription.new())
+  text.add(distance, WornDate.new())
   @search(text, @found.span, text.dates.size - 1)
 }
 
@@ -260,7 +255,7 @@ pub fn App.clear_text(edit self) {
   claim every sign: Sign { @date().is_lost(sign) }
 
   @exercise = none
-  @search(Passage.new(Inscription.new()), @found.span, 0)
+  @search(Passage.new(WornDate.new()), @found.span, 0)
 }
 
 pub fn App.next_exercise(edit self) {

@@ -1,11 +1,11 @@
 // Finds which signs conflict when a text has no restoration.
 import ./calendar { Day, Sign, round_days }
-import ./inscription { Inscription, agrees, could_be }
 import ./passage {
   Passage, TextSign, bears_out, bears_out_all, is_laid_out, nothing_fits, same_shape,
 }
 import ./restorations { Restorer }
 import ./search { Span }
+import ./worn_date { WornDate, agrees, could_be }
 
 part proofs/conflicts
 
@@ -73,7 +73,7 @@ spec fn differs_only_in(sign: TextSign, changed: Passage, text: Passage) -> Bool
 }
 
 // Whether some day of the span fits a date that's taken alone.
-pub fn has_fit(date: Inscription, span: Span) -> Bool {
+pub fn has_fit(date: WornDate, span: Span) -> Bool {
   claim result == any day in span.first..=span.last { could_be(date, day) }
 
   // A diagnosis asks this many times, and signs that never meet would be sought to the very end.
@@ -175,7 +175,7 @@ fn drop_bystanders(edit restorer: Restorer, text: Passage, order: [TextSign]) ->
 }
 
 // Returns whether no span could reconcile these signs, as with Ajaw and the month day 9.
-pub fn can_never_meet(signs: Inscription) -> Bool {
+pub fn can_never_meet(signs: WornDate) -> Bool {
   claim result == every day: Day { not could_be(signs, day) }
 
   round = signs.without(:baktun).without(:katun).without(:tun).without(:winal)
@@ -193,7 +193,7 @@ pub fn can_never_meet(signs: Inscription) -> Bool {
 }
 
 // A day that has the first reading of each place above the k'in, and is otherwise like `in_round`.
-spec fn day_with_upper_places(signs: Inscription, in_round: Day) -> Day {
+spec fn day_with_upper_places(signs: WornDate, in_round: Day) -> Day {
   require 0 <= in_round < round_days
   claim every sign: Sign {
     if sign is :baktun | :katun | :tun | :winal {
@@ -228,7 +228,7 @@ spec fn day_of(baktun: Int, katun: Int, tun: Int, winal: Int, in_round: Day) -> 
 }
 
 // The k'in repeats with the Calendar Round too, since it turns with the day name.
-proof fn one_round_is_like_another(date: Inscription, day: Day) {
+proof fn one_round_is_like_another(date: WornDate, day: Day) {
   require date.is_lost(:baktun), date.is_lost(:katun), date.is_lost(:tun), date.is_lost(:winal)
   claim could_be(date, day) == could_be(date, day.floor_mod(round_days))
 

@@ -5,12 +5,12 @@ import extra/tui { Frame, Run, Style }
 import ./app { App, Notice }
 import ./calendar { Sign }
 import ./diagnosis_view
+import ./distance_view
 import ./entry { Entry }
-import ./inscription { Inscription }
 import ./notation { Mistake }
 import ./practice { exercises }
 import ./strips
-import ./distance_view
+import ./worn_date { WornDate }
 
 // A sign's readings are stacked, in at most this many rows.
 const max_rows = 3
@@ -73,7 +73,7 @@ fn title(app: App, columns: Size) -> Text {
   if full.char_count() <= columns - title_margin { full } else { "{name}: fits the strips" }
 }
 
-fn cell_rows(date: Inscription, sign: Sign) -> List<Text> {
+fn cell_rows(date: WornDate, sign: Sign) -> List<Text> {
   parts = notation.parts(sign, date.readings(sign))
   if parts.size <= max_rows { return parts }
 
@@ -116,7 +116,7 @@ fn prompt_rows(app: App, columns: Size) -> List<List<Run>> {
   rows
 }
 
-fn prompt(current: Entry, date: Inscription) -> List<Run> {
+fn prompt(current: Entry, date: WornDate) -> List<Run> {
   sign = current.sign
   var runs: List<Run> = [Run { text: "{sign.title}: ", style: Style { bold: true } }]
   if current.draft is some(text) {

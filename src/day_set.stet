@@ -2,8 +2,8 @@
 // bits for each winal, so one operation on a row deals with 20 days.
 import ./calendar { Day, Sign, Value, winal_days }
 import ./distance as distances { Distance, Place, allows, back, forward, leads, spells, worth }
-import ./inscription { Inscription, Readings, agrees, could_be }
 import ./search { Span }
+import ./worn_date { WornDate, Readings, agrees, could_be }
 
 part proofs/day_set
 
@@ -133,7 +133,7 @@ pub fn DaySet.keep_shared(edit self, other: DaySet) {
   for at, edit row in @rows { row = both(row, other.rows[at]) }
 }
 
-pub fn DaySet.keep_fitting(edit self, date: Inscription) {
+pub fn DaySet.keep_fitting(edit self, date: WornDate) {
   claim @span == old @span
   claim every day: Day { @has(day) == ((old self).has(day) and could_be(date, day)) }
 
@@ -143,13 +143,13 @@ pub fn DaySet.keep_fitting(edit self, date: Inscription) {
   @keep_cycle(date, :haab)
 }
 
-spec fn fits_tun(date: Inscription, day: Day) -> Bool {
+spec fn fits_tun(date: WornDate, day: Day) -> Bool {
   opaque
 
   agrees(date, :baktun, day) and agrees(date, :katun, day) and agrees(date, :tun, day)
 }
 
-fn DaySet.keep_tuns(edit self, date: Inscription) {
+fn DaySet.keep_tuns(edit self, date: WornDate) {
   claim @span == old @span
   claim every day: Day { @has(day) == ((old self).has(day) and fits_tun(date, day)) }
 
@@ -183,7 +183,7 @@ fn DaySet.keep_tuns(edit self, date: Inscription) {
   }
 }
 
-fn Cycle.fits(self, date: Inscription, day: Day) -> Bool {
+fn Cycle.fits(self, date: WornDate, day: Day) -> Bool {
   claim result == fits_cycle(date, self, day)
 
   match self {
@@ -193,7 +193,7 @@ fn Cycle.fits(self, date: Inscription, day: Day) -> Bool {
   }
 }
 
-spec fn fits_cycle(date: Inscription, cycle: Cycle, day: Day) -> Bool {
+spec fn fits_cycle(date: WornDate, cycle: Cycle, day: Day) -> Bool {
   opaque
 
   match cycle {
@@ -211,7 +211,7 @@ fn Cycle.phase(self, winal: Int) -> Int {
   winal.floor_mod(@winals)
 }
 
-inline fn DaySet.keep_cycle(edit self, date: Inscription, cycle: Cycle) {
+inline fn DaySet.keep_cycle(edit self, date: WornDate, cycle: Cycle) {
   claim @span == old @span
   claim every day: Day {
     @has(day) == ((old self).has(day) and fits_cycle(date, cycle, day))
@@ -223,7 +223,7 @@ inline fn DaySet.keep_cycle(edit self, date: Inscription, cycle: Cycle) {
 }
 
 // Returns the days that fit a cycle's signs, in one turn of it.
-fn fitting_rows(date: Inscription, cycle: Cycle) -> List<u32> {
+fn fitting_rows(date: WornDate, cycle: Cycle) -> List<u32> {
   claim result.size == cycle.winals
   claim every day: Day {
     has_kin(result[cycle.phase(day.floor_div(20))], day.floor_mod(20))
@@ -235,7 +235,7 @@ fn fitting_rows(date: Inscription, cycle: Cycle) -> List<u32> {
   List.filled_by(cycle.winals, winal => fitting_row(date, cycle, winal))
 }
 
-fn fitting_row(date: Inscription, cycle: Cycle, winal: Int) -> u32 {
+fn fitting_row(date: WornDate, cycle: Cycle, winal: Int) -> u32 {
   require 0 <= winal < cycle.winals
   claim every kin in 0..20 {
     has_kin(result, kin) == fits_cycle(date, cycle, winal * 20 + kin)

@@ -11,7 +11,7 @@ fn listed(days: DaySet) -> List<Day> {
   found
 }
 
-fn fitting(date: Inscription, span: Span) -> DaySet {
+fn fitting(date: WornDate, span: Span) -> DaySet {
   var days = DaySet.new(span)
   days.keep_fitting(date)
   days
@@ -51,7 +51,7 @@ test "a Distance Number leads to the days found by trying every pair" (
   is_padded: Bool,
 ) {
   span = Span { first: start - ends[0], last: start + ends[1] }
-  var date = Inscription.new()
+  var date = WornDate.new()
   date.read_as(:kin, kins)
   days = fitting(date, span)
   sources = listed(days)

@@ -2,12 +2,12 @@
 import ./calendar { Day, Value }
 import ./conflicts { is_conflict, is_part_of, is_within_one_date, share_no_sign, the_rest_fit }
 import ./corrections { Correction, is_offered, would_fit }
-import ./inscription { could_be }
 import ./passage { Passage, TextSign, nothing_fits }
 import ./puuc { PuucOffer, fits_as_usual }
 import ./search { Span }
 import ./spans { Preset }
 import ./widening { WideningOffer }
+import ./worn_date { could_be }
 
 pub data Conflict { signs: Passage, can_never_meet: Bool }
 

@@ -1,6 +1,6 @@
 // What survives of a Distance Number, and what it means for one to lead from a day to another.
 import ./calendar { Day, Sign, Value, baktun_days, katun_days, tun_days, winal_days }
-import ./inscription { Readings, are_possible }
+import ./worn_date { Readings, are_possible }
 
 // A Distance Number is written with the same signs as a Long Count, but only has as many as it
 // needs. `days` is what one of a place is worth, and `limit` is where it carries into the next.

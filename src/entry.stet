@@ -1,8 +1,8 @@
-// Typing an inscription, one sign at a time. A date can be typed straight through as it's written.
+// Typing a date, one sign at a time. A date can be typed straight through as it's written.
 import unicode
 import ./calendar { Sign }
-import ./inscription { Inscription }
 import ./notation { Mistake }
+import ./worn_date { WornDate }
 
 // What would only pad a date's text if it came next, and so mustn't skip a sign. After "9." that's
 // spaces, and after "9 " it's one dot too.
@@ -19,7 +19,7 @@ pub type Entry {
   claim if @mistake is not none { @draft is some(text) and notation.parse(@sign, text) fails _ }
 
 // Whether the other eight signs have the readings that they had.
-pub spec fn changes_only(sign: Sign, before: Inscription, after: Inscription) -> Bool {
+pub spec fn changes_only(sign: Sign, before: WornDate, after: WornDate) -> Bool {
   every other: Sign {
     other == sign or after.readings(other) == before.readings(other)
   }
@@ -27,7 +27,7 @@ pub spec fn changes_only(sign: Sign, before: Inscription, after: Inscription) ->
 
 // Whether the draft has become the readings of the sign that it was typed for, and of no other. If
 // there's no draft, or it can't be read, nothing may have changed.
-pub spec fn is_stored(entry: Entry, before: Inscription, after: Inscription) -> Bool {
+pub spec fn is_stored(entry: Entry, before: WornDate, after: WornDate) -> Bool {
   text = entry.draft else return after == before
   if notation.parse(entry.sign, text) returns readings {
     after.readings(entry.sign) == readings and changes_only(entry.sign, before, after)
@@ -65,8 +65,8 @@ pub spec fn moves_on(entry: Entry, char: Char) -> Bool {
 pub spec fn leaves_earlier_signs(
   open: Entry,
   next: Entry,
-  before: Inscription,
-  after: Inscription,
+  before: WornDate,
+  after: WornDate,
 ) -> Bool {
   Int(next.sign) >= Int(open.sign) and every sign: Sign {
     Int(sign) >= Int(open.sign) or after.readings(sign) == before.readings(sign)
@@ -79,7 +79,7 @@ pub fn Entry.new(sign: Sign = :baktun) -> Entry {
   Entry { sign }
 }
 
-pub fn Entry.type_char(edit self, char: Char, edit date: Inscription) {
+pub fn Entry.type_char(edit self, char: Char, edit date: WornDate) {
   claim if moves_on(old self, char) {
     is_stored(old self, old date, date) and has_moved(old self, self, 1)
   } else {
@@ -128,12 +128,12 @@ fn Entry.padding_after(self, separator: Char) -> Padding {
 
 // Returns what a draft holds before its first character. A slash adds to the readings that are
 // there, and anything else replaces them.
-fn new_draft(date: Inscription, sign: Sign, first: Char) -> Text {
+fn new_draft(date: WornDate, sign: Sign, first: Char) -> Text {
   if first == '/' { written(date, sign) } else { "" }
 }
 
 // Stops on the month, and returns any words that follow it, which are left out.
-pub fn Entry.paste(edit self, text: Str, edit date: Inscription) -> Text? {
+pub fn Entry.paste(edit self, text: Str, edit date: WornDate) -> Text? {
   claim leaves_earlier_signs(old self, self, old date, date)
 
   // A pasted space is never the Space key, so even the first one is padding.
@@ -150,7 +150,7 @@ pub fn Entry.paste(edit self, text: Str, edit date: Inscription) -> Text? {
 }
 
 // Goes on from `start`, which is what the month has so far.
-fn Entry.paste_month(edit self, start: Str, pasted: Str, edit date: Inscription) -> Text? {
+fn Entry.paste_month(edit self, start: Str, pasted: Str, edit date: WornDate) -> Text? {
   if @mistake is not none { return words_left_out(pasted) }
 
   (month, rest) = notation.cut_month("{start}{pasted}")
@@ -170,7 +170,7 @@ fn words_left_out(text: Str) -> Text? {
   if rest == "" { none } else { unicode.words(rest).join(" ") }
 }
 
-pub fn Entry.backspace(edit self, date: Inscription) {
+pub fn Entry.backspace(edit self, date: WornDate) {
   claim @sign == old @sign
 
   var text = @draft else written(date, @sign)
@@ -178,7 +178,7 @@ pub fn Entry.backspace(edit self, date: Inscription) {
   (@draft, @mistake) = (text, none)
 }
 
-pub fn Entry.mark_lost(edit self, edit date: Inscription) {
+pub fn Entry.mark_lost(edit self, edit date: WornDate) {
   claim date.is_lost(@sign) and changes_only(@sign, old date, date)
   claim @sign == old @sign and @draft is none and @padding is :nothing
 
@@ -187,7 +187,7 @@ pub fn Entry.mark_lost(edit self, edit date: Inscription) {
 }
 
 // Goes to another sign, around the ends, unless the draft can't be read.
-pub fn Entry.move(edit self, step: Int, edit date: Inscription) {
+pub fn Entry.move(edit self, step: Int, edit date: WornDate) {
   claim is_stored(old self, old date, date) and has_moved(old self, self, step)
   claim @draft is not none or @padding is :nothing
 
@@ -197,7 +197,7 @@ pub fn Entry.move(edit self, step: Int, edit date: Inscription) {
 }
 
 // Stores the draft as the sign's readings, or returns false and says what's wrong with it.
-pub fn Entry.accept(edit self, edit date: Inscription) -> Bool {
+pub fn Entry.accept(edit self, edit date: WornDate) -> Bool {
   claim result or date == old date
   claim result == is_readable(old self)
   claim is_stored(old self, old date, date) and has_moved(old self, self, 0)
@@ -218,6 +218,6 @@ pub fn Entry.accept(edit self, edit date: Inscription) -> Bool {
   true
 }
 
-fn written(date: Inscription, sign: Sign) -> Text {
+fn written(date: WornDate, sign: Sign) -> Text {
   if date.is_lost(sign) { "" } else { notation.write(sign, date.readings(sign)) }
 }

@@ -8,8 +8,8 @@ table text_of(separator: Separator) -> Str {
   :spaces => " \t "
 }
 
-fn inscription_of(chosen: [List<Value>; 9]) -> Inscription {
-  var date = Inscription.new()
+fn date_of(chosen: [List<Value>; 9]) -> WornDate {
+  var date = WornDate.new()
   for at, sign in Sign.all {
     date.read_as(sign, sign.values().filter(value => chosen[at].has(value)))
   }
@@ -17,7 +17,7 @@ fn inscription_of(chosen: [List<Value>; 9]) -> Inscription {
   date
 }
 
-fn type_text(edit entry: Entry, text: Str, edit date: Inscription) {
+fn type_text(edit entry: Entry, text: Str, edit date: WornDate) {
   for char in text.chars { entry.type_char(char, edit date) }
 }
 
@@ -27,13 +27,13 @@ test "a whole date, typed or pasted over another, lands sign for sign" (
   separators: [Separator; 9],
   is_pasted: Bool,
 ) {
-  wanted = inscription_of(chosen)
+  wanted = date_of(chosen)
   var text = ""
   for at, sign in Sign.all {
     text.add(notation.write(sign, wanted.readings(sign)) + text_of(separators[at]))
   }
 
-  var entry = Entry.new(), date = inscription_of(previous)
+  var entry = Entry.new(), date = date_of(previous)
   if is_pasted {
     expect entry.paste(text, edit date) is none
   } else {
@@ -45,7 +45,7 @@ test "a whole date, typed or pasted over another, lands sign for sign" (
 }
 
 test "a slash adds a reading to those that the sign has" (chosen: [List<Value>; 9], sign: Sign) {
-  before = inscription_of(chosen)
+  before = date_of(chosen)
   var entry = Entry { sign }, date = copy before
   type_text(edit entry, "/{sign.spell(7)}", edit date)
   entry.move(1, edit date)
@@ -66,13 +66,13 @@ test "a paste changes nothing from its first mistake on" (
   previous: [List<Value>; 9],
   spoiled: Sign,
 ) {
-  var text = "", wanted = inscription_of(previous)
+  var text = "", wanted = date_of(previous)
   for sign in Sign.all {
     text.add(if sign == spoiled { "1/." } else { "{sign.spell(2)}." })
     if Int(sign) < Int(spoiled) { wanted.read_as(sign, [2]) }
   }
 
-  var entry = Entry.new(), date = inscription_of(previous)
+  var entry = Entry.new(), date = date_of(previous)
   expect entry.paste(text, edit date) is none
   expect date == wanted and entry.sign == spoiled and entry.draft == "1/"
 }
@@ -85,8 +85,8 @@ test "a paste fills the signs from the open one to the month, whatever follows t
   following: List<Value>,
   remark: Text,
 ) {
-  pasted = inscription_of(chosen)
-  var text = "", wanted = inscription_of(previous)
+  pasted = date_of(chosen)
+  var text = "", wanted = date_of(previous)
   for sign in Sign.all[Int(open)..] {
     text.add(notation.write(sign, pasted.readings(sign)) + text_of(separators[Int(sign)]))
     wanted.read_as(sign, pasted.readings(sign))
@@ -96,7 +96,7 @@ test "a paste fills the signs from the open one to the month, whatever follows t
   for numeral in following { text.add("{numeral}.") }
   text.add("({remark})")
 
-  var entry = Entry { sign: open }, date = inscription_of(previous)
+  var entry = Entry { sign: open }, date = date_of(previous)
   left_out = entry.paste(text, edit date) else panic("nothing was left out")
   expect left_out.starts_with(following.map(numeral => "{numeral}.").join("") + "(")
   expect date == wanted and entry == Entry.new(:month)
@@ -119,8 +119,8 @@ test "spaces, typed or pasted, move no sign from the place that the dots give it
   paddings: [(Spacing, Spacing); 9],
   is_pasted: Bool,
 ) {
-  pasted = inscription_of(chosen)
-  var text = "", wanted = inscription_of(previous)
+  pasted = date_of(chosen)
+  var text = "", wanted = date_of(previous)
   for at, sign in Sign.all {
     (before, after) = paddings[at]
     readings = if left_out[at] { "" } else { notation.write(sign, pasted.readings(sign)) }
@@ -128,7 +128,7 @@ test "spaces, typed or pasted, move no sign from the place that the dots give it
     if not left_out[at] { wanted.read_as(sign, pasted.readings(sign)) }
   }
 
-  var entry = Entry.new(), date = inscription_of(previous)
+  var entry = Entry.new(), date = date_of(previous)
   if is_pasted {
     expect entry.paste(text, edit date) is none
   } else {
@@ -148,7 +148,7 @@ test "a pasted month goes on from what was typed or pasted for it" {
     ("yax\n", "/ Sak", "Yax/Sak"),
   )
 
-  var entry = Entry.new(:month), date = Inscription.new()
+  var entry = Entry.new(:month), date = WornDate.new()
   if each(true, false) {
     expect entry.paste(first, edit date) is none
   } else {
@@ -162,7 +162,7 @@ test "a pasted month goes on from what was typed or pasted for it" {
 type Move = space | forward | back | lose | type_two
 
 test "Space goes to the next sign as an arrow does, except from the month" (moves: List<Move>) {
-  var entry = Entry.new(), date = Inscription.new(), position = 0
+  var entry = Entry.new(), date = WornDate.new(), position = 0
   for move in moves {
     match move {
       :space => entry.type_char(' ', edit date)

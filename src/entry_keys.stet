@@ -4,7 +4,7 @@ import ./app { App, Notice }
 import ./entry {
   Entry, changes_only, has_moved, is_readable, is_stored, leaves_earlier_signs, moves_on,
 }
-import ./inscription { Inscription }
+import ./worn_date { WornDate }
 
 // While an entry is open it takes every plain key, so that typing a name doesn't turn the strips.
 pub fn handle(edit app: App, event: Event) -> Bool {
@@ -45,7 +45,7 @@ pub fn handle(edit app: App, event: Event) -> Bool {
 }
 
 // Whether `after` is what the event should have made of the open entry and the signs.
-spec fn entry_obeys(event: Event, open: Entry, before: Inscription, after: App) -> Bool {
+spec fn entry_obeys(event: Event, open: Entry, before: WornDate, after: App) -> Bool {
   date = after.date()
   is_kept = is_stored(open, before, date)
   goes_on = after.entry is some(next) and has_moved(open, next, 1)

@@ -14,9 +14,9 @@ import ./distance_entry { DistanceEntry }
 import ./distance_keys
 import ./entry { Entry }
 import ./entry_keys
-import ./inscription { Inscription }
 import ./passage { max_dates }
 import ./spans
+import ./worn_date { WornDate }
 
 // A period's letter turns the strips forward, and its capital turns them back.
 pub table Period | forward: Char | back: Char | days: Int {
@@ -64,8 +64,8 @@ fn turning_keys(edit app: App) {
 fn date_keys(edit app: App) {
   if ui.is_pressed(:char('e')) { app.entry = Entry.new() }
   if ui.is_pressed(:char('E')) { app.entry = Entry.new(:day_number) }
-  if ui.is_pressed(:char('c')) { app.set_date_and_end_practice(Inscription.of_day(app.day)) }
-  if ui.is_pressed(:char('x')) { app.set_date_and_end_practice(Inscription.new()) }
+  if ui.is_pressed(:char('c')) { app.set_date_and_end_practice(WornDate.of_day(app.day)) }
+  if ui.is_pressed(:char('x')) { app.set_date_and_end_practice(WornDate.new()) }
 }
 
 fn text_keys(edit app: App) {

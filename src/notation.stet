@@ -3,8 +3,8 @@
 import unicode
 import ./calendar { Sign, Value }
 import ./distance { Distance, Place, back, forward }
-import ./inscription { Inscription, Readings, are_possible }
 import ./passage { Passage }
+import ./worn_date { WornDate, Readings, are_possible }
 
 pub type Mistake =
   | missing
@@ -149,11 +149,11 @@ pub fn parts(sign: Sign, readings: [Value]) -> List<Text> {
 pub fn write(sign: Sign, readings: [Value]) -> Text { parts(sign, readings).join("/") }
 
 // Reads all nine signs, as in "9.12.?.5.18 6/7 Etz'nab ? Yax".
-pub fn parse_date(line: Str) -> Inscription {
+pub fn parse_date(line: Str) -> WornDate {
   fields = line.replace(".", " ").words().map(word => word.text())
   if fields.size != Sign.all.size { fail Mistake.missing }
 
-  var date = Inscription.new()
+  var date = WornDate.new()
   for at, sign in Sign.all { date.read_as(sign, parse(sign, fields[at])) }
   date
 }

@@ -4,27 +4,27 @@ import ./calendar { Day, Sign, Value }
 import ./distance {
   Distance, Place, back, direction_agrees, forward, has_room, leads, numeral, place_agrees,
 }
-import ./inscription { Inscription, Readings, agrees, could_be }
 import ./search { Span }
+import ./worn_date { WornDate, Readings, agrees, could_be }
 
 part proofs/passage
 
 pub const max_dates = 6
 
 pub type Passage {
-  pub readonly dates: List<Inscription>,
+  pub readonly dates: List<WornDate>,
   // Each leads from the date at its own position to the next.
   pub readonly distances: List<Distance>,
 }
   claim 1 <= @dates.size <= max_dates and @distances.size == @dates.size - 1
 
-pub fn Passage.new(take date: Inscription) -> Passage {
+pub fn Passage.new(take date: WornDate) -> Passage {
   claim result.dates == [date]
 
   Passage { dates: [date], distances: [] }
 }
 
-pub fn Passage.add(edit self, take distance: Distance, take date: Inscription) {
+pub fn Passage.add(edit self, take distance: Distance, take date: WornDate) {
   require @dates.size < max_dates
   claim @dates == old @dates + [date] and @distances == old @distances + [distance]
 
@@ -32,7 +32,7 @@ pub fn Passage.add(edit self, take distance: Distance, take date: Inscription) {
   @dates.push(date)
 }
 
-pub fn Passage.set_date(edit self, at: Size, take date: Inscription) {
+pub fn Passage.set_date(edit self, at: Size, take date: WornDate) {
   require at < @dates.size
   claim @dates == (old @dates).with_item_at(at, date) and @distances == old @distances
 

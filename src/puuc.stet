@@ -1,14 +1,14 @@
 // Some scribes, above all in the Puuc hills, wrote the month day one lower than usual. This
 // module says which dates look that way, and when the student is offered the usual count.
 import ./calendar { Day, Sign, Value }
-import ./inscription { Inscription }
 import ./passage { Passage, TextSign, could_read, is_laid_out, nothing_fits, same_shape }
 import ./restorations { Restorer }
 import ./search { Span }
+import ./worn_date { WornDate }
 
 // Whether the day name and the month day each have one reading, the name falls on the month day
 // `usual`, and the one that's written is one lower.
-spec fn looks_puuc(date: Inscription, usual: Value) -> Bool {
+spec fn looks_puuc(date: WornDate, usual: Value) -> Bool {
   (names, written) = (date.readings(:day_name), date.readings(:month_day))
   names.size == 1 and written.size == 1 and written[0] + 1 == usual and ever_meet(names[0], usual)
 }
@@ -22,7 +22,7 @@ spec fn ever_meet(name: Value, month_day: Value) -> Bool {
 }
 
 // Returns the month day as it's usually counted, or none if the date doesn't look Puuc.
-fn usual_month_day(date: Inscription) -> Value? {
+fn usual_month_day(date: WornDate) -> Value? {
   claim every value: Value { (result == value) == looks_puuc(date, value) }
 
   [name] = date.readings(:day_name) else return none

@@ -23,7 +23,7 @@ test "the day name and the month day each need one reading" {
 
 test "any day looks Puuc with its month day one lower, and none does as it's usually written" {
   for day in 0..round_days {
-    var date = Inscription.of_day(day)
+    var date = WornDate.of_day(day)
     expect usual_month_day(date) is none
 
     usual = Sign.month_day.on(day)

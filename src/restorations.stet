@@ -3,10 +3,10 @@ import ./calendar { Day }
 import ./conflicts
 import ./day_set { DaySet }
 import ./distance { are_opposite, leads }
-import ./inscription { could_be }
 import ./passage { Passage, can_have, is_restoration, nothing_fits }
 import ./search { Matches, Span, is_match }
 import ./walk { Step, Walk, is_path, reaches }
+import ./worn_date { could_be }
 
 part proofs/restorations
 

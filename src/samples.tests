@@ -3,10 +3,10 @@
 import ./calendar { Day, Sign, Value }
 import ./diagnosis { Diagnosis, diagnose }
 import ./distance { Distance, back, forward }
-import ./inscription { Inscription }
 import ./notation
 import ./passage { Passage }
 import ./search { Matches, Span }
+import ./worn_date { WornDate }
 
 // From creation to 13.0.0.0.0 in 2012.
 pub const era = Span { first: 0, last: 1_872_000 }
@@ -26,8 +26,8 @@ pub type Margin = Int where 0 <= it <= 1000
 pub type Wear = lost | clear | unsure(u8) | misread(u8)
 
 // Starts from a real day, since readings that are drawn at random almost never fit one.
-pub fn worn(day: Day, wear: [Wear; 9]) -> Inscription {
-  var date = Inscription.new()
+pub fn worn(day: Day, wear: [Wear; 9]) -> WornDate {
+  var date = WornDate.new()
   for at, sign in Sign.all {
     values = sign.values()
     carved = sign.on(day)
@@ -43,7 +43,7 @@ pub fn worn(day: Day, wear: [Wear; 9]) -> Inscription {
 }
 
 // Tries every day, going by these signs alone.
-pub fn fitting_days(date: Inscription, signs: [Sign], first: Day, last: Day) -> List<Day> {
+pub fn fitting_days(date: WornDate, signs: [Sign], first: Day, last: Day) -> List<Day> {
   var days = List<Day>()
   for day in first..=last {
     if signs.all(sign => date.is_lost(sign) or date.readings(sign).has(sign.on(day))) {
@@ -127,7 +127,7 @@ pub fn Sample.text(self) -> Passage {
 
 pub fn Sample.day(self, at: Size) -> Day { @start + (@carvings[at].offset + 20) % 46 }
 
-fn Sample.date(self, at: Size) -> Inscription {
+fn Sample.date(self, at: Size) -> WornDate {
   var wear = [if @carvings[at].is_lost { Wear.lost } else { Wear.clear }; 9]
   for (sign, worn_as) in @carvings[at].date_wear { wear[Int(sign)] = worn_as }
   worn(@day(at), wear)

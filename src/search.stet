@@ -1,7 +1,7 @@
-// Finds the days of a span that fit an inscription.
+// Finds the days of a span that fit a date.
 import ./calendar { Day, Sign }
 import ./day_set { DaySet }
-import ./inscription { Inscription, could_be }
+import ./worn_date { WornDate, could_be }
 
 // Both of its ends are included.
 pub data Span { first: Day, last: Day } where first <= last
@@ -20,16 +20,16 @@ const slowest_first: [Sign; 9] = [
 ]
 
 // Returns the earliest day that fits, from `start` up to but not including `end`.
-pub fn first_fit(inscription: Inscription, start: Day, end: Day) -> Day? {
-  claim if result is some(found) { start <= found < end and could_be(inscription, found) }
-  claim every day in start..(result else end) { not could_be(inscription, day) }
+pub fn first_fit(date: WornDate, start: Day, end: Day) -> Day? {
+  claim if result is some(found) { start <= found < end and could_be(date, found) }
+  claim every day in start..(result else end) { not could_be(date, day) }
 
   var day = start
   while day < end {
     // A skip passes only days on which the same sign is wrong in the same way.
-    invariant day >= start and every past in start..day { not could_be(inscription, past) }
+    invariant day >= start and every past in start..day { not could_be(date, past) }
 
-    misfit = slowest_first.first_where(sign => not inscription.sign_fits(sign, day)) else return day
+    misfit = slowest_first.first_where(sign => not date.sign_fits(sign, day)) else return day
     day = misfit.next_move(day)
   }
 
@@ -37,7 +37,7 @@ pub fn first_fit(inscription: Inscription, start: Day, end: Day) -> Day? {
 }
 
 // Where a date's matches come from. A lone date needs no set of days, however long the span is.
-pub type Source = alone(Inscription) | linked(DaySet)
+pub type Source = alone(WornDate) | linked(DaySet)
 
 pub spec fn is_match(source: Source, day: Day) -> Bool {
   match source {

@@ -29,7 +29,7 @@ test "skipping a short Wayeb doesn't pass the start of Pop" {
 }
 
 test "if every sign is lost, every day fits" {
-  matches = Matches.new(:alone(Inscription.new()), era)
+  matches = Matches.new(:alone(WornDate.new()), era)
   expect matches.size == 1_872_001
   position = each(0, 359, 360, 1_871_999, 1_872_000)
   expect matches.at(position) == position

@@ -3,9 +3,9 @@ import extra/term_ui as ui
 import extra/tui { Style }
 import ./app { App }
 import ./calendar { Sign }
+import ./date_view
 import ./gregorian
 import ./help_view
-import ./date_view
 import ./keys
 import ./overview
 import ./results_view
@@ -89,7 +89,7 @@ pub fn show(edit app: App) {
 }
 
 // A taller terminal shows more of each strip, always with as many rows above the middle as below.
-// They shrink, as far as the middle row alone, when the inscription's panel needs the room.
+// They shrink, as far as the middle row alone, when the date's panel needs the room.
 fn strips_height(rows: Size, panel_rows: Int) -> Size {
   spare = rows - reserved_rows - panel_rows - strips.fixed_rows - 1
   reach = min((rows / 6 - 2).clamp(1, 6), max(spare / 2, 0))

@@ -2,14 +2,14 @@
 import ./calendar { Day }
 import ./day_set { DaySet }
 import ./distance { Distance, leads }
-import ./inscription { Inscription, could_be }
 import ./passage { max_dates }
 import ./search { Span }
+import ./worn_date { WornDate, could_be }
 
 part proofs/walk
 
 // A date, and the Distance Number that leads away from it.
-pub data Step { date: Inscription, distance: Distance }
+pub data Step { date: WornDate, distance: Distance }
 
 pub spec fn Step.goes(self, from: Day, to: Day) -> Bool {
   opaque

@@ -5,14 +5,14 @@ proof fn empty_and_full_rows() {
   claim every kin in 0..20 { not has_kin(0, kin) and has_kin(full_row, kin) }
 }
 
-proof fn a_tun_fits_as_a_whole(date: Inscription, one: Day, other: Day) {
+proof fn a_tun_fits_as_a_whole(date: WornDate, one: Day, other: Day) {
   require one.floor_div(360) == other.floor_div(360)
   claim fits_tun(date, one) == fits_tun(date, other)
 
   prove one.floor_div(7200) == other.floor_div(7200)
 }
 
-proof fn cycles_repeat(date: Inscription, cycle: Cycle, day: Day, early: Day) {
+proof fn cycles_repeat(date: WornDate, cycle: Cycle, day: Day, early: Day) {
   require early == cycle.phase(day.floor_div(20)) * 20 + day.floor_mod(20)
   claim fits_cycle(date, cycle, day) == fits_cycle(date, cycle, early) by { cases cycle }
 }

@@ -1,8 +1,8 @@
 // Linking dates by Distance Numbers, and moving between them.
 import /src/calendar
-import /src/inscription { Inscription }
 import /src/notation
 import /src/search { Matches }
+import /src/worn_date { WornDate }
 import ./student { Student, down, escape, left, pasted, right }
 
 test "a Distance Number adds a lost date, which e and x act on alone" {
@@ -128,5 +128,5 @@ test "X leaves one lost date" {
   var student = Student.new()
   screen = student.reads("c{"a+1\r".repeat(5)}aX")
   expect screen.contains("date 1 of 1") and screen.contains("1,872,001 days fit")
-  expect student.app.date() == Inscription.new()
+  expect student.app.date() == WornDate.new()
 }

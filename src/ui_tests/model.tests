@@ -1,7 +1,6 @@
 // Compares what the keys do with a small model of what each should do.
 import /src/calendar { Day, Sign, Value }
 import /src/distance { Distance }
-import /src/inscription { Inscription }
 import /src/keys { Period }
 import /src/notation
 import /src/passage { Passage }
@@ -10,6 +9,7 @@ import /src/restorations { Restorations }
 import /src/samples { NearbyDay, Wear }
 import /src/search { Span }
 import /src/spans { Preset }
+import /src/worn_date { WornDate }
 import ./screen { expect_true_to }
 import ./student { Student, down, end, home, right, up }
 
@@ -42,7 +42,7 @@ type Direction = previous | next | first | last
 // Where the steps should have left the student, going by README.md and NOTES.md.
 type Model {
   day: Day,
-  dates: List<Inscription>,
+  dates: List<WornDate>,
   distances: List<Distance> = [],
   shown: Int = 0,
   span: Span,
@@ -57,7 +57,7 @@ fn worn_sign(day: Day, sign: Sign, wear: Wear) -> List<Value> {
 }
 
 // Goes by the days themselves, since 1,460 of them have every day name and month day that meet.
-fn looks_puuc(date: Inscription) -> Bool {
+fn looks_puuc(date: WornDate) -> Bool {
   for day in 0..1460 {
     if date.readings(:day_name) == [Sign.day_name.on(day)]
         and date.readings(:month_day) is [written]
@@ -142,7 +142,7 @@ fn Model.take_step(edit self, step: Step, count: Int) -> Text {
     :link(days, wear) => {
       if @dates.size == 6 { return "a" }
       @distances.push(samples.worn_distance(0, days, wear, false))
-      @dates.push(Inscription.new())
+      @dates.push(WornDate.new())
       @shown = @dates.size - 1
       "a{notation.write_distance(@distances[@shown - 1])}\r"
     }
@@ -161,7 +161,7 @@ fn Model.take_step(edit self, step: Step, count: Int) -> Text {
       "{choice % 7 + 1}"
     }
     :clear_text => {
-      (@dates, @distances, @shown, @exercise) = ([Inscription.new()], [], 0, -1)
+      (@dates, @distances, @shown, @exercise) = ([WornDate.new()], [], 0, -1)
       "X"
     }
     :copy_day => {
@@ -169,7 +169,7 @@ fn Model.take_step(edit self, step: Step, count: Int) -> Text {
       "c"
     }
     :clear => {
-      (@dates[@shown], @exercise) = (Inscription.new(), -1)
+      (@dates[@shown], @exercise) = (WornDate.new(), -1)
       "x"
     }
     :practice => {
@@ -199,7 +199,7 @@ test "each key does what it says, and the screen shows it" (
   _ = student.press("T[tt]T")
   var model = Model {
     day: start,
-    dates: [Inscription.new()],
+    dates: [WornDate.new()],
     span: Span { first: start - 360, last: start + 360 },
   }
 

@@ -1,22 +1,21 @@
 // Pasting a date, and what's left out after its month.
 import /src/calendar
 import /src/notation
-import ./student { Student, down, escape, inscription_after, left, pasted }
+import ./student { Student, date_after, down, escape, left, pasted }
 
 test "a paste is typed, as far as its first mistake" {
   date = "9.12.11.5.18 6 Etz'nab 11 Yax"
-  expect inscription_after("e{pasted("{date}\r\n")}") == notation.parse_date(date)
-  expect inscription_after("e{pasted("9.1/.2.5")}") == notation.parse_date("9.?.?.?.? ? ? ? ?")
+  expect date_after("e{pasted("{date}\r\n")}") == notation.parse_date(date)
+  expect date_after("e{pasted("9.1/.2.5")}") == notation.parse_date("9.?.?.?.? ? ? ? ?")
 }
 
 test "a second paste doesn't join the sign at which the first was refused" {
-  expect inscription_after("e{pasted("9.1/.2")}{pasted("9.12.11.5.8")}\r")
+  expect date_after("e{pasted("9.1/.2")}{pasted("9.12.11.5.8")}\r")
     == notation.parse_date("9.?.?.?.? ? ? ? ?")
 }
 
 test "spaces around the dots of a paste skip no sign" {
-  expect inscription_after("e{pasted("9.12. ? .5.8")}\r")
-    == notation.parse_date("9.12.?.5.8 ? ? ? ?")
+  expect date_after("e{pasted("9.12. ? .5.8")}\r") == notation.parse_date("9.12.?.5.8 ? ? ? ?")
 }
 
 test "a dot after a sign's space skips nothing, even if one is typed and the other pasted" {
@@ -51,7 +50,7 @@ test "a pasted month may have spaces in it" {
 test "what follows the month in a paste doesn't replace the start of the date" {
   date = "13.0.0.0.0 4 Ajaw 8 Kumk'u"
   rest = each(" 11 Aug 3114 BCE", "\r10.4.0.0.0\r")
-  expect inscription_after("e{pasted("{date}{rest}")}\r") == notation.parse_date(date)
+  expect date_after("e{pasted("{date}{rest}")}\r") == notation.parse_date(date)
 }
 
 test "a paste stays on the month, and says what it left out" {
@@ -87,7 +86,7 @@ test "once a pasted month is stored, a dot in the next paste isn't padding" {
 }
 
 test "a space that's typed right after a pasted one skips no sign" {
-  expect inscription_after("e{pasted(" ")} 9\r") == notation.parse_date("9.?.?.?.? ? ? ? ?")
+  expect date_after("e{pasted(" ")} 9\r") == notation.parse_date("9.?.?.?.? ? ? ? ?")
 }
 
 test "any key clears what was left out, even one that the entry doesn't take" {

@@ -9,12 +9,12 @@ import /src/calendar { Day, Sign, Value }
 import /src/diagnosis { Conflict, Diagnosis }
 import /src/distance { Place, forward }
 import /src/gregorian
-import /src/inscription { Inscription }
 import /src/notation
 import /src/passage { Passage, TextSign }
 import /src/samples
 import /src/search { Matches }
 import /src/spans { Preset }
+import /src/worn_date { WornDate }
 
 data Panel { title: Text, rows: List<Text> }
 
@@ -133,7 +133,7 @@ fn expect_title(title: Str, app: App) {
 
   if app.is_typing() {
     expect remark == ""
-  } else if app.date() == Inscription.new() {
+  } else if app.date() == WornDate.new() {
     wanted = ": press e to enter one{if count == 1 { ", or p to practice" } else { "" }}"
     expect remark == wanted
       or app.exercise is not none

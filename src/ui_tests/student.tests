@@ -3,8 +3,8 @@
 import extra/term_ui as ui
 import extra/tui
 import /src/app { App }
-import /src/inscription { Inscription }
 import /src/view
+import /src/worn_date { WornDate }
 import ./screen { expect_true_to }
 
 pub const delete = "\x1b[3~"
@@ -80,7 +80,7 @@ pub fn strips_after(keys: Str) -> Text {
   student.strips()
 }
 
-pub fn inscription_after(keys: Str) -> Inscription {
+pub fn date_after(keys: Str) -> WornDate {
   var student = Student.new()
   _ = student.press(keys)
   student.app.date()

@@ -1,8 +1,8 @@
 // Typing a date's signs.
 import /src/calendar
-import /src/inscription { Inscription }
 import /src/notation
-import ./student { Student, delete, escape, inscription_after, left, right, shift_tab }
+import /src/worn_date { WornDate }
+import ./student { Student, date_after, delete, escape, left, right, shift_tab }
 
 test "a date is typed as it's written, and its letters don't turn the strips or quit" {
   var student = Student.new()
@@ -17,27 +17,27 @@ test "a date is typed as it's written, and its letters don't turn the strips or 
 
 test "a sign can be replaced, added to, mended or lost" {
   typed = "e9.12.11.5.18\r"
-  expect inscription_after("{typed}e{right}3\r") == notation.parse_date("9.3.11.5.18 ? ? ? ?")
-  expect inscription_after("{typed}e\t/3\r") == notation.parse_date("9.3/12.11.5.18 ? ? ? ?")
-  expect inscription_after("{typed}e.\x7f4\r") == notation.parse_date("9.14.11.5.18 ? ? ? ?")
-  expect inscription_after("{typed}e{delete}.?\r") == notation.parse_date("?.?.11.5.18 ? ? ? ?")
-  expect inscription_after("{typed}e{left}pop\r") == notation.parse_date("9.12.11.5.18 ? ? ? Pop")
-  expect inscription_after("{typed}e8{escape}") == inscription_after(typed)
-  expect inscription_after("{typed}x") == Inscription.new()
+  expect date_after("{typed}e{right}3\r") == notation.parse_date("9.3.11.5.18 ? ? ? ?")
+  expect date_after("{typed}e\t/3\r") == notation.parse_date("9.3/12.11.5.18 ? ? ? ?")
+  expect date_after("{typed}e.\x7f4\r") == notation.parse_date("9.14.11.5.18 ? ? ? ?")
+  expect date_after("{typed}e{delete}.?\r") == notation.parse_date("?.?.11.5.18 ? ? ? ?")
+  expect date_after("{typed}e{left}pop\r") == notation.parse_date("9.12.11.5.18 ? ? ? Pop")
+  expect date_after("{typed}e8{escape}") == date_after(typed)
+  expect date_after("{typed}x") == WornDate.new()
 }
 
 test "Space goes to the next sign when nothing was typed, as the key line says" {
   typed = "e9.12.11.5.18\r"
-  expect inscription_after("{typed}e  13\r") == notation.parse_date("9.12.13.5.18 ? ? ? ?")
-  expect inscription_after("{typed}e8.{delete} 3\r") == notation.parse_date("8.?.3.5.18 ? ? ? ?")
+  expect date_after("{typed}e  13\r") == notation.parse_date("9.12.13.5.18 ? ? ? ?")
+  expect date_after("{typed}e8.{delete} 3\r") == notation.parse_date("8.?.3.5.18 ? ? ? ?")
 }
 
 test "a dot that's typed after a space skips no sign, but a second one does" {
   var student = Student.new()
   expect student.reads("e9 . 12 . 11\r").contains("360 days fit")
   expect student.app.date() == notation.parse_date("9.12.11.?.? ? ? ? ?")
-  expect inscription_after("e9 . . 11\r") == notation.parse_date("9.?.11.?.? ? ? ? ?")
-  expect inscription_after("e9 12 11\r") == notation.parse_date("9.12.11.?.? ? ? ? ?")
+  expect date_after("e9 . . 11\r") == notation.parse_date("9.?.11.?.? ? ? ? ?")
+  expect date_after("e9 12 11\r") == notation.parse_date("9.12.11.?.? ? ? ? ?")
 }
 
 test "a sixth place that's entered is the day number" {
@@ -50,7 +50,7 @@ test "a sixth place that's entered is the day number" {
 test "a sign that can't be read stays open until it's mended" {
   var student = Student.new()
   expect student.press("e...18\r").contains("The winal is a number from 0 to 17.")
-  expect student.app.date() == Inscription.new()
+  expect student.app.date() == WornDate.new()
   expect not student.press("\x7f7\r").contains("The winal is")
   expect student.app.date() == notation.parse_date("?.?.?.17.? ? ? ? ?")
 }
@@ -68,8 +68,7 @@ test "the rest of a date, typed on past a refused sign, lands in no sign" {
 }
 
 test "a typed month may have a space in it" {
-  expect inscription_after("E10 ajaw 8 yax k'in\r")
-    == notation.parse_date("?.?.?.?.? 10 Ajaw 8 Yaxk'in")
+  expect date_after("E10 ajaw 8 yax k'in\r") == notation.parse_date("?.?.?.?.? 10 Ajaw 8 Yaxk'in")
 }
 
 test "what's typed on past the month is refused, and doesn't reach the bak'tun" {
@@ -100,7 +99,7 @@ test "Shift-Tab goes around from the bak'tun to the month" {
 }
 
 test "c copies the day on the strips, ready to be damaged" {
-  expect inscription_after("dc") == notation.parse_date("13.0.0.0.1 5 Imix 9 Kumk'u")
+  expect date_after("dc") == notation.parse_date("13.0.0.0.1 5 Imix 9 Kumk'u")
 }
 
 test "readings that don't fit below their strip are counted, and shown in full in the entry" {
