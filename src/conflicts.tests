@@ -32,12 +32,6 @@ test "two separate conflicts are both found" {
   expect conflicts_in("9.?.?.?.1 ? Ajaw 9 Wayeb", era) == [[:month_day, :month], [:kin, :day_name]]
 }
 
-test "signs that only miss the span aren't called impossible" {
-  expect can_never_meet(notation.parse_date("?.?.?.?.? ? Ajaw 9 ?"))
-  expect not can_never_meet(notation.parse_date("?.?.?.?.? 3 Kawak 7 Kumk'u"))
-  expect not can_never_meet(notation.parse_date("19.?.?.?.? ? ? ? ?"))
-}
-
 test "trying every day bears out each conflict" (day: NearbyDay, wear: [Wear; 9], margin: Margin) {
   date = samples.worn(day, wear)
   span = Span { first: day - margin, last: day + margin }

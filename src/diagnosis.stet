@@ -2,6 +2,7 @@
 import ./calendar { Day, Value }
 import ./conflicts { is_conflict, is_part_of, is_within_one_date, share_no_sign, the_rest_fit }
 import ./corrections { Correction, is_offered, would_fit }
+import ./lone_date
 import ./passage { Passage, TextSign, nothing_fits }
 import ./puuc { PuucOffer, fits_as_usual }
 import ./search { Span }
@@ -79,7 +80,7 @@ pub fn diagnose(text: Passage, span: Span) -> Diagnosis? {
 
   described = found.map(signs => Conflict {
     signs,
-    can_never_meet: signs.dates.any(conflicts.can_never_meet),
+    can_never_meet: signs.dates.any(lone_date.can_never_meet),
   })
 
   Diagnosis {

@@ -1,8 +1,8 @@
 // Finds the days that each date has in the restorations of a text.
 import ./calendar { Day }
-import ./conflicts
 import ./day_set { DaySet }
 import ./distance { are_opposite, leads }
+import ./lone_date
 import ./passage { Passage, can_have, is_restoration, nothing_fits }
 import ./search { Matches, Span, is_match }
 import ./walk { Step, Walk, is_path, reaches }
@@ -46,7 +46,7 @@ pub fn Restorer.can_restore(edit self, text: Passage, near: Size) -> Bool {
   proof passage.each_date_has_a_day_or_none_has(text, @span, near)
   if text.dates.size == 1 {
     proof passage.a_lone_date_has_the_days_that_fit(text, @span)
-    return conflicts.has_fit(text.dates[0], @span)
+    return lone_date.has_fit(text.dates[0], @span)
   }
 
   not @days_of(text, near).is_empty()

@@ -1,7 +1,7 @@
 // Finds the day to name in an offer to widen the span, since that may be why nothing fits.
 import ./calendar { Day }
-import ./conflicts
 import ./day_set { DaySet }
+import ./lone_date
 import ./passage { Passage, can_have, is_restoration, nothing_fits }
 import ./restorations { Restorer }
 import ./search { Span }
@@ -42,7 +42,7 @@ pub fn find_offer(text: Passage, span: Span) -> WideningOffer? {
   claim if result is some(offer) { is_due(offer, text, span) }
   claim (result is none) == nothing_fits(text, Preset.both_eras.span())
 
-  if text.dates.any(conflicts.can_never_meet) { return none }
+  if text.dates.any(lone_date.can_never_meet) { return none }
   spec wide = Preset.both_eras.span()
 
   // A date that has no day in the span shows best why the span is too narrow.
