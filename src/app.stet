@@ -8,8 +8,8 @@ import ./passage { Passage, TextSign, can_have, max_dates, nothing_fits }
 import ./practice { exercises }
 import ./puuc { raises_only }
 import ./restorations { Restorations }
-import ./search { Matches, Span }
-import ./spans { Preset }
+import ./search { Matches }
+import ./spans { Preset, Span }
 import ./worn_date { WornDate, could_be }
 
 // Something that the student is told until the next key.

@@ -5,7 +5,7 @@ import ./passage {
   Passage, TextSign, bears_out, bears_out_all, is_laid_out, nothing_fits, same_shape,
 }
 import ./restorations { Restorer }
-import ./search { Span }
+import ./spans { Span }
 import ./worn_date { agrees, could_be }
 
 part proofs/conflicts

@@ -3,7 +3,7 @@ import ./calendar { Day, Value }
 import ./conflicts { fits_apart_from }
 import ./passage { Passage, TextSign, could_read }
 import ./restorations { Restorer }
-import ./search { Span }
+import ./spans { Span }
 
 // There would be a restoration if this sign alone were read as any one of these values.
 pub data Correction { sign: TextSign, values: List<Value> }

@@ -2,7 +2,7 @@
 // bits for each winal, so one operation on a row deals with 20 days.
 import ./calendar { Day, Sign, Value, winal_days }
 import ./distance as distances { Distance, Place, allows, back, forward, leads, spells, worth }
-import ./search { Span }
+import ./spans { Span }
 import ./worn_date { WornDate, Readings, agrees, could_be }
 
 part proofs/day_set

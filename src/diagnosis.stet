@@ -5,8 +5,7 @@ import ./corrections { Correction, is_offered, would_fit }
 import ./lone_date
 import ./passage { Passage, TextSign, nothing_fits }
 import ./puuc { PuucOffer, fits_as_usual }
-import ./search { Span }
-import ./spans { Preset }
+import ./spans { Preset, Span }
 import ./widening { WideningOffer }
 import ./worn_date { could_be }
 

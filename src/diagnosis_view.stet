@@ -9,7 +9,7 @@ import ./gregorian
 import ./notation
 import ./passage { Passage, TextSign }
 import ./puuc { PuucOffer }
-import ./search { Span }
+import ./spans { Span }
 import ./widening { WideningOffer }
 
 pub const conflict_style = Style { color: :red, bold: true }

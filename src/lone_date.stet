@@ -1,6 +1,7 @@
 // Whether any day fits a date that's taken alone, either in one span or in any.
 import ./calendar { Day, Sign, round_days }
-import ./search { Span }
+import ./search
+import ./spans { Span }
 import ./worn_date { WornDate, agrees, could_be }
 
 pub fn has_fit(date: WornDate, span: Span) -> Bool {

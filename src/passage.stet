@@ -4,7 +4,7 @@ import ./calendar { Day, Sign, Value }
 import ./distance {
   Distance, Place, back, direction_agrees, forward, has_room, leads, numeral, place_agrees,
 }
-import ./search { Span }
+import ./spans { Span }
 import ./worn_date { WornDate, Readings, agrees, could_be }
 
 part proofs/passage

@@ -3,7 +3,7 @@
 import ./calendar { Day, Sign, Value }
 import ./passage { Passage, TextSign, could_read, is_laid_out, nothing_fits, same_shape }
 import ./restorations { Restorer }
-import ./search { Span }
+import ./spans { Span }
 import ./worn_date { WornDate }
 
 // Whether the day name and the month day each have one reading, the name falls on the month day

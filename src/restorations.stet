@@ -4,7 +4,8 @@ import ./day_set { DaySet }
 import ./distance { are_opposite, leads }
 import ./lone_date
 import ./passage { Passage, can_have, is_restoration, nothing_fits }
-import ./search { Matches, Span, is_match }
+import ./search { Matches, is_match }
+import ./spans { Span }
 import ./walk { Step, Walk, is_path, reaches }
 import ./worn_date { could_be }
 

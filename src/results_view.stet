@@ -5,8 +5,7 @@ import ./app { App }
 import ./calendar { Day }
 import ./diagnosis_view
 import ./gregorian
-import ./search { Span }
-import ./spans
+import ./spans { Span }
 
 pub fn show(edit app: App) {
   ui.panel(how_many_fit(app.matches().size), height: :fill, padding: (1, 0), () => {

@@ -5,7 +5,8 @@ import ./diagnosis { Diagnosis, diagnose }
 import ./distance { Distance, back, forward }
 import ./notation
 import ./passage { Passage }
-import ./search { Matches, Span }
+import ./search { Matches }
+import ./spans { Span }
 import ./worn_date { WornDate }
 
 // From creation to 13.0.0.0.0 in 2012.

@@ -1,10 +1,8 @@
 // Finds the days of a span that fit a date.
 import ./calendar { Day, Sign }
 import ./day_set { DaySet }
+import ./spans { Span }
 import ./worn_date { WornDate, could_be }
-
-// Both of its ends are included.
-pub data Span { first: Day, last: Day } where first <= last
 
 // The signs that stay the same for longest come first, since a misfit there skips the most days.
 const slowest_first: [Sign; 9] = [

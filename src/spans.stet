@@ -1,6 +1,8 @@
-// The spans that one key offers.
+// The stretch of days that's searched, and the presets that one key offers.
 import ./calendar { Day, baktun_days, katun_days }
-import ./search { Span }
+
+// Both of its ends are included.
+pub data Span { first: Day, last: Day } where first <= last
 
 const classic_end = 10 * baktun_days + 4 * katun_days
 

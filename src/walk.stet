@@ -3,7 +3,7 @@ import ./calendar { Day }
 import ./day_set { DaySet }
 import ./distance { Distance, leads }
 import ./passage { max_dates }
-import ./search { Span }
+import ./spans { Span }
 import ./worn_date { WornDate, could_be }
 
 part proofs/walk

@@ -4,8 +4,7 @@ import ./day_set { DaySet }
 import ./lone_date
 import ./passage { Passage, can_have, is_restoration, nothing_fits }
 import ./restorations { Restorer }
-import ./search { Span }
-import ./spans { Preset }
+import ./spans { Preset, Span }
 
 // The nearest day outside the span that the date at this position has.
 pub data WideningOffer { date: Size, day: Day }

@@ -7,8 +7,7 @@ import /src/passage { Passage }
 import /src/practice { exercises }
 import /src/restorations { Restorations }
 import /src/samples { NearbyDay, Wear }
-import /src/search { Span }
-import /src/spans { Preset }
+import /src/spans { Preset, Span }
 import /src/worn_date { WornDate }
 import ./screen { expect_true_to }
 import ./student { Student, down, end, home, right, up }
