@@ -1,9 +1,7 @@
 // Finds which signs conflict when a text has no restoration.
 import ./calendar { Day, Sign }
 import ./lone_date { can_never_meet, has_fit }
-import ./passage {
-  Passage, TextSign, bears_out, bears_out_all, is_laid_out, nothing_fits, same_shape,
-}
+import ./passage { Passage, TextSign, bears_out, is_laid_out, nothing_fits, same_shape }
 import ./restorations { Restorer }
 import ./spans { Span }
 import ./worn_date { agrees, could_be }

@@ -158,8 +158,9 @@ pub fn parse_date(line: Str) -> WornDate {
   date
 }
 
-// Reads dates and Distance Numbers in turn, as in "9.8.9.13.0 ? ? ? ?, +12.?.8, ?.?.?.?.? 5 Lamat ?
-// ?".
+// Reads dates and Distance Numbers in turn, with commas between them, as in:
+//
+//     9.8.9.13.0 ? ? ? ?, +12.?.8, ?.?.?.?.? 5 Lamat ? ?
 pub fn parse_text(line: Str) -> Passage {
   fields = line.split(',').list()
   if fields.size % 2 == 0 { fail Mistake.missing }

@@ -1,9 +1,7 @@
 // A text: dates that are linked by Distance Numbers, and what it means to restore one. The type
 // isn't called Text because Stet's strings are.
 import ./calendar { Day, Sign, Value }
-import ./distance {
-  Distance, Place, back, direction_agrees, forward, has_room, leads, numeral, place_agrees,
-}
+import ./distance { Distance, Place, back, direction_agrees, has_room, leads, place_agrees }
 import ./spans { Span }
 import ./worn_date { WornDate, Readings, agrees, could_be }
 
