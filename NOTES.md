@@ -12,7 +12,8 @@
    changes no other sign unless I move there, and no word of it is dropped without my being told.
 8. A Puuc date is searched as I typed it until I press `u`. The Puuc line appears only if a day then fits,
    and `u` changes just the month days that it names: no other sign, nor the span or the strips.
-9. The day that's named for widening the span is the nearest that its date has outside it.
+9. The day that's named for widening the span is the nearest that its date has outside it, or the earlier
+   of two that are as near.
 
 ## Other rules
 ### The calendar
@@ -25,8 +26,8 @@
   have no year 0.
 
 ### Searching
-- The strips turn without end, and a span can be any length. It includes both its ends, and starts as day
-  zero to 13.0.0.0.0 in 2012. Setting one end past the other moves both to that day.
+- The strips turn without end, and a span can be any length. It includes both its ends. Setting one end
+  past the other moves both to that day.
 - Each sign entered is a new search. It takes time in proportion to its span, and the screen waits for it.
   A lone date takes about a second at most in a preset, and so do six dates in the Classic span. For a lone
   date, 1,000 bak'tuns take a second or two, or up to half a minute if most signs have wide ranges.
@@ -44,14 +45,19 @@
   that it begins, so `yax` is Yax.
 - Spaces that follow a `.`, or the space that ended a typed sign, skip nothing. Nor does the first dot
   after that space, even if one is typed and the other pasted. So `9. 12` and `9 . 12` are two signs.
-- ← and Shift-Tab go around from the bak'tun to the month.
-- A paste starts at the open sign, and its spaces never skip one.
+- In the month, a typed Space or `.` is ignored, so `yax k'in` is Yaxk'in. Only Tab and → go around from
+  there to the bak'tun, and ← and Shift-Tab go around the other way.
+- A paste starts at the open sign, and its spaces never skip one. If it reaches the month, the entry stays
+  there. The month is the most words, before any dot, that can be read once their spaces are gone, as in
+  `Yax / Sak` or `Yax K'in`.
 - A pasted month goes on from what's been typed for it. It's stored or refused at once if anything
   follows it, and otherwise stays open. What's refused is its first word.
-- "Left out" takes the place of the hint. It's shown for a refused month too, and for a paste that's
-  ignored because the month was refused. Another paste replaces it.
+- "Left out" gives what followed a pasted month, unless that's only spaces and dots. It takes the hint's
+  place until the next key or paste, on one line that's cut short to fit. It's shown for a refused month too,
+  and for a paste that's ignored because the month was refused.
 - A Distance Number's line starts empty, even for `n`. Spaces around its direction and its places don't
-  count, and a line break in a paste doesn't accept it. Once it's refused, typing goes on where it was.
+  count, and a line break in a paste doesn't accept it. Nothing changes until Enter does. One that's refused
+  stays open with the reason, and typing goes on where it was.
 
 ### When nothing fits
 - Conflicts within one date are found first. More than one conflict needn't mean more than one slip, since
@@ -63,8 +69,10 @@
 - A long diagnosis scrolls, and a new one always opens at its first conflict.
 
 ### The screen
-- An exercise opens at its first date. `c`, `x` and `X` end it, but mending it by `e`, `E`, `a`, `A`, `n`
-  or `u` doesn't.
+- Changing the text or the span, or showing another date, selects the first match, and leaves the strips
+  where they are.
+- An exercise sets its own span, and opens at its first date. `c`, `x` and `X` end it, but mending it by `e`,
+  `E`, `a`, `A`, `n` or `u` doesn't.
 - `A` keeps the date that's shown, unless that's the one that it removes.
 - The title says "fits the day on the strips" if that day is in the shown date's list, or if it fits the
   signs of a lone date, whatever the span.

@@ -1,30 +1,85 @@
 # Restore a Maya Date
 
-Turn the interlocking Maya calendar cycles, enter what survives of a damaged date, and see every day
-it could have been. Link up to six dates by Distance Numbers, and each narrows the others. If nothing
-fits, it shows which signs conflict and how one might be misread.
+This terminal program helps a student of Maya writing to read a damaged date. You enter the signs that
+survive, and it lists every day that the date could have been. If nothing fits, it shows which signs
+conflict and how one might have been misread. The calendar's cycles fill the top of the screen as rolling
+strips, which you can turn to any day.
+
+## Maya dates in brief
+A full date, such as 9.12.11.5.18 6 Etz'nab 11 Yax, has nine *signs*, in two parts.
+
+- The *Long Count*, 9.12.11.5.18, counts the days since creation in five places. From the right, they're
+  k'ins (days), winals of 20 days, tuns of 360 days, k'atuns of 20 tuns and bak'tuns of 400 tuns. The day
+  of creation, in 3114 BCE, is written 13.0.0.0.0 and counts as day zero.
+- The *Calendar Round*, 6 Etz'nab 11 Yax, gives a day number and a day name from the 260-day Tzolk'in,
+  and then a month day and a month from the 365-day Haab. The same four come back about every 52 years.
+
+An inscription often links its dates by a *Distance Number*, which is the time from one to the next,
+written in the Long Count's places. So +12.9.8 means 12 tuns, 9 winals and 8 days later. Here, a *text* is
+one to six dates with the Distance Numbers between them.
+
+## Restore a date
+You need a UTF-8 terminal of 80×24 or more. Build the program, and run it:
 
     stet build
     tmp/main
 
-It needs a UTF-8 terminal of 80×24 or more. Press `?` for the keys, and `q` to quit.
+1. Press `e`, type `9.10-15.?.?.? 6 etz 11 yax` and press Enter. That says that the k'atun is from 10 to
+   15, and that the next three places are lost. Two days fit.
+2. Press Enter again, and every strip rolls to the first of them, 9.12.11.5.18 6 Etz'nab 11 Yax.
+3. To see a misreading, press `e`, type `9.12.11.5.18 6 etz 12 yax` and press Enter. The day name and the
+   month day are marked as a conflict, and 11 is offered in place of 12.
 
-## Try it
-Press `e`, type `9.10-15.?.?.? 6 etz 11 yax` and press Enter. Two days fit. Press Enter again, and
-every strip rolls to the first, 9.12.11.5.18 6 Etz'nab 11 Yax. Now enter
-`9.12.11.5.18 6 etz 12 yax`, and the day name and the month day are marked as a conflict, with 11
-offered in place of 12.
+Press `p` for six invented inscriptions to practice on, `?` for the keys, and `q` to quit.
 
-To link dates, press `X` and enter `9.8.9.13.0`. Press `a`, type `+12.?.8` and press Enter. Date 2 has
-18 days. Press `E` and enter `5 lamat`, and it has one. Now `v` shows that the Distance Number was
-+12.9.8. Press `p` for six invented inscriptions to practice on.
+A sign is a value (`12`), lost (`?`), one of several (`11/13`, `ajaw/imix`) or a range (`10-14`). The start
+of a name is enough, with no capital or apostrophe. A sign that you pass over keeps its readings, so press
+`x` before you enter a different date.
 
+## Choose a span
+The *span* is the stretch of days that's searched. The program opens in Creation to 2012, and `s` goes
+through these four presets. To make a span of your own, turn the strips and press `[` or `]`.
+
+| Preset | First day | Last day |
+|-|-|-|
+| Creation to 2012 | 13.0.0.0.0 (3114 BCE) | 13.0.0.0.0 (2012 CE) |
+| Classic | 8.12.0.0.0 (278 CE) | 10.4.0.0.0 (909 CE) |
+| Late Classic | 9.8.0.0.0 (593 CE) | 10.4.0.0.0 (909 CE) |
+| Both eras | 13.0.0.0.0 (8239 BCE) | 19.19.19.17.19 (4772 CE) |
+
+## Link dates
+Each date of a text narrows the others.
+
+1. Press `X` to clear the text. Press `e`, type `9.8.9.13.0` and press Enter.
+2. Press `a`, type `+12.?.8` and press Enter. That adds date 2, and 18 days fit it.
+3. Press `E`, type `5 lamat` and press Enter, and just one fits.
+4. Press `v` to see that the Distance Number was +12.9.8, and then Esc.
+
+A Distance Number is `+` (forward), `-` (back) or `+/-` (either), and then one to five places parted by
+dots, k'ins last. Each place is typed like a sign. Type a place that has broken off as `?`, since a
+correction never adds one.
+
+## Puuc-style dates
+Some scribes, above all in the Puuc hills, wrote the month day one lower than usual: 9 Ajaw 17 Mol for
+9 Ajaw 18 Mol. A date *looks Puuc* when its day name and its month day each have one reading, and the
+month day is one lower than one that the day name falls on. With Ajaw that's 2, 7, 12 or 17. A month day
+of 19 never looks Puuc.
+
+Press `X` and `E`, type `9 ajaw 17 mol` and press Enter. Nothing fits, but this line follows the conflict:
+
+    Puuc style? A day fits if month day 17 counts as 18. Press u.
+
+`u` raises that month day by one, whichever date is shown. If several dates look Puuc, they're offered
+together, and `u` raises them all. There's no line, and `u` does nothing, if another sign or the span is
+wrong too. Mend the rest first, or retype the month day yourself.
+
+## The keys
 | Keys | What they do |
 |-|-|
 | `d` `w` `t` `k` `b` | Turn forward a day, winal, tun, k'atun or bak'tun. A capital turns back, and ← → turn a day |
 | `z` `h` `r` | The same for 260 days, 365 days or a Calendar Round |
 | `o` | Return to day zero, 13.0.0.0.0 4 Ajaw 8 Kumk'u |
-| `e` | Enter signs. Tab or → goes to the next, as `.` and Space do before the month. Enter finishes, and Esc drops what was typed for this sign |
+| `e` | Enter signs. Tab or → goes to the next, as `.` and Space do before the month. Delete marks a sign as lost, Enter finishes, and Esc drops what was typed for this sign |
 | `E` | Enter signs from the day number, for a bare Calendar Round |
 | `u` | Count each Puuc-style month day one higher, if that's offered |
 | `c` `x` | Copy the day on the strips as the shown date, or clear that date |
@@ -37,130 +92,47 @@ To link dates, press `X` and enter `9.8.9.13.0`. Press `a`, type `+12.?.8` and p
 | `[` `]` | Start or end the span at the day on the strips |
 | ↑ ↓ Enter | Browse the days that fit, and turn the strips to one |
 
-A sign is a value (`12`), lost (`?`), one of several (`11/13`, `ajaw/imix`) or a range (`10-14`).
-The start of a name is enough, with no capital or apostrophe. A sign that you pass over keeps its
-readings, so press `x` before you enter a different date. In the month, Space and `.` are ignored, so
-`yax k'in` is Yaxk'in, and only Tab and → go around to the bak'tun.
+Backspace mends what you're typing, but it isn't taken from a terminal that sends it as Ctrl-H.
 
-While the entry is open, you can paste a date. A paste goes no further than the month, and the entry
-stays there. The month is the most words, before any dot, that can be read once their spaces are gone, as
-in `Yax / Sak` or `Yax K'in`. Whatever follows is left out. Unless that's only spaces and dots, the entry
-says so until the next key, on one line that's cut short to fit: "Left out: 29 Aug 683".
-
-A Distance Number is `+` (forward), `-` (back) or `+/-` (either), and then one to five places parted by
-dots, k'ins last, as in `+12.?.8/9`. Each place is typed like a sign. Type a place that has broken off as
-`?`, since a correction never adds one.
-
-## Puuc-style dates
-Some scribes, above all in the Puuc hills, wrote the month day one lower than usual: 9 Ajaw 17 Mol for
-9 Ajaw 18 Mol. A date *looks Puuc* when its day name and its month day each have one reading, and the
-month day is one lower than one that the day name falls on. With Ajaw that's 2, 7, 12 or 17. A month day
-of 19 never looks Puuc.
-
-Press `X` and `E`, and enter `9 ajaw 17 mol`. It's searched just as you typed it, so nothing fits, but
-after the conflict comes this line:
-
-    Puuc style? A day fits if month day 17 counts as 18. Press u.
-
-`u` raises that month day by one, whichever date is shown. If several dates of a text look Puuc, they're
-offered together, and `u` raises them all:
-
-    Puuc style? A day fits if the month days in dates 1 and 2 each count one higher. Press u.
-
-The line only appears if a day really would fit. So there's none, and `u` does nothing, if another sign
-or the span is wrong too. Mend the rest first, or retype the month day yourself.
+After `e` or `E`, you can paste a date. A paste goes no further than the month, and the screen names any
+words that follow, as in "Left out: 29 Aug 683". NOTES.md has the finer rules of typing and pasting.
 
 ## What's proved
-A *text* is the dates that you've entered, with the Distance Numbers between them. The *span* is the
-stretch of days that's searched. A *restoration* gives each date a day in the span that fits its signs,
-such that each Distance Number can lead from one day to the next.
+A *restoration* gives each date of a text a day in the span that fits its signs, such that each Distance
+Number can lead from one day to the next. The compiler proves these rules for every text and span.
 
-The rules below hold for every text and span. A search always ends. It isn't proved free of an overflow
-or a bad index, but either would undo that key and say so, rather than give a wrong answer.
+- **The calendar.** Day zero has the signs of the creation date, and every cycle takes one step a day.
+- **The matches.** A date's list has every day that it has in some restoration, once and in order, and no
+  other day. The lists and the conflicts always belong to the current text and span.
+- **The conflicts.** One is found exactly when there's no restoration. Its signs can't all be right, but
+  leave out any one and the others can. Conflicts share no sign, and the signs left over have a restoration.
+  One counts as "No day ever" exactly when its signs are in one date, and no day in any span has them all.
+- **The ways out.** When nothing fits, the corrections are exactly the changes to one sign that allow a
+  restoration. The Puuc count is offered exactly when it allows one, and taking it raises just those month
+  days. A wider span is offered exactly when Both eras has one, and the day that's named is the nearest
+  outside the span that its date has there.
+- **Your actions.** Changing a date, a Distance Number or the span leaves the rest of the text and the
+  strips alone. Browsing changes only the selection, and picking a match sets the strips' day to it.
+- **Your typing.** What you type lands only in the sign or the Distance Number that's open, and one that
+  can't be read is left as it was. A pasted date changes no other date, and no sign before the open one. No
+  sign ever holds a value that it can't have.
 
-**The calendar** (src/calendar.stet). Day zero has the signs of the creation date. From any day to the
-next, the day number, the day name and the Haab each take one step, and the Long Count adds one and
-carries. How the names are spelled, and the places above the bak'tun, are only tested.
-
-**The matches** (src/restorations.stet, src/search.stet). A date's list has every day that it has in some
-restoration of the whole text, once and in order, and no other day.
-
-**The conflicts** (src/conflicts.stet, src/diagnosis.stet), over the signs of all the dates and Distance
-Numbers.
-- A conflict is found exactly when there's no restoration. Its signs can't all be right in this span,
-  but leave out any one, and its other signs can.
-- Conflicts that are found together share no sign, and the signs left over have a restoration.
-- A conflict counts as "No day ever" exactly when its signs are in one date, and no day in any span has
-  them all.
-- The corrections are exactly the changes to one sign that allow a restoration.
-- Widening the span is offered exactly when the text has no restoration in your span, but has one in
-  "Both eras", the widest preset. The day that it names is from such a restoration. Of that date's days
-  there that are outside your span, it's the nearest to the span, and the earlier on a tie.
-
-Which conflict or which date is chosen, when there are several to choose from, is only tested.
-
-**Puuc-style dates** (src/puuc.stet, src/diagnosis.stet, src/app.stet).
-- The usual count is offered exactly when the text has no restoration in the span, but has one once the
-  month day of each date that looks Puuc is raised by one. The offer is for just those dates.
-- Taking the offer raises just their month days by one, and the text then has a restoration. No other
-  sign changes, and nor do the span, the strips, the exercise or which date is shown. With no offer,
-  nothing changes.
-
-**The student's actions** (src/app.stet).
-- The lists and the conflicts always belong to the current text and span, whichever date is shown.
-- Changing the text or the span, or showing another date, selects the first match, and leaves the
-  strips where they are.
-- Copying or clearing a date, adding or removing the last, or replacing a Distance Number leaves the rest
-  of the text as it was. A text always has one to six dates.
-- Starting or ending the span here puts that end on the strips' day, and moves the other end only if
-  it would be on the wrong side.
-- The exercises come in order, each with its own text and span, and copying a day or clearing a date or
-  the text ends the practice.
-- Browsing changes only the selection. Picking a match sets the strips' day to it, and neither that
-  nor turning changes the list.
-- With several dates, the shown one counts as fitting the strips exactly when their day is in its list.
-  That the title says so is only tested.
-
-Which key takes which action, including `u` for the Puuc offer, is only tested.
-
-**Entry** (src/entry.stet, src/entry_keys.stet, src/distance_keys.stet).
-- When you leave a sign by `.`, Space, Tab, ←, → or Enter, the readings of what you typed become that
-  sign's, and the other eight stay as they were. If it can't be read, nothing changes, the sign
-  stays open, and it takes no more characters until it's mended.
-- No key in an entry changes any sign but the open one, turns the strips or changes the span. Esc
-  changes no sign, and Delete marks the open one as lost.
-- Typing and pasting never take the entry back or around, or change a sign before the open one. So once
-  you're in the month, they change no other sign.
-- Nothing that's typed or pasted for a date changes another date or a Distance Number.
-- Typing a Distance Number changes nothing until Enter accepts it. It then leads to the date that it was
-  typed for, and the rest of the text stays as it was. If it can't be read, it stays open with a reason.
-- No sign ever holds a value that it can't have.
-- What you type for a sign is read as lost only if it's blank or `?`. That's proved for a date's signs,
-  and only tested for a Distance Number's places.
-
-So the proofs say where your typing lands, but not that it's read as you meant. These are only tested:
-- What you may type and which values it stands for, including a Distance Number's direction and the
-  order of its places.
-- How keys and Backspace build up what you type, and which spaces and dots are only padding.
-- Which signs of the date a paste fills, where its month ends, and what it says was left out.
-- Which Distance Number `a` and `n` open.
-- That an open entry gets each key before the shortcuts do.
+A search always ends. It isn't proved free of an overflow or a bad index, but either would undo that key and
+say so, rather than give a wrong answer. `stet prove --list-claims` prints every claim.
 
 ## What's only tested
-The proofs stop at the state, so everything that's drawn is only tested.
-- **The screen** is read back after generated keys and compared with the state, in the presets as
-  well as in short spans (src/screen.tests). That covers the heading, every row of the strips, the
-  title, the readings and their marks, what a paste left out, the count, every row of the list, and the
-  words of the conflicts, the Puuc offer and the corrections. For linked dates, the count is checked there
-  only in spans of up to 800 days. The help, the hints, the colors and the rolling have only examples,
-  and a terminal smaller than 80×24 is only checked to draw without a panic.
-- **The whole text** that `v` shows, with its restored Distance Numbers, is compared with a search that
-  tries every day (src/view.tests).
-- **The keys** are compared with a small model of what each should do (src/view.tests).
-- **Spelling.** Names, the places above the bak'tun, Gregorian dates, and readings as they're typed
-  and shown have tests of their own, and the calendar is compared with dates from real monuments. The
-  ends of the presets and the answers to the exercises are checked by examples.
-- **The built program** is run on the longest list and the slowest conflict of a lone date in a preset,
-  on a very long paste, and on a conflict and Puuc offers in six dates of the Classic span (test/run.stet).
+- **Everything that's drawn.** The screen is read back after generated keys, and compared with the state.
+  For linked dates, the count is checked there only in spans of up to 800 days. The help, the hints, the
+  colors and the rolling have only examples, and a terminal smaller than 80×24 has little more than a check
+  that it draws without a panic.
+- **Which key takes which action.** That includes which Distance Number `a` and `n` open, and that an open
+  entry gets each key before the shortcuts do.
+- **That your typing is read as you meant.** That covers the values that it stands for, Backspace, spaces and
+  dots, which signs a paste fills, where its month ends and what's left out.
+- **Which conflict or date is chosen,** when there are several to choose from.
+- **The details.** These are the spelling of names, the places above the bak'tun, Gregorian dates, the
+  restored Distance Numbers that `v` shows, the ends of the presets and the answers to the exercises.
 
-The searches are also compared with one that tries every day, on short spans.
+The tests also compare the calendar with real monuments, and the searches with one that tries every day of
+a short span. They run the built program on long lists, slow conflicts and a very long paste. To check it
+all, run `stet prove --thorough` and `stet test --thorough --scripts`.
